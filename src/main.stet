@@ -1,0 +1,29 @@
+import cli
+import io
+import system
+import ./parse
+
+// Rebuilds an alcove from tape measurements, and draws a countertop that slides into it.
+data Options { survey: cli.File }
+
+Options is cli.Cli { survey as "SURVEY" }
+
+// Why a run stopped early.
+type Failure { exit_code: u8, message: Text }
+
+fn run(options: Options) -> u8 {
+  text = io.read_text(options.survey.path()) catch e {
+    fail Failure { exit_code: 2, message: "{e}" }
+  }
+
+  survey = parse.read_survey(text) catch e { fail Failure { exit_code: 2, message: e.message } }
+  Console.print("{survey.points.size} points")
+  0
+}
+
+fn main() -> u8 {
+  options = cli.read<Options>("countertop") catch e { return cli.report(e) }
+  run(options) catch e {
+    io.report(e.exit_code, "countertop: {system.unquoted_line(e.message)}")
+  }
+}

@@ -1,0 +1,51 @@
+const two_marks = "mark B A=1000\n1 A=0 B=1000\n2 A=600 B=1166\n3 A=1000 B=0\n"
+
+fn refusal(text: Str) -> Text {
+  _ = read_survey(text) catch e { return e.message }
+  "accepted"
+}
+
+test "reads marks and points, and keeps the points in the order that they're listed" {
+  survey = read_survey(
+    "\u{feff}job Till  counter\r\nmark B A=1500.5 # on the floor\nmark C B=950 A=900 near\n\n"
+      + "9 C=30 A=10 B=20.5\n2 A=1 B=2 far\n  4\n"
+  )
+  expect survey.job == "Till counter" and survey.baseline == 15_005
+  expect survey.mark_c == MarkC { from_a: 9000, from_b: 9500, side: :near }
+  expect survey.points.map(point => point.number) == [9, 2, 4]
+  expect survey.points[0].readings.map(reading => reading.length) == [100, 205, 300]
+  expect survey.points[1].side == :far and survey.points[2].readings.is_empty()
+}
+
+test "a mistake is refused, with its line" {
+  for (line, message) in [
+    ("02 A=5 B=5", "point 2 is listed twice"),
+    ("4a A=5", "`4a` isn't a point's number"),
+    ("4 A=5 A=6", "there are two readings from A"),
+    ("4 D=5", "the marks are A, B and C, and not `D`"),
+    ("4 A 5", "expected a reading such as A=812, but found `A`"),
+    ("4 A=5 near far", "near or far is given twice"),
+    ("mark B A=900", "`mark B` is given twice"),
+    ("mark B A=0", "marks A and B can't be in the same place"),
+    ("mark B C=5", "mark B needs just its distance from A, as in `mark B A=1500`"),
+    (
+      "mark C A=5 B=5",
+      "mark C needs two distances and near or far, as in `mark C A=900 B=950 near`",
+    ),
+    ("colour red", "expected a point, a mark or a setting, but found `colour red`"),
+  ] {
+    expect refusal(two_marks + line) == "line 5: {message}"
+  }
+}
+
+test "a length is never rounded or cut short" {
+  length = each("", "-1", "1.25", "100000.1", "1,500", "12mm", "1e3", "99999999999999999999")
+  expect refusal("mark B A={length}")
+    == "line 1: `{length}` isn't a length from 0 to 100000 mm, with at most one decimal"
+}
+
+test "an incomplete survey is refused" {
+  expect refusal("") == "there's no distance between the marks, as in `mark B A=1500`"
+  expect refusal("mark B A=1000\n1\n2") == "an alcove needs at least three points"
+  expect refusal(two_marks + "7 C=5") == "point 7 is measured from C, but there's no `mark C` line"
+}

@@ -1,0 +1,30 @@
+// What the crew wrote down on their first visit.
+import ./geometry { Length }
+
+// Seen from the room, A is on the left and B is on the right. C is optional.
+pub table Mark | letter: Str {
+  a            | "A"
+  b            | "B"
+  c            | "C"
+}
+
+// Two tapes meet in two places. This says whether the right one is nearer the room, or farther in.
+pub type Side = near | far
+
+pub data Reading { mark: Mark, length: Length }
+pub type Number = Int where it >= 0
+pub data WallPoint { number: Number, readings: List<Reading>, side: Side? = none }
+pub data MarkC { from_a: Length, from_b: Length, side: Side }
+
+pub data Survey {
+  job: Text,
+  baseline: Length,  // from mark A to mark B
+  mark_c: MarkC?,
+  points: List<WallPoint>,  // in order along the walls, from the front left to the front right
+}
+
+pub spec fn has_unique_numbers(points: [WallPoint]) -> Bool {
+  every i in 0..points.size {
+    every j in 0..i { points[i].number != points[j].number }
+  }
+}
