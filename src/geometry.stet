@@ -1,7 +1,42 @@
 // Lengths and positions. They're whole tenths of a millimetre, so that checks on them are exact.
+import vectors { Vec2, vec2 }
 
 // Anything that a tape can measure: up to 100 m.
 pub type Length = Int where 0 <= it <= 1_000_000
+
+// A point is at most two tapes from mark A, so this has room for any change of origin.
+pub type Coordinate = Int where -10_000_000 <= it <= 10_000_000
+
+// Seen from the room, x runs to the right and y runs into the alcove.
+pub data Point { x: Coordinate, y: Coordinate }
+
+// A position while it's being worked out, in the same units.
+pub type Vector = Vec2<F64>
+
+pub fn Point.vector(self) -> Vector { vec2(F64(@x), F64(@y)) }
+
+pub fn nearest_point(vector: Vector) -> Point { Point { x: snap(vector.x), y: snap(vector.y) } }
+
+fn snap(value: F64) -> Coordinate {
+  value.round().to_int(-10_000_000, 10_000_000) else panic("positions are within a tape's reach")
+}
+
+pub spec fn squared_distance(a: Point, b: Point) -> Int {
+  (a.x - b.x) * (a.x - b.x) + (a.y - b.y) * (a.y - b.y)
+}
+
+pub fn distance(a: Point, b: Point) -> Int {
+  // It's the true distance, to the nearest tenth of a millimetre.
+  claim result >= 0 and 4 * squared_distance(a, b) < (2 * result + 1) * (2 * result + 1)
+  claim result == 0 or (2 * result - 1) * (2 * result - 1) <= 4 * squared_distance(a, b)
+
+  across = a.x - b.x
+  up = a.y - b.y
+  ((4 * (across * across + up * up)).isqrt() + 1) / 2
+}
+
+expect distance(Point { x: 1, y: 1 }, Point { x: 4, y: 5 }) == 5
+expect distance(Point { x: 0, y: 0 }, Point { x: 2, y: 2 }) == 3
 
 // Writes tenths as millimetres, such as 1794.5 or 600.0.
 pub fn millimetres(tenths: Int) -> Text {

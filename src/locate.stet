@@ -1,0 +1,123 @@
+// Finds where tapes from the marks meet. Mark A is the origin, and mark B lies along the x axis.
+import ./geometry { Length, Point, distance, nearest_point }
+import ./survey { Mark, Side, Survey, WallPoint }
+
+// Where tapes cross at under 20°, half a millimetre on each can move the point by 3 mm.
+const least_sine = 0.342
+
+const origin = Point { x: 0, y: 0 }
+
+pub data Marks { b: Point, c: Point? }
+pub data Tape { mark: Mark, from: Point, length: Length }
+
+// Mark C's distances make no triangle with A and B, or one too flat to fix it.
+pub data LooseMark {}
+
+pub fn place_marks(survey: Survey) -> Marks {
+  b = Point { x: survey.baseline, y: 0 }
+  c = survey.mark_c else return Marks { b, c: none }
+  from_a = Tape { mark: :a, from: origin, length: c.from_a }
+  from_b = Tape { mark: :b, from: b, length: c.from_b }
+  crossing = cross(from_a, from_b) else fail LooseMark {}
+  if crossing.sine < least_sine { fail LooseMark {} }
+  Marks { b, c: crossing.place_on(c.side) }
+}
+
+pub fn Marks.place(self, mark: Mark) -> Point? {
+  match mark {
+    :a => origin
+    :b => @b
+    :c => @c
+  }
+}
+
+pub fn Marks.tapes(self, point: WallPoint) -> List<Tape> {
+  point.readings.map(reading => Tape {
+    mark: reading.mark,
+    from: @place(reading.mark) else panic("a survey only has readings from its own marks"),
+    length: reading.length,
+  })
+}
+
+// How far the reading is from the distance to this place.
+pub fn Tape.misfit(self, place: Point) -> Int { (@length - distance(@from, place)).abs() }
+
+// The two places where two tapes meet, and the sine of the angle between the tapes there.
+data Crossing { marks: (Mark, Mark), near: Point, far: Point, sine: F64 }
+
+fn Crossing.place_on(self, side: Side) -> Point {
+  if side == :near { @near } else { @far }
+}
+
+fn cross(first: Tape, second: Tape) -> Crossing? {
+  if first.length == 0 or second.length == 0 { return none }
+  between = second.from.vector() - first.from.vector()
+  span = between.length()
+  (r, s) = (F64(first.length), F64(second.length))
+  along = (r * r - s * s + span * span) / (2.0 * span)
+  if span == 0.0 or along.abs() > r { return none }
+
+  aside = (r * r - along * along).sqrt()
+  foot = first.from.vector() + between.scale(along / span)
+  offset = between.perpendicular().scale(aside / span)
+  (one, other) = (nearest_point(foot + offset), nearest_point(foot - offset))
+  (near, far) = if one.y < other.y { (one, other) } else { (other, one) }
+  Crossing { marks: (first.mark, second.mark), near, far, sine: span * aside / (r * s) }
+}
+
+// Why a point's readings don't say where it is.
+pub type Doubt = too_few_readings | tapes_do_not_meet | flat_crossing | two_places
+
+pub data Fix {
+  // Where the point is according to each pair of tapes that cross well. The best pair comes first.
+  places: List<Point> = [],
+  // The marks whose readings the other two can't predict.
+  unchecked: List<Mark> = [],
+  doubt: Doubt? = none,
+}
+
+pub fn locate(tapes: [Tape], side: Side?, tolerance: Length) -> Fix {
+  if tapes.size < 2 { return Fix { doubt: :too_few_readings } }
+  if tapes.first_where(tape => tape.length == 0) is some(at_mark) {
+    return Fix { places: [at_mark.from] }
+  }
+
+  var crossings = List<Crossing>()
+  for i, tape in tapes {
+    crossings.extend(tapes[..i].filter_map(earlier => cross(earlier, tape)))
+  }
+
+  crossings.sort_by(crossing => -crossing.sine)
+  best = crossings.first() else return Fix { doubt: :tapes_do_not_meet }
+  if best.sine < least_sine { return Fix { places: [best.far], doubt: :flat_crossing } }
+  place = choose(best, tapes, side, tolerance)
+    else return Fix { places: [best.far], doubt: :two_places }
+
+  good = crossings.filter(crossing => crossing.sine >= least_sine)
+  others = good[1..].map(other => {
+    if distance(other.near, place) < distance(other.far, place) { other.near } else { other.far }
+  })
+
+  unchecked = tapes
+    .map(tape => tape.mark)
+    .filter(mark => good.all(crossing => crossing.marks.0 == mark or crossing.marks.1 == mark))
+  Fix { places: [place] + others, unchecked }
+}
+
+// Picks one of a crossing's two places: by the spare tape if there is one, or else by the crew's
+// word, or else the only one that's behind the line from A to B.
+fn choose(crossing: Crossing, tapes: [Tape], side: Side?, tolerance: Length) -> Point? {
+  if tapes.size > 2 {
+    return [crossing.far, crossing.near].min_by(place => tapes.sum(tape => tape.misfit(place)))
+  }
+
+  if side is some(named) {
+    return if crossing.far.y - crossing.near.y > tolerance {
+      crossing.place_on(named)
+    } else {
+      none
+    }
+  }
+
+  if crossing.near.y < 0 <= crossing.far.y { crossing.far } else { none }
+}
