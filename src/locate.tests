@@ -10,7 +10,7 @@ fn tapes_to(x: Int, y: Int, from: [Mark]) -> List<Tape> {
 }
 
 fn with_mark_c(from_a: Length, from_b: Length, side: Side) -> Survey {
-  Survey { job: "", baseline: 16_000, mark_c: MarkC { from_a, from_b, side }, points: [] }
+  Survey { baseline: 16_000, mark_c: MarkC { from_a, from_b, side }, points: [] }
 }
 
 test "mark C is placed on the side that the survey gives" {

@@ -1,7 +1,10 @@
 import cli
 import io
 import system
+import ./checks
+import ./locate
 import ./parse
+import ./report
 
 // Rebuilds an alcove from tape measurements, and draws a countertop that slides into it.
 data Options { survey: cli.File }
@@ -17,8 +20,18 @@ fn run(options: Options) -> u8 {
   }
 
   survey = parse.read_survey(text) catch e { fail Failure { exit_code: 2, message: e.message } }
-  Console.print("{survey.points.size} points")
-  0
+  marks = locate.place_marks(survey) catch _ {
+    message = "mark C has to make a clear triangle with A and B: check its distances, or move it"
+    fail Failure { exit_code: 2, message }
+  }
+
+  rows = checks.check_points(survey, marks)
+  tolerance = survey.settings.tolerance
+  io.write_stdout(report.check_table(rows, tolerance)) catch e {
+    fail Failure { exit_code: 3, message: "the output is incomplete: {e}" }
+  }
+
+  if rows.any(row => row.is_flagged(tolerance)) { 1 } else { 0 }
 }
 
 fn main() -> u8 {

@@ -12,3 +12,34 @@ test "a survey that can't be read is refused with 2" with scenarios {
       == CommandResult { exit_code: 2, stderr: "countertop: line 3: point 1 is listed twice\n" }
   })
 }
+
+test "the check table has a line for every point, whatever is wrong with it" with scenarios {
+  with_tool(() => {
+    write_file(
+      "in",
+      """
+        mark B A=1600
+        mark C A=1000 B=1000 near
+        10 A=0 B=1600
+        3 A=600 B=1709
+        7 A=1000 B=1000 C=1200
+        8 A=1000 B=1000 C=1210
+        40 A=700 B=700
+        2 C=900
+        5 A=2022.4 B=500 C=1500
+        """,
+    )
+    run = run_command("in")
+    expect run.exit_code == 1
+    expect run.stdout.starts_with("""
+      Point       A       B       C       x      y  Off by  Verdict
+         10     0.0  1600.0       -     0.0    0.0     0.0  ok
+          3   600.0  1709.0       -    -0.2  600.0       -  unchecked: no spare reading
+          7  1000.0  1000.0  1200.0   800.0  600.0     0.0  ok
+          8  1000.0  1000.0  1210.0   800.0  600.0    12.1  REMEASURE: the readings disagree
+         40   700.0   700.0       -       -      -       -  REMEASURE: the tapes don't meet
+          2       -       -   900.0       -      -       -  REMEASURE: it needs readings from two marks
+          5  2022.4   500.0  1500.0  2000.0  300.0     0.0  ok, but A is weakly checked
+      """)
+  })
+}

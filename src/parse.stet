@@ -1,13 +1,15 @@
 // Reads a survey file. README.md describes the format.
 import ./geometry { Length }
-import ./survey { Mark, MarkC, Number, Reading, Side, Survey, WallPoint, has_unique_numbers }
+import ./survey {
+  Mark, MarkC, Number, Reading, Settings, Side, Survey, WallPoint, has_unique_numbers,
+}
 
 pub data InvalidSurvey { message: Text }
 
 // What the lines so far have said, apart from the points.
 type Header {
   keys: Set<Text> = Set(),
-  job: Text = "Countertop",
+  settings: Settings = Settings {},
   baseline: Length? = none,
   mark_c: MarkC? = none,
 }
@@ -33,7 +35,7 @@ pub fn read_survey(text: Str) -> Survey {
     fail invalid("point {point.number} is measured from C, but there's no `mark C` line")
   }
 
-  Survey { job: header.job, baseline, mark_c: header.mark_c, points }
+  Survey { settings: header.settings, baseline, mark_c: header.mark_c, points }
 }
 
 fn uses_mark_c(point: WallPoint) -> Bool { point.readings.any(reading => reading.mark == :c) }
@@ -57,7 +59,8 @@ fn read_line(edit header: Header, edit points: List<WallPoint>, line: Str) {
 
 fn Header.read(edit self, words: [Str]) {
   match words {
-    ["job", _, ..] => @job = words[1..].join(" ")
+    ["job", _, ..] => @settings.job = words[1..].join(" ")
+    ["tolerance", length] => @settings.tolerance = read_length(length)
     ["mark", "B", ..] => @baseline = read_baseline(words[2..])
     ["mark", "C", ..] => @mark_c = read_mark_c(words[2..])
     else => fail invalid("expected a point, a mark or a setting, but found `{words.join(" ")}`")

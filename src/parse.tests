@@ -10,7 +10,7 @@ test "reads marks and points, and keeps the points in the order that they're lis
     "\u{feff}job Till  counter\r\nmark B A=1500.5 # on the floor\nmark C B=950 A=900 near\n\n"
       + "9 C=30 A=10 B=20.5\n2 A=1 B=2 far\n  4\n"
   )
-  expect survey.job == "Till counter" and survey.baseline == 15_005
+  expect survey.settings.job == "Till counter" and survey.baseline == 15_005
   expect survey.mark_c == MarkC { from_a: 9000, from_b: 9500, side: :near }
   expect survey.points.map(point => point.number) == [9, 2, 4]
   expect survey.points[0].readings.map(reading => reading.length) == [100, 205, 300]

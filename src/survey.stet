@@ -16,8 +16,13 @@ pub type Number = Int where it >= 0
 pub data WallPoint { number: Number, readings: List<Reading>, side: Side? = none }
 pub data MarkC { from_a: Length, from_b: Length, side: Side }
 
+pub data Settings {
+  job: Text = "Countertop",
+  tolerance: Length = 30,  // how far a point's readings may disagree
+}
+
 pub data Survey {
-  job: Text,
+  settings: Settings = Settings {},
   baseline: Length,  // from mark A to mark B
   mark_c: MarkC?,
   points: List<WallPoint>,  // in order along the walls, from the front left to the front right

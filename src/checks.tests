@@ -1,0 +1,66 @@
+import ./geometry { distance }
+import ./parse { read_survey }
+import ./survey { Mark, Reading }
+
+const header = "mark B A=1600\nmark C A=1000 B=1000 near\n"
+const good_points = "1 A=0 B=1600\n2 A=1000 B=1000 C=1200\n"
+
+fn rows_of(text: Str) -> List<Row> {
+  survey = read_survey(text)
+  check_points(survey, locate.place_marks(survey))
+}
+
+fn flags(text: Str, tolerance: Length = 30) -> List<Bool> {
+  rows_of(text).map(row => row.is_flagged(tolerance))
+}
+
+test "a disagreement of just the tolerance passes, and a tenth more is flagged" {
+  (reading, is_flagged) = each(("1603", false), ("1603.1", true), ("1597", false), ("1596.9", true))
+  expect flags(header + good_points + "3 A={reading} B=0") == [false, false, is_flagged]
+}
+
+test "a point that can't be located keeps its row, and is flagged" {
+  readings = each("", "A=700", "A=700 B=700", "A=801 B=801")
+  expect flags(header + "9 {readings}\n" + good_points) == [true, false, false]
+}
+
+type Across = Int where 0 <= it <= 16_000
+type Depth = Int where 500 <= it <= 9000
+type Slip = Int where 36 <= it <= 100_000
+
+fn expect_slip_is_caught(point: Point, wrong: Mark, slip: Int) {
+  marks = locate.place_marks(read_survey(header + good_points + "3"))
+  var readings = Mark.all.map(mark => {
+    from = marks.place(mark) else panic("there are three marks")
+    Reading { mark, length: distance(from, point) }
+  })
+
+  expect not check_point(WallPoint { number: 1, readings }, marks, 30).is_flagged(30)
+
+  edit length = readings[Int(wrong)].length
+  length += if length + slip >= 0 { slip } else { -slip }
+  row = check_point(WallPoint { number: 1, readings }, marks, 30)
+  if row.is_flagged(30) or row.fix.unchecked.has(wrong) { return }
+
+  // No check can catch a wrong reading that's the right one for the point's mirror image.
+  others = row.tapes.filter(tape => tape.mark != wrong)
+  (start, end) = (others[0].from.vector(), others[1].from.vector())
+  along = (end - start).normalize_or_zero()
+  offset = point.vector() - start
+  mirror = geometry.nearest_point(start + along.scale(2.0 * offset.dot(along)) - offset)
+  expect row.tapes[Int(wrong)].misfit(mirror) < 36
+}
+
+test "one wrong reading is flagged, unless the table says that it's weakly checked" (
+  x: Across,
+  y: Depth,
+  wrong: Mark,
+  slip: Slip,
+  is_short: Bool,
+) {
+  expect_slip_is_caught(Point { x, y }, wrong, if is_short { -slip } else { slip })
+}
+
+test "a wrong reading can fit the mirror image" {
+  expect_slip_is_caught(Point { x: 0, y: 6066 }, :c, -6507)
+}

@@ -1,0 +1,57 @@
+// Words the check table.
+import unicode
+import ./checks { Row }
+import ./geometry { Length, millimetres }
+import ./locate { Doubt }
+import ./survey { Mark }
+
+pub fn check_table(rows: [Row], tolerance: Length) -> Text {
+  heading: List<Text> = ["Point", "A", "B", "C", "x", "y", "Off by", "Verdict"]
+  unicode.format_table([heading] + table_cells(rows, tolerance), List.filled(7, :right))
+}
+
+fn table_cells(rows: [Row], tolerance: Length) -> List<List<Text>> {
+  // Each row is one line, which begins with the point's number.
+  claim result.size == rows.size
+  claim every i, cells in result { cells.size > 0 and cells[0] == "{rows[i].number}" }
+
+  rows.map(row => [
+    "{row.number}",
+    reading(row, :a),
+    reading(row, :b),
+    reading(row, :c),
+    length_or_dash(row.place()?.x),
+    length_or_dash(row.place()?.y),
+    length_or_dash(if has_spare(row) { row.misfit } else { none }),
+    verdict(row, tolerance),
+  ])
+}
+
+fn reading(row: Row, mark: Mark) -> Text {
+  length_or_dash(row.tapes.first_where(tape => tape.mark == mark)?.length)
+}
+
+fn length_or_dash(tenths: Int?) -> Text { tenths.map(value => millimetres(value)) else "-" }
+
+fn has_spare(row: Row) -> Bool {
+  row.fix.doubt is none and row.fix.unchecked.size < row.tapes.size
+}
+
+fn verdict(row: Row, tolerance: Length) -> Text {
+  if row.is_flagged(tolerance) { return "REMEASURE: {reason(row)}" }
+  if not has_spare(row) { return "unchecked: no spare reading" }
+  if row.fix.unchecked.is_empty() { return "ok" }
+  "ok, but {row.fix.unchecked.map(mark => mark.letter).join(" and ")} is weakly checked"
+}
+
+fn reason(row: Row) -> Text {
+  if row.fix.doubt is some(doubt) { return advice(doubt) }
+  "the readings disagree"
+}
+
+table advice(doubt: Doubt) -> Str {
+  :too_few_readings  => "it needs readings from two marks"
+  :tapes_do_not_meet => "the tapes don't meet"
+  :flat_crossing     => "the tapes cross at under 20°"
+  :two_places        => "it fits two places, so use the third mark, or say near or far"
+}
