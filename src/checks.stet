@@ -1,7 +1,9 @@
 // Checks each point's spare measurements, and decides which points have to be measured again.
-import ./geometry { Length, Point, squared_distance }
+import ./geometry { Length, Point, distance, squared_distance }
 import ./locate { Fix, Marks, Tape }
-import ./survey { Number, Survey, WallPoint }
+import ./survey { Number, Survey, Tie, WallPoint }
+
+pub data TieCheck { other: Number, misfit: Int }
 
 // One line of the check table.
 pub data Row {
@@ -9,13 +11,17 @@ pub data Row {
   tapes: List<Tape>,
   fix: Fix,
   misfit: Int,  // the most that any reading is off, at any of the fix's places
+  ties: List<TieCheck> = [],
 }
 
 pub fn Row.place(self) -> Point? { @fix.places.first() }
 
 pub fn Row.is_flagged(self, tolerance: Length) -> Bool {
-  @fix.doubt is not none or @misfit > tolerance
+  @fix.doubt is not none or @misfit > tolerance or @ties.any(tie => tie.misfit > tolerance)
 }
+
+// The most that any of the point's measurements is off.
+pub fn Row.off_by(self) -> Int { max(@misfit, @ties.map(tie => tie.misfit).max() else 0) }
 
 // The true distance is within the tolerance of the reading, once it's rounded to a tenth.
 pub spec fn agrees(length: Int, from: Point, to: Point, tolerance: Int) -> Bool {
@@ -57,7 +63,35 @@ pub fn check_points(survey: Survey, marks: Marks) -> List<Row> {
     }
   }
 
-  survey.points.map(point => check_point(point, marks, survey.settings.tolerance))
+  // A tie that disagrees flags both of its ends.
+  claim every tie in survey.ties {
+    if place_at(result, tie.from) is some(from) and place_at(result, tie.to) is some(to) {
+      (tie.length - distance(from, to)).abs() <= survey.settings.tolerance
+        or (result[tie.from].is_flagged(survey.settings.tolerance)
+          and result[tie.to].is_flagged(survey.settings.tolerance))
+    }
+  }
+
+  rows = survey.points.map(point => check_point(point, marks, survey.settings.tolerance))
+  List.filled_by(rows.size, i => Row { ..rows[i], ties: check_ties(i, rows, survey.ties) })
+}
+
+fn place_at(rows: [Row], index: Size) -> Point? { (try rows.get(index)).place() }
+
+fn check_ties(index: Size, rows: [Row], ties: [Tie]) -> List<TieCheck> {
+  claim every tie in ties {
+    if check_tie(index, rows, tie) is some(checked) { result.has(checked) }
+  }
+
+  ties.filter_map(tie => check_tie(index, rows, tie))
+}
+
+// Returns none if the tie doesn't touch this point, or one of its ends couldn't be located.
+fn check_tie(index: Size, rows: [Row], tie: Tie) -> TieCheck? {
+  if index != tie.from and index != tie.to { return none }
+  span = distance(try place_at(rows, tie.from), try place_at(rows, tie.to))
+  other = if index == tie.from { tie.to } else { tie.from }
+  TieCheck { other: rows[other].number, misfit: (tie.length - span).abs() }
 }
 
 fn check_point(point: WallPoint, marks: Marks, tolerance: Length) -> Row {

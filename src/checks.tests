@@ -24,6 +24,16 @@ test "a point that can't be located keeps its row, and is flagged" {
   expect flags(header + "9 {readings}\n" + good_points) == [true, false, false]
 }
 
+test "a tie that disagrees flags both of its ends, and no other point" {
+  (length, is_flagged) = each(("1003", false), ("1003.1", true), ("996.9", true), ("0", true))
+  text = header + good_points + "3 A=1600 B=0\ntie 1 3 1600\ntie 3 2 {length}"
+  expect flags(text) == [false, is_flagged, is_flagged]
+}
+
+test "a tie to a point that can't be located checks nothing" {
+  expect rows_of(header + good_points + "3 A=5\ntie 1 3 70").all(row => row.ties.is_empty())
+}
+
 type Across = Int where 0 <= it <= 16_000
 type Depth = Int where 500 <= it <= 9000
 type Slip = Int where 36 <= it <= 100_000

@@ -43,3 +43,27 @@ test "the check table has a line for every point, whatever is wrong with it" wit
       """)
   })
 }
+
+test "with two marks, ties are the spare measurements" with scenarios {
+  with_tool(() => {
+    write_file(
+      "in",
+      """
+        mark B A=800
+        1 A=600 B=1000
+        2 A=1000 B=600
+        3 A=800 B=0
+        4 A=500 B=500
+        tie 1 2 809
+        tie 4 3 501
+        """,
+    )
+    expect run_command("in").stdout.starts_with("""
+      Point       A       B  C      x      y  Off by  Verdict
+          1   600.0  1000.0  -    0.0  600.0     9.0  REMEASURE: its tie to 2 disagrees
+          2  1000.0   600.0  -  800.0  600.0     9.0  REMEASURE: its tie to 1 disagrees
+          3   800.0     0.0  -  800.0    0.0     1.0  ok
+          4   500.0   500.0  -  400.0  300.0     1.0  ok, but checked only along its tie
+      """)
+  })
+}

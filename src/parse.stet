@@ -1,7 +1,7 @@
 // Reads a survey file. README.md describes the format.
 import ./geometry { Length }
 import ./survey {
-  Mark, MarkC, Number, Reading, Settings, Side, Survey, WallPoint, has_unique_numbers,
+  Mark, MarkC, Number, Reading, Settings, Side, Survey, Tie, WallPoint, has_unique_numbers,
 }
 
 pub data InvalidSurvey { message: Text }
@@ -12,6 +12,7 @@ type Header {
   settings: Settings = Settings {},
   baseline: Length? = none,
   mark_c: MarkC? = none,
+  ties: List<Tie> = [],
 }
 
 fn invalid(message: Str) -> InvalidSurvey { InvalidSurvey { message } }
@@ -35,7 +36,7 @@ pub fn read_survey(text: Str) -> Survey {
     fail invalid("point {point.number} is measured from C, but there's no `mark C` line")
   }
 
-  Survey { settings: header.settings, baseline, mark_c: header.mark_c, points }
+  Survey { settings: header.settings, baseline, mark_c: header.mark_c, points, ties: header.ties }
 }
 
 fn uses_mark_c(point: WallPoint) -> Bool { point.readings.any(reading => reading.mark == :c) }
@@ -47,7 +48,7 @@ fn read_line(edit header: Header, edit points: List<WallPoint>, line: Str) {
   words = content.words().list()
   first = words.first() else return
   if not first[0].is_digit() {
-    header.read(words)
+    header.read(words, points)
     return
   }
 
@@ -57,8 +58,14 @@ fn read_line(edit header: Header, edit points: List<WallPoint>, line: Str) {
   points.push(WallPoint { number, readings, side })
 }
 
-fn Header.read(edit self, words: [Str]) {
+fn Header.read(edit self, words: [Str], points: [WallPoint]) {
   match words {
+    ["tie", from, to, length] => {
+      tie = Tie { from: find(from, points), to: find(to, points), length: read_length(length) }
+      if tie.from == tie.to { fail invalid("a tie needs two different points") }
+      @ties.push(tie)
+      return
+    }
     ["job", _, ..] => @settings.job = words[1..].join(" ")
     ["tolerance", length] => @settings.tolerance = read_length(length)
     ["mark", "B", ..] => @baseline = read_baseline(words[2..])
@@ -69,6 +76,12 @@ fn Header.read(edit self, words: [Str]) {
   key = words.first_items(if words[0] == "mark" { 2 } else { 1 }).join(" ")
   if @keys.has(key) { fail invalid("`{key}` is given twice") }
   @keys.add(key)
+}
+
+fn find(word: Str, points: [WallPoint]) -> Size {
+  number = read_number(word)
+  points.find_where(point => point.number == number)
+    else fail invalid("point {number} isn't listed above this line")
 }
 
 fn read_baseline(words: [Str]) -> Length {

@@ -32,6 +32,8 @@ test "a mistake is refused, with its line" {
       "mark C A=5 B=5",
       "mark C needs two distances and near or far, as in `mark C A=900 B=950 near`",
     ),
+    ("tie 1 4 500", "point 4 isn't listed above this line"),
+    ("tie 2 2 0", "a tie needs two different points"),
     ("colour red", "expected a point, a mark or a setting, but found `colour red`"),
   ] {
     expect refusal(two_marks + line) == "line 5: {message}"

@@ -22,7 +22,7 @@ fn table_cells(rows: [Row], tolerance: Length) -> List<List<Text>> {
     reading(row, :c),
     length_or_dash(row.place()?.x),
     length_or_dash(row.place()?.y),
-    length_or_dash(if has_spare(row) { row.misfit } else { none }),
+    length_or_dash(if has_spare(row) { row.off_by() } else { none }),
     verdict(row, tolerance),
   ])
 }
@@ -34,19 +34,24 @@ fn reading(row: Row, mark: Mark) -> Text {
 fn length_or_dash(tenths: Int?) -> Text { tenths.map(value => millimetres(value)) else "-" }
 
 fn has_spare(row: Row) -> Bool {
-  row.fix.doubt is none and row.fix.unchecked.size < row.tapes.size
+  row.fix.doubt is none and (has_spare_tape(row) or row.ties.size > 0)
 }
 
+fn has_spare_tape(row: Row) -> Bool { row.fix.unchecked.size < row.tapes.size }
+
 fn verdict(row: Row, tolerance: Length) -> Text {
-  if row.is_flagged(tolerance) { return "REMEASURE: {reason(row)}" }
+  if row.is_flagged(tolerance) { return "REMEASURE: {reason(row, tolerance)}" }
   if not has_spare(row) { return "unchecked: no spare reading" }
+  if not has_spare_tape(row) { return "ok, but checked only along its tie" }
   if row.fix.unchecked.is_empty() { return "ok" }
   "ok, but {row.fix.unchecked.map(mark => mark.letter).join(" and ")} is weakly checked"
 }
 
-fn reason(row: Row) -> Text {
+fn reason(row: Row, tolerance: Length) -> Text {
   if row.fix.doubt is some(doubt) { return advice(doubt) }
-  "the readings disagree"
+  if row.misfit > tolerance { return "the readings disagree" }
+  others = row.ties.filter(tie => tie.misfit > tolerance).map(tie => "{tie.other}")
+  "its tie to {others.join(" and ")} disagrees"
 }
 
 table advice(doubt: Doubt) -> Str {

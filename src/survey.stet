@@ -16,6 +16,10 @@ pub type Number = Int where it >= 0
 pub data WallPoint { number: Number, readings: List<Reading>, side: Side? = none }
 pub data MarkC { from_a: Length, from_b: Length, side: Side }
 
+// A spare measurement straight from one wall point to another. Its ends are indexes into the
+// points.
+pub data Tie { from: Size, to: Size, length: Length }
+
 pub data Settings {
   job: Text = "Countertop",
   tolerance: Length = 30,  // how far a point's readings may disagree
@@ -26,6 +30,7 @@ pub data Survey {
   baseline: Length,  // from mark A to mark B
   mark_c: MarkC?,
   points: List<WallPoint>,  // in order along the walls, from the front left to the front right
+  ties: List<Tie> = [],
 }
 
 pub spec fn has_unique_numbers(points: [WallPoint]) -> Bool {
