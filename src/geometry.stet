@@ -38,6 +38,32 @@ pub fn distance(a: Point, b: Point) -> Int {
 expect distance(Point { x: 1, y: 1 }, Point { x: 4, y: 5 }) == 5
 expect distance(Point { x: 0, y: 0 }, Point { x: 2, y: 2 }) == 3
 
+pub data Segment { from: Point, to: Point }
+
+// Joins each point to the next.
+pub fn segments(points: [Point]) -> List<Segment> {
+  claim result.size == max(points.size - 1, 0)
+  claim every i, segment in result { segment.from == points[i] and segment.to == points[i + 1] }
+
+  List.filled_by(max(points.size - 1, 0), i => Segment { from: points[i], to: points[i + 1] })
+}
+
+// Returns 1 for a point to the left of the segment's line, -1 for one to the right, and 0 on it.
+pub fn Segment.side_of(self, point: Point) -> Int {
+  ((@to.x - @from.x) * (point.y - @from.y) - (@to.y - @from.y) * (point.x - @from.x)).sign()
+}
+
+// The area inside corners that run clockwise, from the front left round to the front right. It's
+// negative if they run the other way.
+pub fn area(corners: [Point]) -> F64 {
+  var twice = 0.0
+  for i, corner in corners {
+    twice += corners[(i + 1) % corners.size].vector().cross(corner.vector())
+  }
+
+  twice / 2.0
+}
+
 // Writes tenths as millimetres, such as 1794.5 or 600.0.
 pub fn millimetres(tenths: Int) -> Text {
   sign = if tenths < 0 { "-" } else { "" }

@@ -1,7 +1,7 @@
 // Reads a survey file. README.md describes the format.
 import ./geometry { Length }
 import ./survey {
-  Mark, MarkC, Number, Reading, Settings, Side, Survey, Tie, WallPoint, has_unique_numbers,
+  Front, Mark, MarkC, Number, Reading, Settings, Side, Survey, Tie, WallPoint, has_unique_numbers,
 }
 
 pub data InvalidSurvey { message: Text }
@@ -68,6 +68,8 @@ fn Header.read(edit self, words: [Str], points: [WallPoint]) {
     }
     ["job", _, ..] => @settings.job = words[1..].join(" ")
     ["tolerance", length] => @settings.tolerance = read_length(length)
+    ["front", left, right] => @settings.front = read_front(left, right, points)
+    ["setback", length] => @settings.setback = read_length(length)
     ["mark", "B", ..] => @baseline = read_baseline(words[2..])
     ["mark", "C", ..] => @mark_c = read_mark_c(words[2..])
     else => fail invalid("expected a point, a mark or a setting, but found `{words.join(" ")}`")
@@ -82,6 +84,15 @@ fn find(word: Str, points: [WallPoint]) -> Size {
   number = read_number(word)
   points.find_where(point => point.number == number)
     else fail invalid("point {number} isn't listed above this line")
+}
+
+fn read_front(left_word: Str, right_word: Str, points: [WallPoint]) -> Front {
+  (left, right) = (find(left_word, points), find(right_word, points))
+  if left >= right {
+    fail invalid("the front needs its left point and then its right one")
+  }
+
+  Front { left, right }
 }
 
 fn read_baseline(words: [Str]) -> Length {

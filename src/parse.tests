@@ -34,6 +34,7 @@ test "a mistake is refused, with its line" {
     ),
     ("tie 1 4 500", "point 4 isn't listed above this line"),
     ("tie 2 2 0", "a tie needs two different points"),
+    ("front 3 1", "the front needs its left point and then its right one"),
     ("colour red", "expected a point, a mark or a setting, but found `colour red`"),
   ] {
     expect refusal(two_marks + line) == "line 5: {message}"
@@ -44,6 +45,12 @@ test "a length is never rounded or cut short" {
   length = each("", "-1", "1.25", "100000.1", "1,500", "12mm", "1e3", "99999999999999999999")
   expect refusal("mark B A={length}")
     == "line 1: `{length}` isn't a length from 0 to 100000 mm, with at most one decimal"
+}
+
+test "the front is from the first point to the last, unless the survey names others" {
+  expect read_survey(two_marks).front() == Front { left: 0, right: 2 }
+  survey = read_survey(two_marks + "4\nfront 2 4\nsetback 20")
+  expect survey.front() == Front { left: 1, right: 3 } and survey.settings.setback == 200
 }
 
 test "an incomplete survey is refused" {

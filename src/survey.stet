@@ -20,9 +20,14 @@ pub data MarkC { from_a: Length, from_b: Length, side: Side }
 // points.
 pub data Tie { from: Size, to: Size, length: Length }
 
+// The two points that the counter's front edge lines up with, as indexes into the points.
+pub data Front { left: Size, right: Size } where left < right
+
 pub data Settings {
   job: Text = "Countertop",
   tolerance: Length = 30,  // how far a point's readings may disagree
+  front: Front? = none,
+  setback: Length = 0,  // how far the front edge is behind the front points
 }
 
 pub data Survey {
@@ -31,6 +36,10 @@ pub data Survey {
   mark_c: MarkC?,
   points: List<WallPoint>,  // in order along the walls, from the front left to the front right
   ties: List<Tie> = [],
+}
+
+pub fn Survey.front(self) -> Front {
+  @settings.front else Front { left: 0, right: @points.size - 1 }
 }
 
 pub spec fn has_unique_numbers(points: [WallPoint]) -> Bool {
