@@ -23,6 +23,9 @@ pub data Tie { from: Size, to: Size, length: Length }
 // The two points that the counter's front edge lines up with, as indexes into the points.
 pub data Front { left: Size, right: Size } where left < right
 
+// The room that's left between the counter and the walls.
+pub type Clearance = Length where it >= 1
+
 pub data Settings {
   job: Text = "Countertop",
   tolerance: Length = 30,  // how far a point's readings may disagree
