@@ -53,6 +53,15 @@ pub fn Segment.side_of(self, point: Point) -> Int {
   ((@to.x - @from.x) * (point.y - @from.y) - (@to.y - @from.y) * (point.x - @from.x)).sign()
 }
 
+pub fn Segment.nearest_to(self, target: Vector) -> Vector {
+  (start, end) = (@from.vector(), @to.vector())
+  if @from == @to { return start }
+  share = (target - start).dot(end - start) / (end - start).length_squared()
+  start.mix(end, share.clamp(0.0, 1.0))
+}
+
+pub fn Segment.distance_to(self, target: Vector) -> F64 { (@nearest_to(target) - target).length() }
+
 // The area inside corners that run clockwise, from the front left round to the front right. It's
 // negative if they run the other way.
 pub fn area(corners: [Point]) -> F64 {
