@@ -1,5 +1,6 @@
+import random
 import ./alcove { Alcove, Post }
-import ./geometry { Point }
+import ./geometry { Point, Vector }
 import ./survey { Front }
 
 // Turns millimetres into points.
@@ -13,4 +14,41 @@ pub fn alcove_of(corners: [Point]) -> Alcove {
     posts: List.filled_by(corners.size, i => Post { number: i + 1, place: corners[i] }),
     front: Front { left: 0, right: corners.size - 1 },
   }
+}
+
+// Counts how often a line from the spot to the right crosses the outline.
+pub fn is_inside(outline: [Point], spot: Vector) -> Bool {
+  var inside = false
+  for i, corner in outline {
+    (a, b) = (corner.vector(), outline[(i + 1) % outline.size].vector())
+    if (a.y > spot.y) != (b.y > spot.y)
+        and spot.x < a.x + (b.x - a.x) * (spot.y - a.y) / (b.y - a.y) {
+      inside = not inside
+    }
+  }
+
+  inside
+}
+
+// An alcove of 1600 by 700 mm, with each of its points moved by up to `roughness` tenths.
+pub fn rough_walls(seed: Int, roughness: Int) -> List<Point> {
+  var rng = random.new(seed), walls = points([(0, 0)])
+  for corner in points([
+    (0, 250),
+    (0, 500),
+    (0, 700),
+    (400, 700),
+    (800, 700),
+    (1200, 700),
+    (1600, 700),
+    (1600, 450),
+    (1600, 200),
+  ]) {
+    walls.push(Point {
+      x: corner.x + rng.below(2 * roughness + 1) - roughness,
+      y: corner.y + rng.below(2 * roughness + 1) - roughness,
+    })
+  }
+
+  walls + points([(1600, 0)])
 }

@@ -1,0 +1,64 @@
+// A counter that's known to fit. Only this module can make one, and all the drawings need one.
+import ./alcove { Alcove }
+import ./clearance { Drift, is_clear, stays_clear }
+import ./geometry { Point, Segment, segments }
+import ./survey { Clearance }
+import ./trim
+
+pub type Counter {
+  pub readonly alcove: Alcove,
+  // The corners, from the front left round to the front right.
+  pub readonly outline: List<Point>,
+  pub readonly drift: Drift,
+  pub readonly clearance: Clearance,
+}
+  // The counter never overlaps a wall, either in place or on its straight path in.
+  claim keeps_off_walls(@outline, @alcove, @drift, @clearance)
+
+// Every edge, including the front one, stays clear of the wall between each point and the next.
+pub spec fn keeps_off_walls(outline: [Point], alcove: Alcove, drift: Int, clearance: Int) -> Bool {
+  every i in 0..outline.size {
+    every j in 1..alcove.posts.size {
+      stays_clear(
+        Segment { from: outline[i], to: outline[if i + 1 == outline.size { 0 } else { i + 1 }] },
+        Segment { from: alcove.posts[j - 1].place, to: alcove.posts[j].place },
+        drift,
+        clearance,
+      )
+    }
+  }
+}
+
+// The edges that have to be cut to the walls, which is all but the front one.
+pub fn Counter.edges(self) -> List<Segment> { segments(@outline) }
+
+// Returns none if there's no room for a counter.
+pub fn fit(alcove: Alcove, drift: Drift, clearance: Clearance) -> Counter? {
+  claim if result is some(counter) { counter.alcove == alcove and counter.clearance == clearance }
+
+  // Rounding and simplifying can move an edge toward a wall. Trim a tenth more until that's made
+  // up.
+  for extra in 0..=trim.smallest_kink + 1 {
+    outline = trim.simplified(try trim.largest_outline(alcove, drift, clearance + extra))
+    if geometry.area(outline) <= 0.0 { return none }
+    if slides_in(outline, alcove, drift, clearance) {
+      return Counter { alcove, outline, drift, clearance }
+    }
+  }
+
+  panic("the last trim allows for all that rounding and simplifying can add")
+}
+
+fn slides_in(outline: [Point], alcove: Alcove, drift: Drift, clearance: Clearance) -> Bool {
+  claim if result { keeps_off_walls(outline, alcove, drift, clearance) }
+
+  for i, from in outline {
+    edge = Segment { from, to: outline[if i + 1 == outline.size { 0 } else { i + 1 }] }
+    for j in 1..alcove.posts.size {
+      wall = Segment { from: alcove.posts[j - 1].place, to: alcove.posts[j].place }
+      if not is_clear(edge, wall, drift, clearance) { return false }
+    }
+  }
+
+  true
+}

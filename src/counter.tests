@@ -1,0 +1,71 @@
+import random
+import vectors { vec2 }
+import ./geometry { Vector }
+import ./helpers { alcove_of, is_inside, points, rough_walls }
+
+test "the check refuses an outline that's too deep, too wide or caught on the way in" {
+  alcove = alcove_of(points([(0, 0), (-50, 600), (1000, 600), (1000, 0)]))
+  expect slides_in(points([(3, 0), (3, 597), (997, 597), (997, 0)]), alcove, 0, 30)
+  wrong = each(
+    points([(3, 0), (3, 598), (997, 597), (997, 0)]),
+    points([(3, 0), (3, 597), (997, 597), (998, 0)]),
+    points([(3, 0), (-40, 590), (997, 597), (997, 0)]),
+    points([(-500, 0), (-500, 900), (1500, 900), (1500, 0)]),
+  )
+  expect not slides_in(wrong, alcove, 0, 30)
+}
+
+// The closest that a spot on the counter comes to a wall on its way out, in steps of 2 mm.
+fn closest_on_way_out(spot: Vector, walls: [Segment], drift: Drift) -> F64 {
+  step = vec2(F64(drift), 1000.0).normalize_or_zero().scale(20.0)
+  var closest = F64.infinity(), at = spot
+  while at.y > -200.0 {
+    for wall in walls { closest = min(closest, wall.distance_to(at)) }
+    at -= step
+  }
+
+  closest
+}
+
+type Roughness = Int where 0 <= it <= 900
+type Slant = Int where -200 <= it <= 200
+
+test "the counter covers the spots that can get in, and no others" (
+  seed: u16,
+  roughness: Roughness,
+  drift: Slant,
+) {
+  alcove = alcove_of(rough_walls(seed, roughness))
+  counter = fit(alcove, drift, 30) else panic("there's plenty of room")
+  var rng = random.new(seed)
+  for wall in alcove.walls() {
+    near_wall = wall.from.vector().mix(wall.to.vector(), rng.float())
+    spot = near_wall + vec2(rng.normal(), rng.normal()).scale(100.0)
+    if spot.y <= 0.0 { continue }
+    closest = closest_on_way_out(spot, alcove.walls(), drift)
+    if is_inside(counter.outline, spot) {
+      expect closest >= 30.0
+    } else {
+      // The margin is widest at a corner, where it's about 1.6 times the clearance.
+      expect closest < 60.0 or not is_inside(alcove.corners(), spot)
+    }
+  }
+}
+
+type Place = Int where -60 <= it <= 60
+type Scale = Int where 1 <= it <= 30_000
+type Margin = Int where 1 <= it <= 300
+
+test "any walls at all give a counter or none, and never a failed check" (
+  places: List<(Place, Place)>,
+  scale: Scale,
+  drift: Drift,
+  clearance: Margin,
+) {
+  between = places.map(((x, y)) => Point { x: x * scale, y: (y + 50) * scale })
+  walls = [Point { x: -50 * scale, y: 0 }] + between + [Point { x: 50 * scale, y: 0 }]
+  if fit(alcove_of(walls), drift, clearance) is some(counter) {
+    expect counter.outline.size >= 3 and counter.outline.all(corner => corner.y >= 0)
+    expect counter.outline.first()?.y == 0 and counter.outline.last()?.y == 0
+  }
+}
