@@ -73,6 +73,33 @@ pub fn area(corners: [Point]) -> F64 {
   twice / 2.0
 }
 
+pub data Bounds { left: Int, right: Int, front: Int, back: Int }
+
+pub fn bounds_of(points: [Point]) -> Bounds {
+  require points.size > 0
+
+  var bounds = Bounds {
+    left: points[0].x,
+    right: points[0].x,
+    front: points[0].y,
+    back: points[0].y,
+  }
+
+  for point in points {
+    bounds = Bounds {
+      left: min(bounds.left, point.x),
+      right: max(bounds.right, point.x),
+      front: min(bounds.front, point.y),
+      back: max(bounds.back, point.y),
+    }
+  }
+
+  bounds
+}
+
+pub fn Bounds.width(self) -> Int { @right - @left }
+pub fn Bounds.depth(self) -> Int { @back - @front }
+
 // Writes tenths as millimetres, such as 1794.5 or 600.0.
 pub fn millimetres(tenths: Int) -> Text {
   sign = if tenths < 0 { "-" } else { "" }

@@ -1,8 +1,7 @@
 import cli
 import io
 import system
-import ./checks
-import ./locate
+import ./job
 import ./parse
 import ./report
 
@@ -20,18 +19,16 @@ fn run(options: Options) -> u8 {
   }
 
   survey = parse.read_survey(text) catch e { fail Failure { exit_code: 2, message: e.message } }
-  marks = locate.place_marks(survey) catch _ {
+  done = job.work_out(survey) catch _ {
     message = "mark C has to make a clear triangle with A and B: check its distances, or move it"
     fail Failure { exit_code: 2, message }
   }
 
-  rows = checks.check_points(survey, marks)
-  tolerance = survey.settings.tolerance
-  io.write_stdout(report.check_table(rows, tolerance)) catch e {
+  io.write_stdout(report.full_report(done)) catch e {
     fail Failure { exit_code: 3, message: "the output is incomplete: {e}" }
   }
 
-  if rows.any(row => row.is_flagged(tolerance)) { 1 } else { 0 }
+  if done.outcome is :ready(_) { 0 } else { 1 }
 }
 
 fn main() -> u8 {

@@ -31,7 +31,7 @@ test "the check table has a line for every point, whatever is wrong with it" wit
     )
     run = run_command("in")
     expect run.exit_code == 1
-    expect run.stdout.starts_with("""
+    expect run.stdout.contains("""
       Point       A       B       C       x      y  Off by  Verdict
          10     0.0  1600.0       -     0.0    0.0     0.0  ok
           3   600.0  1709.0       -    -0.2  600.0       -  unchecked: no spare reading
@@ -58,12 +58,52 @@ test "with two marks, ties are the spare measurements" with scenarios {
         tie 4 3 501
         """,
     )
-    expect run_command("in").stdout.starts_with("""
+    expect run_command("in").stdout.contains("""
       Point       A       B  C      x      y  Off by  Verdict
           1   600.0  1000.0  -    0.0  600.0     9.0  REMEASURE: its tie to 2 disagrees
           2  1000.0   600.0  -  800.0  600.0     9.0  REMEASURE: its tie to 1 disagrees
           3   800.0     0.0  -  800.0    0.0     1.0  ok
           4   500.0   500.0  -  400.0  300.0     1.0  ok, but checked only along its tie
       """)
+  })
+}
+
+const box = "job Till\nmark B A=800\n1 A=0 B=800\n2 A=600 B=1000\n3 A=1000 B=600\n4 A=800 B=0\n"
+
+test "a sound survey gives a counter" with scenarios {
+  with_tool(() => {
+    write_file("in", box)
+    expect run_command("in") == CommandResult {
+      stdout: """
+        Till
+        Lengths are in mm, and the tolerance is 3.0.
+        x runs from mark A toward mark B, and y runs into the alcove.
+
+        Point       A       B  C      x      y  Off by  Verdict
+            1     0.0   800.0  -    0.0    0.0     0.0  ok
+            2   600.0  1000.0  -    0.0  600.0       -  unchecked: no spare reading
+            3  1000.0   600.0  -  800.0  600.0       -  unchecked: no spare reading
+            4   800.0     0.0  -  800.0    0.0     0.0  ok
+
+        Counter: 794.0 wide and 597.0 deep overall.
+        It keeps 3.0 clear of the walls, in place and on the way in.
+
+        """,
+    }
+  })
+}
+
+test "a survey that gives no counter says what to do, and exits with 1" with scenarios {
+  (extra_lines, advice) = each(
+    ("5 A=700", "No counter: remeasure point 5.\n"),
+    ("tie 1 3 900\ntie 2 4 900", "check the distances between the marks first.\n"),
+    ("setback 700", "leave no room for one.\n"),
+    ("5 A=0 B=800", "the two front points are in the same place.\n"),
+    ("5 A=1000 B=1000", "the wall after point 2 crosses the wall after point 4.\n"),
+  )
+  with_tool(() => {
+    write_file("in", box + extra_lines)
+    run = run_command("in")
+    expect run.exit_code == 1 and run.stdout.contains(advice)
   })
 }

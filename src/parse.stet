@@ -1,7 +1,9 @@
 // Reads a survey file. README.md describes the format.
+import printf
 import ./geometry { Length }
 import ./survey {
-  Front, Mark, MarkC, Number, Reading, Settings, Side, Survey, Tie, WallPoint, has_unique_numbers,
+  Clearance, Front, Mark, MarkC, Number, Reading, Settings, Side, Survey, Tie, WallPoint,
+  has_unique_numbers,
 }
 
 pub data InvalidSurvey { message: Text }
@@ -66,8 +68,10 @@ fn Header.read(edit self, words: [Str], points: [WallPoint]) {
       @ties.push(tie)
       return
     }
-    ["job", _, ..] => @settings.job = words[1..].join(" ")
+    ["job", _, ..] => @settings.job = printf.replace_control_chars(words[1..].join(" "))
     ["tolerance", length] => @settings.tolerance = read_length(length)
+    ["clearance", length] => @settings.clearance =
+      Clearance.of(read_length(length)) else fail invalid("a counter needs some clearance to slide")
     ["front", left, right] => @settings.front = read_front(left, right, points)
     ["setback", length] => @settings.setback = read_length(length)
     ["mark", "B", ..] => @baseline = read_baseline(words[2..])

@@ -35,6 +35,7 @@ test "a mistake is refused, with its line" {
     ("tie 1 4 500", "point 4 isn't listed above this line"),
     ("tie 2 2 0", "a tie needs two different points"),
     ("front 3 1", "the front needs its left point and then its right one"),
+    ("clearance 0", "a counter needs some clearance to slide"),
     ("colour red", "expected a point, a mark or a setting, but found `colour red`"),
   ] {
     expect refusal(two_marks + line) == "line 5: {message}"

@@ -1,11 +1,61 @@
-// Words the check table.
+// Words the check table, and what came of it.
 import unicode
 import ./checks { Row }
-import ./geometry { Length, millimetres }
+import ./counter { Counter }
+import ./geometry { Length, bounds_of, millimetres }
+import ./job { Job }
 import ./locate { Doubt }
 import ./survey { Mark }
 
-pub fn check_table(rows: [Row], tolerance: Length) -> Text {
+pub fn full_report(job: Job) -> Text {
+  tolerance = job.survey.settings.tolerance
+  lines = [
+    job.survey.settings.job,
+    "Lengths are in mm, and the tolerance is {millimetres(tolerance)}.",
+    "x runs from mark A toward mark B, and y runs into the alcove.",
+    "",
+    check_table(job.rows, tolerance),
+  ] + conclusion(job)
+  lines.join("\n") + "\n"
+}
+
+pub fn conclusion(job: Job) -> List<Text> {
+  match job.outcome {
+    :ready(counter) => describe(counter)
+    :remeasure => ask_to_remeasure(job)
+    :no_room => ["No counter: the clearance and the setback leave no room for one."]
+    :no_alcove(:no_opening) => ["No counter: the two front points are in the same place."]
+    :no_alcove(:walls_cross(first, second)) => [
+      "No counter: the wall after point {first} crosses the wall after point {second}.",
+      "List the points in their order along the walls.",
+    ]
+    :no_alcove(:inside_out) => [
+      "No counter: the walls run from right to left.",
+      "List the points from the left, with mark A on the left, and check mark C's near or far.",
+    ]
+  }
+}
+
+fn ask_to_remeasure(job: Job) -> List<Text> {
+  numbers = job.flagged().map(row => "{row.number}")
+  points = if numbers.size == 1 { "point" } else { "points" }
+  var lines: List<Text> = ["No counter: remeasure {points} {numbers.join(", ")}."]
+  if 2 * numbers.size > job.rows.size {
+    lines.push("Most points are flagged, so check the distances between the marks first.")
+  }
+
+  lines
+}
+
+fn describe(counter: Counter) -> List<Text> {
+  bounds = bounds_of(counter.outline)
+  [
+    "Counter: {millimetres(bounds.width())} wide and {millimetres(bounds.depth())} deep overall.",
+    "It keeps {millimetres(counter.clearance)} clear of the walls, in place and on the way in.",
+  ]
+}
+
+fn check_table(rows: [Row], tolerance: Length) -> Text {
   heading: List<Text> = ["Point", "A", "B", "C", "x", "y", "Off by", "Verdict"]
   unicode.format_table([heading] + table_cells(rows, tolerance), List.filled(7, :right))
 }

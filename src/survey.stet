@@ -29,6 +29,7 @@ pub type Clearance = Length where it >= 1
 pub data Settings {
   job: Text = "Countertop",
   tolerance: Length = 30,  // how far a point's readings may disagree
+  clearance: Clearance = 30,
   front: Front? = none,
   setback: Length = 0,  // how far the front edge is behind the front points
 }

@@ -1,0 +1,65 @@
+// Takes a survey as far as it can go: to a counter, or to the reason that there isn't one.
+import ./alcove { Post }
+import ./checks { Row }
+import ./counter { Counter }
+import ./locate { Marks }
+import ./survey { Clearance, Survey, has_unique_numbers }
+
+pub type Outcome = remeasure | no_alcove(alcove.Problem) | no_room | ready(Counter)
+
+pub type Job {
+  pub readonly survey: Survey,
+  pub readonly marks: Marks,
+  pub readonly rows: List<Row>,
+  pub readonly outcome: Outcome,
+}
+  // Every measured point keeps its number and has exactly one row.
+  claim @rows.size == @survey.points.size
+  claim every i, row in @rows { row.number == @survey.points[i].number }
+  claim every i in 0..@rows.size {
+    every j in 0..i { @rows[i].number != @rows[j].number }
+  }
+  // There's nothing to cut from while a point is flagged.
+  claim (@outcome is :remeasure) == @rows.any(row => row.is_flagged(@survey.settings.tolerance))
+  // The counter was fitted to all the points, with at least the clearance that was asked for.
+  claim if @outcome is :ready(fitted) {
+    fitted.alcove.posts.size == @rows.size and fitted.clearance >= @survey.settings.clearance
+  }
+
+pub fn work_out(survey: Survey) -> Job {
+  proved require has_unique_numbers(survey.points)
+
+  marks = locate.place_marks(survey)
+  rows = checks.check_points(survey, marks)
+  is_flagged = rows.any(row => row.is_flagged(survey.settings.tolerance))
+  outcome = if is_flagged { :remeasure } else { fit_counter(survey, rows) }
+  Job { survey, marks, rows, outcome }
+}
+
+fn fit_counter(survey: Survey, rows: [Row]) -> Outcome {
+  claim result is not :remeasure
+  claim if result is :ready(fitted) {
+    fitted.alcove.posts.size == rows.size and fitted.clearance >= survey.settings.clearance
+  }
+
+  posts = rows.map(row => Post {
+    number: row.number,
+    place: row.place() else panic("a point that isn't flagged has a place"),
+  })
+
+  walls = alcove.rebuild(posts, survey.front(), survey.settings.setback) catch problem {
+    return :no_alcove(problem)
+  }
+
+  // A point that passed can still be out by as much as its measurements disagree.
+  clearance: Clearance = max(survey.settings.clearance, rows.map(row => row.off_by()).max() else 0)
+  :ready(counter.fit(walls, 0, clearance) else return :no_room)
+}
+
+pub fn Job.counter(self) -> read Counter? {
+  if @outcome is :ready(fitted) { fitted } else { none }
+}
+
+pub fn Job.flagged(self) -> List<Row> {
+  @rows.filter(row => row.is_flagged(@survey.settings.tolerance))
+}
