@@ -3,6 +3,7 @@ import ./alcove { Post }
 import ./checks { Row }
 import ./counter { Counter }
 import ./locate { Marks }
+import ./slide
 import ./survey { Clearance, Survey, has_unique_numbers }
 
 pub type Outcome = remeasure | no_alcove(alcove.Problem) | no_room | ready(Counter)
@@ -53,7 +54,8 @@ fn fit_counter(survey: Survey, rows: [Row]) -> Outcome {
 
   // A point that passed can still be out by as much as its measurements disagree.
   clearance: Clearance = max(survey.settings.clearance, rows.map(row => row.off_by()).max() else 0)
-  :ready(counter.fit(walls, 0, clearance) else return :no_room)
+  drift = if survey.settings.slides_square { 0 } else { slide.best_drift(walls, clearance) }
+  :ready(counter.fit(walls, drift, clearance) else return :no_room)
 }
 
 pub fn Job.counter(self) -> read Counter? {

@@ -19,6 +19,12 @@ test "the clearance grows to the largest disagreement that was accepted" {
   expect work_out(read_survey(box + extra_lines)).counter()?.clearance == clearance
 }
 
+test "a survey can rule out a slanted slide" {
+  leaning = "mark B A=800\n1 A=0 B=800\n2 A=603 B=952.7\n3 A=1048.6 B=603\n4 A=800 B=0\n"
+  expect work_out(read_survey(leaning)).counter()?.drift == 100
+  expect work_out(read_survey(leaning + "slide square")).counter()?.drift == 0
+}
+
 test "says why there's no counter" {
   expect outcome_of(box + "tie 2 3 810") is :remeasure
   expect outcome_of(box + "setback 600") is :no_room

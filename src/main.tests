@@ -87,6 +87,7 @@ test "a sound survey gives a counter" with scenarios {
 
         Counter: 794.0 wide and 597.0 deep overall.
         It keeps 3.0 clear of the walls, in place and on the way in.
+        Slide it in square to the front edge.
 
         """,
     }

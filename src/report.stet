@@ -1,6 +1,7 @@
 // Words the check table, and what came of it.
 import unicode
 import ./checks { Row }
+import ./clearance { Drift, metre }
 import ./counter { Counter }
 import ./geometry { Length, bounds_of, millimetres }
 import ./job { Job }
@@ -52,8 +53,19 @@ fn describe(counter: Counter) -> List<Text> {
   [
     "Counter: {millimetres(bounds.width())} wide and {millimetres(bounds.depth())} deep overall.",
     "It keeps {millimetres(counter.clearance)} clear of the walls, in place and on the way in.",
+    how_to_slide(counter.drift),
   ]
 }
+
+fn how_to_slide(drift: Drift) -> Text {
+  if drift == 0 { return "Slide it in square to the front edge." }
+  side = if drift > 0 { "right" } else { "left" }
+  degrees = (F64(drift.abs()) / F64(metre)).atan().to_degrees().to_fixed(1)
+  "Slide it in {degrees}° to the {side} of square, which is {drift.abs()} sideways in each 1000."
+}
+
+expect how_to_slide(-35)
+  == "Slide it in 2.0° to the left of square, which is 35 sideways in each 1000."
 
 fn check_table(rows: [Row], tolerance: Length) -> Text {
   heading: List<Text> = ["Point", "A", "B", "C", "x", "y", "Off by", "Verdict"]
