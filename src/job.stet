@@ -2,11 +2,12 @@
 import ./alcove { Post }
 import ./checks { Row }
 import ./counter { Counter }
+import ./gaps { Gap, find_gaps }
 import ./locate { Marks }
 import ./slide
 import ./survey { Clearance, Survey, has_unique_numbers }
 
-pub type Outcome = remeasure | no_alcove(alcove.Problem) | no_room | ready(Counter)
+pub type Outcome = remeasure | no_alcove(alcove.Problem) | no_room | ready(Counter, List<Gap>)
 
 pub type Job {
   pub readonly survey: Survey,
@@ -23,7 +24,7 @@ pub type Job {
   // There's nothing to cut from while a point is flagged.
   claim (@outcome is :remeasure) == @rows.any(row => row.is_flagged(@survey.settings.tolerance))
   // The counter was fitted to all the points, with at least the clearance that was asked for.
-  claim if @outcome is :ready(fitted) {
+  claim if @outcome is :ready(fitted, _) {
     fitted.alcove.posts.size == @rows.size and fitted.clearance >= @survey.settings.clearance
   }
 
@@ -39,7 +40,7 @@ pub fn work_out(survey: Survey) -> Job {
 
 fn fit_counter(survey: Survey, rows: [Row]) -> Outcome {
   claim result is not :remeasure
-  claim if result is :ready(fitted) {
+  claim if result is :ready(fitted, _) {
     fitted.alcove.posts.size == rows.size and fitted.clearance >= survey.settings.clearance
   }
 
@@ -55,11 +56,12 @@ fn fit_counter(survey: Survey, rows: [Row]) -> Outcome {
   // A point that passed can still be out by as much as its measurements disagree.
   clearance: Clearance = max(survey.settings.clearance, rows.map(row => row.off_by()).max() else 0)
   drift = if survey.settings.slides_square { 0 } else { slide.best_drift(walls, clearance) }
-  :ready(counter.fit(walls, drift, clearance) else return :no_room)
+  fitted = counter.fit(walls, drift, clearance) else return :no_room
+  :ready(fitted, find_gaps(fitted, survey.settings.filler))
 }
 
 pub fn Job.counter(self) -> read Counter? {
-  if @outcome is :ready(fitted) { fitted } else { none }
+  if @outcome is :ready(fitted, _) { fitted } else { none }
 }
 
 pub fn Job.flagged(self) -> List<Row> {

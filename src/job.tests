@@ -57,7 +57,7 @@ test "with readings to the nearest millimetre, the counter slides into the true 
     text.add("{i + 1} A={tape(a, at)} B={tape(b, at)} C={tape(c, at)}\n")
   }
 
-  :ready(fitted) = outcome_of(text) else panic("every reading is right")
+  :ready(fitted, _) = outcome_of(text) else panic("every reading is right")
   for edge in fitted.edges() {
     for wall in geometry.segments(truth) { expect clearance.is_clear(edge, wall, fitted.drift, 1) }
   }

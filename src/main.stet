@@ -28,7 +28,7 @@ fn run(options: Options) -> u8 {
     fail Failure { exit_code: 3, message: "the output is incomplete: {e}" }
   }
 
-  if done.outcome is :ready(_) { 0 } else { 1 }
+  if done.outcome is :ready(_, _) { 0 } else { 1 }
 }
 
 fn main() -> u8 {

@@ -88,6 +88,7 @@ test "a sound survey gives a counter" with scenarios {
         Counter: 794.0 wide and 597.0 deep overall.
         It keeps 3.0 clear of the walls, in place and on the way in.
         Slide it in square to the front edge.
+        No gap is over 6.0, so none needs filler.
 
         """,
     }
@@ -106,5 +107,16 @@ test "a survey that gives no counter says what to do, and exits with 1" with sce
     write_file("in", box + extra_lines)
     run = run_command("in")
     expect run.exit_code == 1 and run.stdout.contains(advice)
+  })
+}
+
+test "the report lists the gaps that need filler" with scenarios {
+  with_tool(() => {
+    write_file("in", box + "filler 2")
+    expect run_command("in").stdout.ends_with("""
+      Gaps over 2.0, which need filler:
+        F1, between points 1 and 4: up to 4.2 wide, along 2000.0 of wall
+
+      """)
   })
 }

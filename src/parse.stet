@@ -72,6 +72,7 @@ fn Header.read(edit self, words: [Str], points: [WallPoint]) {
     ["tolerance", length] => @settings.tolerance = read_length(length)
     ["clearance", length] => @settings.clearance =
       Clearance.of(read_length(length)) else fail invalid("a counter needs some clearance to slide")
+    ["filler", length] => @settings.filler = read_length(length)
     ["slide", "square"] => @settings.slides_square = true
     ["front", left, right] => @settings.front = read_front(left, right, points)
     ["setback", length] => @settings.setback = read_length(length)

@@ -3,6 +3,7 @@ import unicode
 import ./checks { Row }
 import ./clearance { Drift, metre }
 import ./counter { Counter }
+import ./gaps { Gap }
 import ./geometry { Length, bounds_of, millimetres }
 import ./job { Job }
 import ./locate { Doubt }
@@ -22,7 +23,7 @@ pub fn full_report(job: Job) -> Text {
 
 pub fn conclusion(job: Job) -> List<Text> {
   match job.outcome {
-    :ready(counter) => describe(counter)
+    :ready(counter, gaps) => describe(counter) + list_gaps(gaps, job.survey.settings.filler)
     :remeasure => ask_to_remeasure(job)
     :no_room => ["No counter: the clearance and the setback leave no room for one."]
     :no_alcove(:no_opening) => ["No counter: the two front points are in the same place."]
@@ -55,6 +56,20 @@ fn describe(counter: Counter) -> List<Text> {
     "It keeps {millimetres(counter.clearance)} clear of the walls, in place and on the way in.",
     how_to_slide(counter.drift),
   ]
+}
+
+fn list_gaps(gaps: [Gap], filler: Length) -> List<Text> {
+  if gaps.is_empty() {
+    return ["No gap is over {millimetres(filler)}, so none needs filler."]
+  }
+
+  var lines: List<Text> = ["Gaps over {millimetres(filler)}, which need filler:"]
+  for i, gap in gaps {
+    size = "up to {millimetres(gap.widest)} wide, along {millimetres(gap.length)} of wall"
+    lines.push("  F{i + 1}, between points {gap.first} and {gap.last}: {size}")
+  }
+
+  lines
 }
 
 fn how_to_slide(drift: Drift) -> Text {

@@ -30,6 +30,7 @@ pub data Settings {
   job: Text = "Countertop",
   tolerance: Length = 30,  // how far a point's readings may disagree
   clearance: Clearance = 30,
+  filler: Length = 60,          // a wider gap than this needs filler
   slides_square: Bool = false,  // whether a slanted slide is ruled out
   front: Front? = none,
   setback: Length = 0,  // how far the front edge is behind the front points
