@@ -1,14 +1,18 @@
 import cli
 import io
 import system
+import ./folder
 import ./job
 import ./parse
 import ./report
 
 // Rebuilds an alcove from tape measurements, and draws a countertop that slides into it.
-data Options { survey: cli.File }
+data Options {
+  survey: cli.File,
+  out: cli.File?,  // save the check table and the drawings in this folder
+}
 
-Options is cli.Cli { survey as "SURVEY" }
+Options is cli.Cli { survey as "SURVEY", out as "-o --out FOLDER" }
 
 // Why a run stopped early.
 type Failure { exit_code: u8, message: Text }
@@ -22,6 +26,18 @@ fn run(options: Options) -> u8 {
   done = job.work_out(survey) catch _ {
     message = "mark C has to make a clear triangle with A and B: check its distances, or move it"
     fail Failure { exit_code: 2, message }
+  }
+
+  if options.out is some(out) {
+    folder.save(done, out.path(), options.survey.path()) catch e {
+      fail match e {
+        folder.SurveyInTheWay(clash) => Failure {
+          exit_code: 2,
+          message: "{clash.name} would replace the survey",
+        }
+        io.Error(reason) => Failure { exit_code: 3, message: "the output is incomplete: {reason}" }
+      }
+    }
   }
 
   io.write_stdout(report.full_report(done)) catch e {

@@ -1,5 +1,5 @@
 // These tests run the real main on a simulated machine.
-import server/scenarios { CommandResult, run_command, write_file }
+import server/scenarios { CommandResult, read_file, run_command, write_file }
 
 fn with_tool(scene: fn()) { scenarios.run(main, autostart: false, scene) }
 
@@ -118,5 +118,33 @@ test "the report lists the gaps that need filler" with scenarios {
         F1, between points 1 and 4: up to 4.2 wide, along 2000.0 of wall
 
       """)
+  })
+}
+
+test "the folder gets the report, and a map that marks the flagged points" with scenarios {
+  with_tool(() => {
+    write_file("in", box.replace("Till", "Fish & <chips>") + "tie 2 3 820\n9 A=500")
+    expect run_command("in --out o").stdout == read_file("o/check.txt")
+    map = read_file("o/survey.svg") else panic("there's always a map")
+    expect map.contains("<title>Fish &amp; &lt;chips&gt;: survey</title>")
+    expect map.count("<circle class='red'") == 2 and map.count("<circle class='post'") == 2
+    expect map.contains("Remeasure point 9: it needs readings from two marks.")
+  })
+}
+
+test "the survey is never overwritten" with scenarios {
+  with_tool(() => {
+    write_file("check.txt", box)
+    expect run_command("check.txt --out .")
+      == CommandResult { exit_code: 2, stderr: "countertop: check.txt would replace the survey\n" }
+    expect read_file("check.txt") == box
+  })
+}
+
+test "a folder that can't be written exits with 3" with scenarios {
+  with_tool(() => {
+    write_file("in", box)
+    write_file("o", "a file")
+    expect run_command("in --out o").exit_code == 3
   })
 }

@@ -21,6 +21,18 @@ pub fn full_report(job: Job) -> Text {
   lines.join("\n") + "\n"
 }
 
+// What stands in the way of a counter, with a line for each flagged point.
+pub fn problems(job: Job) -> List<Text> {
+  if job.outcome is :remeasure {
+    job.flagged()
+      .map(row => "Remeasure point {row.number}: {reason(row, job.survey.settings.tolerance)}.")
+  } else if job.outcome is :ready(_, _) {
+    []
+  } else {
+    conclusion(job)
+  }
+}
+
 pub fn conclusion(job: Job) -> List<Text> {
   match job.outcome {
     :ready(counter, gaps) => describe(counter) + list_gaps(gaps, job.survey.settings.filler)

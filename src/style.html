@@ -1,0 +1,16 @@
+<style>
+@page { margin: 0 }
+text { font: 3.4px sans-serif; fill: #222; white-space: pre }
+polyline, .baseline { fill: none }
+polyline, polygon { stroke-linejoin: round }
+.title { font-size: 6px; font-weight: bold }
+.label { text-anchor: middle; dominant-baseline: central }
+.leader { stroke: #777; stroke-width: 0.15 }
+.wall { stroke: #444; stroke-width: 0.3 }
+.post { fill: #222 }
+.mark { stroke: #1760a5; stroke-width: 0.5 }
+.blue { fill: #1760a5; font-weight: bold }
+.baseline { stroke: #1760a5; stroke-width: 0.2; stroke-dasharray: 3 1.5 }
+.tape { stroke: #c62828; stroke-width: 0.2 }
+.red { fill: #c62828; font-weight: bold }
+</style>
