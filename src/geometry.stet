@@ -100,6 +100,22 @@ pub fn bounds_of(points: [Point]) -> Bounds {
 pub fn Bounds.width(self) -> Int { @right - @left }
 pub fn Bounds.depth(self) -> Int { @back - @front }
 
+pub fn Bounds.middle(self) -> Point { Point { x: (@left + @right) / 2, y: (@front + @back) / 2 } }
+
+pub fn Bounds.grown(self, by: Int) -> Bounds {
+  Bounds { left: @left - by, right: @right + by, front: @front - by, back: @back + by }
+}
+
+// Clockwise from the front left.
+pub fn Bounds.corners(self) -> List<Point> {
+  [
+    Point { x: @left, y: @front },
+    Point { x: @left, y: @back },
+    Point { x: @right, y: @back },
+    Point { x: @right, y: @front },
+  ]
+}
+
 // Writes tenths as millimetres, such as 1794.5 or 600.0.
 pub fn millimetres(tenths: Int) -> Text {
   sign = if tenths < 0 { "-" } else { "" }

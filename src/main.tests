@@ -148,3 +148,14 @@ test "a folder that can't be written exits with 3" with scenarios {
     expect run_command("in --out o").exit_code == 3
   })
 }
+
+test "a flagged point takes away the plan that an earlier run drew" with scenarios {
+  with_tool(() => {
+    write_file("in", box)
+    expect run_command("in --out o").exit_code == 0 and read_file("o/plan.svg") is not none
+    write_file("o/notes.txt", "mine")
+    write_file("in", box + "tie 2 3 820")
+    expect run_command("in --out o").exit_code == 1 and read_file("o/plan.svg") is none
+    expect read_file("o/notes.txt") == "mine"
+  })
+}

@@ -13,4 +13,13 @@ polyline, polygon { stroke-linejoin: round }
 .baseline { stroke: #1760a5; stroke-width: 0.2; stroke-dasharray: 3 1.5 }
 .tape { stroke: #c62828; stroke-width: 0.2 }
 .red { fill: #c62828; font-weight: bold }
+.masonry { stroke: #d5d5d5; stroke-width: 8 }
+.floor { fill: white }
+.filler { fill: #ff9838 }
+.counter { fill: #f8efdc; stroke: black; stroke-width: 0.25 }
+.dimension { stroke: #1760a5; stroke-width: 0.25 }
+.orange { fill: #c65a00; font-weight: bold }
+.brown { fill: #6b4a1b; font-style: italic }
+.cell, .heading { text-anchor: end }
+.heading { font-weight: bold }
 </style>

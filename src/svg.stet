@@ -59,6 +59,13 @@ pub fn text(class: Str, at: Vector, words: Str) -> Html {
   "<text class='{class}' x='{number(at.x)}' y='{number(at.y)}'>{words}</text>\n"
 }
 
+// Turns the words to run along `way`, but never upside down.
+pub fn text_along(class: Str, at: Vector, way: Vector, words: Str) -> Html {
+  degrees = (way.y.atan2(way.x).to_degrees() + 110.0).floor_mod(180.0) - 110.0
+  turn = "translate({number(at.x)} {number(at.y)}) rotate({number(degrees)})"
+  "<text class='{class}' transform='{turn}'>{words}</text>\n"
+}
+
 pub const line_height = 5.0
 
 pub fn paragraph(class: Str, at: Vector, lines: [Text]) -> Html {
@@ -74,7 +81,7 @@ data Box { middle: Vector, size: Vector }
 
 pub fn Labels.new() -> Labels { Labels {} }
 
-// Takes the room for these words, if it's free.
+// Takes this room on the page, if it's free.
 pub fn Labels.reserve(edit self, middle: Vector, size: Vector) -> Bool {
   is_free = @taken.all(other => {
     apart = (other.middle - middle).abs().scale(2.0)
@@ -90,12 +97,13 @@ pub fn size_of(words: Str) -> Vector { vec2(2.1 * F64(words.size) + 1.0, 4.4) }
 // Puts a label some way from `anchor` toward `heading`, with a line between them. Where points are
 // too crowded for it, it's left out.
 pub fn Labels.add(edit self, class: Str, anchor: Vector, heading: Vector, words: Str) -> Html {
-  for reach in [7.0, 11.0, 15.0] {
+  for reach in [5.0, 9.0, 13.0] {
     for turn in [0.0, 0.6, -0.6] {
       way = heading.rotate(vec2(F64.cos(turn), F64.sin(turn)))
-      middle = anchor + way.scale(reach)
+      end = anchor + way.scale(reach)
+      middle = end + way.times(size_of(words)).scale(0.5)
       if @reserve(middle, size_of(words)) {
-        leader = line("leader", [anchor, middle - way.scale(2.6)])
+        leader = line("leader", [anchor, end])
         return Html.join([leader, text("label {class}", middle, words)])
       }
     }

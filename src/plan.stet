@@ -1,0 +1,171 @@
+// The dimensioned plan, on an A3 page that grows downward if its tables are long.
+import markup
+import vectors { vec2 }
+import ./clearance { metre }
+import ./counter { Counter }
+import ./gaps { Gap }
+import ./geometry { Point, Vector, bounds_of, distance, millimetres }
+import ./scene
+import ./svg { Labels, View }
+
+const page_width = 420.0
+const tables_top = 222.0
+
+pub fn draw(job_name: Str, counter: Counter, gaps: [Gap], notes: [Text]) -> Text {
+  bounds = bounds_of(counter.alcove.corners() + counter.outline)
+  view = View.fitting(bounds, vec2(32.0, 46.0), vec2(344.0, 132.0))
+  title = "{job_name}: plan"
+  var labels = Labels.new()
+  body = [
+    svg.text("title", vec2(15.0, 17.0), title),
+    svg.text("note", vec2(15.0, 24.0), "Seen from above. Lengths are in mm. Not full size."),
+    scene.draw(counter, gaps, view, bounds.grown((6.0 / view.scale).to_int_clamped())),
+    overall_dimensions(counter, view, view.at(bounds.corners()[3])),
+    slide_arrow(counter, view, edit labels),
+    edge_lengths(counter.outline, view, edit labels),
+    names(counter, gaps, view, edit labels),
+    svg.paragraph("note", vec2(15.0, tables_top), notes),
+    corner_table(counter.outline),
+  ]
+
+  lines = max(notes.size, table_rows(counter.outline) + 2)
+  height = max(297.0, tables_top + svg.line_height * F64(lines) + 10.0)
+  svg.page(vec2(page_width, height), title, body)
+}
+
+// These go outside the walls, whose front right limit is `clear_of`.
+fn overall_dimensions(counter: Counter, view: View, clear_of: Vector) -> Html {
+  outline = counter.outline
+  (left, right) = (outline[0], outline[outline.size - 1])
+  bounds = bounds_of(outline)
+  leftmost = outline.first_where(corner => corner.x == bounds.left) else panic("it's a bound")
+  rightmost = outline.last_where(corner => corner.x == bounds.right) else panic("it's a bound")
+  deepest = outline.last_where(corner => corner.y == bounds.back) else panic("it's a bound")
+
+  var parts: List<Html> = [across(left, right, clear_of.y + 15.0, "along the front", view)]
+  if bounds.width() != right.x - left.x {
+    parts.push(across(leftmost, rightmost, clear_of.y + 25.0, "overall", view))
+  }
+
+  (low, high) = (view.at(right), view.at(deepest))
+  x = clear_of.x + 24.0
+  parts.push(
+    dimension(low, high, vec2(x, low.y), vec2(x, high.y), "{millimetres(bounds.depth())} overall")
+  )
+  Html.join(parts)
+}
+
+fn across(left: Point, right: Point, y: F64, name: Str, view: View) -> Html {
+  (from, to) = (view.at(left), view.at(right))
+  dimension(from, to, vec2(from.x, y), vec2(to.x, y), "{millimetres(right.x - left.x)} {name}")
+}
+
+// A dimension line from `start` to `end`, for the distance between `from` and `to`.
+fn dimension(from: Vector, to: Vector, start: Vector, end: Vector, words: Str) -> Html {
+  tick = vec2(1.2, -1.2)
+  above = (start - end).perpendicular().normalize_or_zero().scale(2.6)
+  Html.join([
+    svg.line("leader", [from, start]),
+    svg.line("leader", [to, end]),
+    svg.line("dimension", [start, end]),
+    svg.line("dimension", [start - tick, start + tick]),
+    svg.line("dimension", [end - tick, end + tick]),
+    svg.text_along("label blue", start.mix(end, 0.5) + above, end - start, words),
+  ])
+}
+
+fn slide_arrow(counter: Counter, view: View, edit labels: Labels) -> Html {
+  outline = view.all(counter.outline)
+  middle = outline[0].mix(outline[outline.size - 1], 0.5)
+  way = vec2(F64(counter.drift), -F64(metre)).normalize_or_zero()
+  (tail, tip) = (middle + way.scale(-7.0), middle + way.scale(22.0))
+  barb = way.perpendicular().scale(1.8)
+  words = "slides in"
+  at = middle.mix(tip, 0.5) + vec2(14.0, 0.0)
+  _ = labels.reserve(at, svg.size_of(words))
+  Html.join([
+    svg.line("mark", [tail, tip]),
+    svg.shape("blue", [tip + way, tip - way.scale(4.0) + barb, tip - way.scale(4.0) - barb]),
+    svg.text("label blue", at, words),
+  ])
+}
+
+// Writes each edge's length beside it, where there's room. The corner table has them all.
+fn edge_lengths(outline: [Point], view: View, edit labels: Labels) -> Html {
+  var parts = List<Html>()
+  for edge in geometry.segments(outline) {
+    (from, to) = (view.at(edge.from), view.at(edge.to))
+    words = millimetres(distance(edge.from, edge.to))
+    size = svg.size_of(words)
+    way = (to - from).normalize_or_zero()
+    at = from.mix(to, 0.5) + way.perpendicular().scale(3.2)
+    room = way.abs().scale(size.x) + way.perpendicular().abs().scale(size.y)
+    if (to - from).length() > size.x + 2.0 and labels.reserve(at, room) {
+      parts.push(svg.text_along("label blue", at, way, words))
+    }
+  }
+
+  Html.join(parts)
+}
+
+// Names the gaps and the points outside the walls, and the counter's corners inside them.
+fn names(counter: Counter, gaps: [Gap], view: View, edit labels: Labels) -> Html {
+  var parts = List<Html>()
+  posts = view.all(counter.alcove.corners())
+  corners = view.all(counter.outline)
+  middle = view.at(bounds_of(counter.outline).middle())
+  for i, gap in gaps {
+    spot = view.at(gap.widest_at)
+    words = "F{i + 1}: {millimetres(gap.widest)}"
+    parts.push(labels.add("orange", spot, (spot - middle).normalize() else vec2(0.0, -1.0), words))
+  }
+
+  for i, post in counter.alcove.posts {
+    parts.push(svg.circle("post", posts[i], 0.5))
+    parts.push(labels.add("post", posts[i], svg.outward(posts, i), "{post.number}"))
+  }
+
+  ring = corners.last_items(1) + corners + corners.first_items(1)
+  for i, corner in corners {
+    inward = svg.outward(ring, i + 1).scale(-1.0)
+    parts.push(labels.add("brown", corner, inward, scene.corner_name(i)))
+  }
+
+  Html.join(parts)
+}
+
+// The corner table is split into this many side by side.
+const table_count = 3
+
+fn table_rows(outline: [Point]) -> Int { max(outline.size.ceil_div(table_count), 10) }
+
+fn corner_table(outline: [Point]) -> Html {
+  left = 190.0
+  intro = "Corners of the counter: x runs along the front edge from c1, and y is square to it."
+  var parts: List<Html> = [svg.text("note", vec2(left, tables_top), intro)]
+  rows = table_rows(outline)
+  for i, corner in outline {
+    at = vec2(left + 74.0 * F64(i / rows), tables_top + svg.line_height * F64(2 + i % rows))
+    if i % rows == 0 {
+      parts.push(table_line("heading", at - vec2(0.0, svg.line_height), [
+        "corner", "x", "y", "to next",
+      ]))
+    }
+
+    cells = [
+      scene.corner_name(i),
+      millimetres(corner.x - outline[0].x),
+      millimetres(corner.y),
+      millimetres(distance(corner, outline[(i + 1) % outline.size])),
+    ]
+    parts.push(table_line("cell", at, cells))
+  }
+
+  Html.join(parts)
+}
+
+fn table_line(class: Str, at: Vector, cells: [Text]) -> Html {
+  Html.join(
+    List.filled_by(cells.size, i => svg.text(class, at + vec2(11.0 + 17.0 * F64(i), 0.0), cells[i]))
+  )
+}
