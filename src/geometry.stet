@@ -102,6 +102,10 @@ pub fn Bounds.depth(self) -> Int { @back - @front }
 
 pub fn Bounds.middle(self) -> Point { Point { x: (@left + @right) / 2, y: (@front + @back) / 2 } }
 
+pub fn Bounds.has(self, point: Point) -> Bool {
+  @left <= point.x <= @right and @front <= point.y <= @back
+}
+
 pub fn Bounds.grown(self, by: Int) -> Bounds {
   Bounds { left: @left - by, right: @right + by, front: @front - by, back: @back + by }
 }

@@ -5,14 +5,18 @@ import ./folder
 import ./job
 import ./parse
 import ./report
+import ./sheets { Paper }
 
 // Rebuilds an alcove from tape measurements, and draws a countertop that slides into it.
 data Options {
   survey: cli.File,
-  out: cli.File?,  // save the check table and the drawings in this folder
+  out: cli.File?,      // save the check table and the drawings in this folder
+  paper: Paper = :a4,  // the size of the template sheets
 }
 
-Options is cli.Cli { survey as "SURVEY", out as "-o --out FOLDER" }
+Options is cli.Cli {
+  survey as "SURVEY", out as "-o --out FOLDER", paper as "--paper"
+}
 
 // Why a run stopped early.
 type Failure { exit_code: u8, message: Text }
@@ -29,7 +33,7 @@ fn run(options: Options) -> u8 {
   }
 
   if options.out is some(out) {
-    folder.save(done, out.path(), options.survey.path()) catch e {
+    folder.save(done, options.paper, out.path(), options.survey.path()) catch e {
       fail match e {
         folder.SurveyInTheWay(clash) => Failure {
           exit_code: 2,

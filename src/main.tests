@@ -1,5 +1,5 @@
 // These tests run the real main on a simulated machine.
-import server/scenarios { CommandResult, read_file, run_command, write_file }
+import server/scenarios { CommandResult, check_concurrent, read_file, run_command, write_file }
 
 fn with_tool(scene: fn()) { scenarios.run(main, autostart: false, scene) }
 
@@ -149,13 +149,41 @@ test "a folder that can't be written exits with 3" with scenarios {
   })
 }
 
-test "a flagged point takes away the plan that an earlier run drew" with scenarios {
+test "a flagged point takes away the plan and the templates that an earlier run drew"
+    with scenarios {
   with_tool(() => {
     write_file("in", box)
     expect run_command("in --out o").exit_code == 0 and read_file("o/plan.svg") is not none
     write_file("o/notes.txt", "mine")
     write_file("in", box + "tie 2 3 820")
     expect run_command("in --out o").exit_code == 1 and read_file("o/plan.svg") is none
+    expect template_count("o") == 0
     expect read_file("o/notes.txt") == "mine"
+  })
+}
+
+fn template_count(folder: Str) -> Int {
+  var count = 0
+  for number in 1..100 {
+    if read_file("{folder}/template-{number.zero_pad(2)}.svg") is not none { count += 1 }
+  }
+
+  count
+}
+
+test "a run with fewer sheets leaves none of the old ones" with scenarios {
+  with_tool(() => {
+    write_file("in", box)
+    expect run_command("in --out o").exit_code == 0 and template_count("o") == 9
+    expect run_command("in --out o --paper a1").exit_code == 0 and template_count("o") == 2
+  })
+}
+
+test "two runs at once never mix their sheets" with scenarios {
+  (first, second) = each(("in", "flagged"), ("flagged", "in"))
+  with_tool(() => {
+    write_file("in", box)
+    write_file("flagged", box + "tie 2 3 820")
+    check_concurrent("{first} --out o --paper a1", "{second} --out o --paper a1")
   })
 }

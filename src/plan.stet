@@ -4,7 +4,7 @@ import vectors { vec2 }
 import ./clearance { metre }
 import ./counter { Counter }
 import ./gaps { Gap }
-import ./geometry { Point, Vector, bounds_of, distance, millimetres }
+import ./geometry { Bounds, Point, Vector, bounds_of, distance, millimetres }
 import ./scene
 import ./svg { Labels, View }
 
@@ -23,7 +23,7 @@ pub fn draw(job_name: Str, counter: Counter, gaps: [Gap], notes: [Text]) -> Text
     overall_dimensions(counter, view, view.at(bounds.corners()[3])),
     slide_arrow(counter, view, edit labels),
     edge_lengths(counter.outline, view, edit labels),
-    names(counter, gaps, view, edit labels),
+    names(counter, gaps, bounds, view, edit labels),
     svg.paragraph("note", vec2(15.0, tables_top), notes),
     corner_table(counter.outline),
   ]
@@ -108,11 +108,8 @@ fn edge_lengths(outline: [Point], view: View, edit labels: Labels) -> Html {
   Html.join(parts)
 }
 
-// Names the gaps and the points outside the walls, and the counter's corners inside them.
-fn names(counter: Counter, gaps: [Gap], view: View, edit labels: Labels) -> Html {
+fn names(counter: Counter, gaps: [Gap], shown: Bounds, view: View, edit labels: Labels) -> Html {
   var parts = List<Html>()
-  posts = view.all(counter.alcove.corners())
-  corners = view.all(counter.outline)
   middle = view.at(bounds_of(counter.outline).middle())
   for i, gap in gaps {
     spot = view.at(gap.widest_at)
@@ -120,17 +117,7 @@ fn names(counter: Counter, gaps: [Gap], view: View, edit labels: Labels) -> Html
     parts.push(labels.add("orange", spot, (spot - middle).normalize() else vec2(0.0, -1.0), words))
   }
 
-  for i, post in counter.alcove.posts {
-    parts.push(svg.circle("post", posts[i], 0.5))
-    parts.push(labels.add("post", posts[i], svg.outward(posts, i), "{post.number}"))
-  }
-
-  ring = corners.last_items(1) + corners + corners.first_items(1)
-  for i, corner in corners {
-    inward = svg.outward(ring, i + 1).scale(-1.0)
-    parts.push(labels.add("brown", corner, inward, scene.corner_name(i)))
-  }
-
+  parts.push(scene.name_points(counter, shown, view, edit labels))
   Html.join(parts)
 }
 

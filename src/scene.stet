@@ -3,7 +3,7 @@ import markup
 import ./counter { Counter }
 import ./gaps { Gap }
 import ./geometry { Bounds, Point }
-import ./svg { View }
+import ./svg { Labels, View }
 
 // Whatever lies outside `window` is cut off.
 pub fn draw(counter: Counter, gaps: [Gap], view: View, window: Bounds) -> Html {
@@ -12,9 +12,13 @@ pub fn draw(counter: Counter, gaps: [Gap], view: View, window: Bounds) -> Html {
 
   // The room reaches from the ends of the walls to the front of the window.
   open_floor = [last, first].map(end => Point { x: end.x, y: min(end.y, window.front) })
-  floor = view.all(walls + open_floor)
-  wall_line = view.all(walls)
-  fillers = gaps.map(gap => svg.shape("filler", view.all(gap.shape)))
+  reach = window.grown((10.0 / view.scale).to_int_clamped())  // Thick lines can spill over.
+  floor = view.all(thinned(walls + open_floor, reach))
+  wall_line = view.all(thinned(walls, reach))
+  outline = view.all(thinned(counter.outline, reach))
+  fillers = gaps
+    .filter(gap => not is_to_one_side(gap.shape, reach))
+    .map(gap => svg.shape("filler", view.all(thinned(gap.shape, reach))))
 
   // The masonry is a thick line along the walls, with the floor drawn over its inner half.
   """
@@ -23,9 +27,56 @@ pub fn draw(counter: Counter, gaps: [Gap], view: View, window: Bounds) -> Html {
     <g clip-path="url(#window)">
     {svg.line("masonry", wall_line)}{svg.shape("floor", floor)}<g clip-path="url(#floor)">
     {fillers}</g>
-    {svg.line("wall", wall_line)}{svg.shape("counter", view.all(counter.outline))}</g>
+    {svg.line("wall", wall_line)}{svg.shape("counter", outline)}</g>
 
     """
+}
+
+// Drops the corners that make no difference inside the window, so that each sheet of a long
+// template doesn't hold all of it.
+fn thinned(corners: [Point], window: Bounds) -> List<Point> {
+  var kept = List<Point>()
+  for i, corner in corners {
+    if kept.last() is some(before)
+        and corners.get(i + 1) is some(after)
+        and is_to_one_side([before, corner, after], window) {
+      continue
+    }
+
+    kept.push(corner)
+  }
+
+  kept
+}
+
+fn is_to_one_side(points: [Point], window: Bounds) -> Bool {
+  bounds = geometry.bounds_of(points)
+  bounds.right < window.left
+    or bounds.left > window.right
+    or bounds.back < window.front
+    or bounds.front > window.back
+}
+
+// Numbers the measured points outside the walls, and names the counter's corners inside them.
+pub fn name_points(counter: Counter, shown: Bounds, view: View, edit labels: Labels) -> Html {
+  var parts = List<Html>()
+  posts = view.all(counter.alcove.corners())
+  for i, post in counter.alcove.posts {
+    if not shown.has(post.place) { continue }
+    parts.push(svg.circle("post", posts[i], 0.5))
+    parts.push(labels.add("post", posts[i], svg.outward(posts, i), "{post.number}"))
+  }
+
+  outline = counter.outline
+  ring = view.all(outline.last_items(1) + outline + outline.first_items(1))
+  for i, corner in outline {
+    if not shown.has(corner) { continue }
+    parts.push(
+      labels.add("brown", ring[i + 1], svg.outward(ring, i + 1).scale(-1.0), corner_name(i))
+    )
+  }
+
+  Html.join(parts)
 }
 
 pub fn corner_name(index: Size) -> Text { "c{index + 1}" }

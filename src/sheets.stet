@@ -18,6 +18,7 @@ const footer = 120
 pub const overlap = 200
 
 pub data Sheet {
+  paper: Paper,
   width: Int,
   height: Int,
   window: Bounds,  // the part of the plan that it shows
@@ -34,8 +35,8 @@ Progress is Ordered
 pub fn lay_out(edges: [Segment], paper: Paper) -> List<Sheet> {
   var sheets = List<Sheet>(), done = Progress { edge: 0, share: 0.0 }
   while done.edge < edges.size {
-    upright = fill_sheet(edges, done, paper.short, paper.long)
-    sideways = fill_sheet(edges, done, paper.long, paper.short)
+    upright = fill_sheet(edges, done, paper, is_upright: true)
+    sideways = fill_sheet(edges, done, paper, is_upright: false)
     (sheet, reached) = if upright.1 > sideways.1 { upright } else { sideways }
     sheets.push(sheet)
     done = reached
@@ -45,7 +46,13 @@ pub fn lay_out(edges: [Segment], paper: Paper) -> List<Sheet> {
 }
 
 // Follows the edges from `start` for as far as they fit on one sheet.
-fn fill_sheet(edges: [Segment], start: Progress, width: Int, height: Int) -> (Sheet, Progress) {
+fn fill_sheet(
+  edges: [Segment],
+  start: Progress,
+  paper: Paper,
+  is_upright: Bool,
+) -> (Sheet, Progress) {
+  (width, height) = if is_upright { (paper.short, paper.long) } else { (paper.long, paper.short) }
   (across, up) = (width - 2 * border, height - 2 * border - header - footer)
   var stretch: List<Point> = [place(edges, start)]
   var reached = Progress { edge: edges.size, share: 0.0 }
@@ -65,7 +72,10 @@ fn fill_sheet(edges: [Segment], start: Progress, width: Int, height: Int) -> (Sh
   middle = bounds_of(stretch).middle()
   (left, front) = (middle.x - across / 2, middle.y - up / 2)
   window = Bounds { left, right: left + across, front, back: front + up }
-  (Sheet { width, height, window, start: stretch[0], end: stretch[stretch.size - 1] }, reached)
+  (
+    Sheet { paper, width, height, window, start: stretch[0], end: stretch[stretch.size - 1] },
+    reached,
+  )
 }
 
 // How much of the way from `from` to `to` can join the range `low` to `high`, and leave it no

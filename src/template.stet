@@ -1,0 +1,124 @@
+// Draws one full-size sheet of the edge template.
+import markup
+import vectors { vec2 }
+import ./counter { Counter }
+import ./gaps { Gap }
+import ./geometry { Bounds, Point, Vector, millimetres }
+import ./scene
+import ./sheets { Sheet, border, header }
+import ./svg { Labels, View }
+
+// A page is in millimetres, and a plan in tenths of one.
+const full_size = 0.1
+const grid_step = 500
+
+// Nothing is named so near the sheet's side that its label would be cut off.
+const label_margin = 150
+
+pub fn draw(job_name: Str, counter: Counter, gaps: [Gap], sheets: [Sheet], index: Size) -> Text {
+  sheet = sheets[index]
+  size = vec2(F64(sheet.width), F64(sheet.height)).scale(full_size)
+  (left, top) = (border - sheet.window.left, border + header + sheet.window.back)
+  view = View { origin: vec2(F64(left), F64(top)).scale(full_size), scale: full_size }
+  title = "{job_name}: sheet {index + 1} of {sheets.size}"
+  key = "Cut on the black line. Grey is wall, and orange is filler. Overlap the joins and the grid."
+  var labels = Labels.new()
+  body = [
+    page_setup(sheet),
+    svg.text("name", vec2(10.0, 14.0), title),
+    svg.text("note", vec2(10.0, 19.5), key),
+    scene.draw(counter, gaps, view, sheet.window),
+    grid(sheet.window, counter.outline[0], view),
+    joins(sheets, index, counter, view, edit labels),
+    names(counter, gaps, sheet.window.grown(-label_margin), view, edit labels),
+    ruler(vec2(10.0, size.y - 12.0)),
+  ]
+
+  svg.page(size, title, body)
+}
+
+// Without this, a browser prints on its default paper and shrinks the sheet to fit.
+fn page_setup(sheet: Sheet) -> Html {
+  match (sheet.paper, sheet.width > sheet.height) {
+    (:a4, false) => "<style>@page \{ size: 210mm 297mm }</style>"
+    (:a4, true) => "<style>@page \{ size: 297mm 210mm }</style>"
+    (:a3, false) => "<style>@page \{ size: 297mm 420mm }</style>"
+    (:a3, true) => "<style>@page \{ size: 420mm 297mm }</style>"
+    (:a1, false) => "<style>@page \{ size: 594mm 841mm }</style>"
+    (:a1, true) => "<style>@page \{ size: 841mm 594mm }</style>"
+    (:letter, false) => "<style>@page \{ size: 215.9mm 279.4mm }</style>"
+    (:letter, true) => "<style>@page \{ size: 279.4mm 215.9mm }</style>"
+  }
+}
+
+// The grid is measured from the counter's front left corner, as the plan's corners are. So a sheet
+// can be set out on the slab by itself, and small errors in joining sheets don't add up.
+fn grid(window: Bounds, origin: Point, view: View) -> Html {
+  var parts: List<Html> = [svg.shape("grid", view.all(window.corners()))]
+  for x in grid_lines(window.left - origin.x, window.right - origin.x) {
+    ends = view.all([window.front, window.back].map(y => Point { x: origin.x + x, y }))
+    parts.push(svg.line("grid", ends))
+    parts.push(svg.text("label small", ends[0] + vec2(0.0, 2.2), "x {x / 10}"))
+  }
+
+  for y in grid_lines(window.front, window.back) {
+    ends = view.all([window.left, window.right].map(x => Point { x, y }))
+    parts.push(svg.line("grid", ends))
+    parts.push(svg.text("small", ends[0] + vec2(0.8, -0.8), "y {y / 10}"))
+  }
+
+  Html.join(parts)
+}
+
+fn grid_lines(low: Int, high: Int) -> List<Int> {
+  first = low.ceil_div(grid_step)
+  List.filled_by(high.floor_div(grid_step) - first + 1, i => (first + i) * grid_step)
+}
+
+fn joins(sheets: [Sheet], index: Size, counter: Counter, view: View, edit labels: Labels) -> Html {
+  var ends = List<(Point, Int)>(), parts = List<Html>()
+  if index > 0 { ends.push((sheets[index].start, index)) }
+  if index + 1 < sheets.size { ends.push((sheets[index].end, index + 2)) }
+  for (point, neighbour) in ends {
+    at = view.at(point)
+    parts.push(svg.circle("join", at, 2.5))
+    parts.push(svg.cross("join", at, 4.0))
+    parts.push(labels.add("blue", at, inward(point, counter), "join to {neighbour}"))
+  }
+
+  Html.join(parts)
+}
+
+// On a page, the direction into the counter across its nearest edge.
+fn inward(point: Point, counter: Counter) -> Vector {
+  edge = counter.edges().min_by(edge => edge.distance_to(point.vector()))
+    else panic("a counter has edges")
+  along = (edge.to.vector() - edge.from.vector()).normalize_or_zero()
+  vec2(along.y, along.x)
+}
+
+fn names(counter: Counter, gaps: [Gap], shown: Bounds, view: View, edit labels: Labels) -> Html {
+  var parts = List<Html>()
+  for i, gap in gaps {
+    if not shown.has(gap.widest_at) { continue }
+    at = view.at(gap.widest_at)
+    words = "F{i + 1}: {millimetres(gap.widest)}"
+    parts.push(labels.add("orange", at, inward(gap.widest_at, counter).scale(-1.0), words))
+  }
+
+  parts.push(scene.name_points(counter, shown, view, edit labels))
+  Html.join(parts)
+}
+
+fn ruler(start: Vector) -> Html {
+  var parts: List<Html> = [svg.line("ruler", [start, start + vec2(100.0, 0.0)])]
+  for tick in 0..=10 {
+    foot = start + vec2(10.0 * F64(tick), 0.0)
+    parts.push(svg.line("tick", [foot, foot - vec2(0.0, if tick % 5 == 0 { 3.0 } else { 1.5 })]))
+  }
+
+  parts.push(
+    svg.text("note", start + vec2(103.0, 0.0), "Print at 100%. This is 100 mm, and a square is 50.")
+  )
+  Html.join(parts)
+}

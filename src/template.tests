@@ -1,0 +1,26 @@
+import ./helpers { alcove_of, points }
+
+test "a sheet is full size, and shows the cut, the gap beside it and its joins" {
+  walls = points([(0, 0), (-20, 600), (1000, 600), (1000, 0)])
+  fitted = counter.fit(alcove_of(walls), 0, 30) else panic("it fits")
+  pages = sheets.lay_out(fitted.edges(), :a4)
+  drawing = draw("Till", fitted, gaps.find_gaps(fitted, 60), pages, 1)
+  expect drawing.contains(`width="210mm" height="297mm" viewBox="0 0 210 297"`)
+
+  // The left edge is 597 long, and runs up the middle of the page.
+  expect drawing.contains("<polygon class='counter' points='105,468 105,-129 1099,-129 1099,468'/>")
+  expect drawing.contains("<polygon class='filler'")
+  for words in ["Till: sheet 2 of 9", "join to 1", "join to 3", "x 0", "y 300"] {
+    expect drawing.contains(">{words}</text>")
+  }
+}
+
+test "every sheet asks the printer for its own size of paper" {
+  fitted = counter.fit(alcove_of(points([(0, 0), (0, 900), (2000, 900), (2000, 0)])), 0, 30)
+    else panic("it fits")
+  pages = sheets.lay_out(fitted.edges(), each(sheets.Paper.all))
+  for i, page in pages {
+    size = [page.width, page.height].map(side => "{svg.number(F64(side) / 10.0)}mm").join(" ")
+    expect draw("Till", fitted, [], pages, i).contains("size: {size}")
+  }
+}
