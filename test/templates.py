@@ -1,0 +1,113 @@
+#!/usr/bin/env python3
+"""Measures made-up alcoves, runs the built program, and reads its files as the crew would.
+
+It sets each sheet out by its grid alone, and compares what's drawn with the plan's corner table
+and with the true walls.
+"""
+import glob
+import math
+import os
+import re
+import subprocess
+import xml.etree.ElementTree as xml
+
+
+def run(walls, marks, settings, folder, paper):
+    a, b, c = marks
+    tape = lambda start, end: f"{math.dist(start, end):.1f}"
+    lines = [f"mark B A={tape(a, b)}", f"mark C A={tape(a, c)} B={tape(b, c)} near"]
+    lines += [f"{i} A={tape(a, p)} B={tape(b, p)} C={tape(c, p)}" for i, p in enumerate(walls, 1)]
+    with open("survey.txt", "w") as file:
+        file.write("\n".join(lines + settings))
+    command = [os.environ["PROGRAM"], "survey.txt", "--out", folder, "--paper", paper]
+    report = subprocess.run(command, check=True, capture_output=True, text=True, timeout=50).stdout
+    numbers = re.findall(r"^ *(\d+)  ", report, re.M)
+    assert numbers == [str(i) for i in range(1, len(walls) + 1)], "each point has one row"
+    return report
+
+
+def of_class(root, name):
+    return [element for element in root.iter() if element.get("class") == name]
+
+
+def points(element):
+    return [tuple(map(float, pair.split(","))) for pair in element.get("points").split()]
+
+
+def corner_table(folder):
+    cells = [cell.text for cell in of_class(xml.parse(f"{folder}/plan.svg").getroot(), "cell")]
+    return [(float(x), float(y)) for x, y in zip(cells[1::4], cells[2::4])]
+
+
+def set_out(path):
+    """Returns the sheet's window and its cut line, in millimetres from the front left corner."""
+    root = xml.parse(path).getroot()
+    _, _, width, height = root.get("viewBox").split()
+    assert (root.get("width"), root.get("height")) == (f"{width}mm", f"{height}mm"), "full size"
+    frame, *grid = map(points, of_class(root, "grid"))
+    labels = of_class(root, "label small") + of_class(root, "small")
+    named = [(label.text.split(), line[0]) for label, line in zip(labels, grid)]
+    [dx] = {round(int(value) - at[0], 3) for (axis, value), at in named if axis == "x"}
+    [dy] = {round(int(value) + at[1], 3) for (axis, value), at in named if axis == "y"}
+    place = lambda spots: [(x + dx, dy - y) for x, y in spots]
+    return place(frame), place(points(of_class(root, "counter")[0]))
+
+
+def edges(corners):
+    return list(zip(corners, corners[1:]))
+
+
+def distance(spot, path):
+    def to_edge(a, b):
+        dx, dy = b[0] - a[0], b[1] - a[1]
+        share = ((spot[0] - a[0]) * dx + (spot[1] - a[1]) * dy) / (dx * dx + dy * dy or 1)
+        share = min(max(share, 0), 1)
+        return math.dist(spot, (a[0] + share * dx, a[1] + share * dy))
+
+    return min(to_edge(a, b) for a, b in edges(path))
+
+
+def along(corners, step):
+    for a, b in edges(corners):
+        count = int(math.dist(a, b) / step) + 1
+        for i in range(count + 1):
+            yield tuple(p + (q - p) * i / count for p, q in zip(a, b))
+
+
+def check_sheets(folder, outline):
+    sheets = [set_out(path) for path in glob.glob(f"{folder}/template-*.svg")]
+    for spot in along(outline, 10):
+        cuts = [
+            cut
+            for ((left, front), _, (right, back), _), cut in sheets
+            if left < spot[0] < right and front < spot[1] < back
+        ]
+        assert cuts and all(distance(spot, cut) < 0.01 for cut in cuts), f"{spot} isn't drawn right"
+
+
+def check_slide(report, outline, walls):
+    """Centres the front edge as it is in these symmetric openings, and pulls the counter out."""
+    slant = re.search(r"to the (left|right) of square, which is (\d+)", report)
+    drift = 0 if not slant else int(slant[2]) / (1000 if slant[1] == "right" else -1000)
+    shift = 800 - outline[-1][0] / 2
+    for x, y in along(outline, 25):
+        for pulled in range(0, int(y) + 200, 4):
+            assert distance((x + shift - drift * pulled, y - pulled), walls) > 2.5, (x, y, pulled)
+
+
+marks = [(200, -500), (1450, -470), (800, -1100)]
+leaning = [(0, 0), (45, 300), (70, 620), (600, 650), (1200, 590), (1700, 610), (1600, 0)]
+jambs = [(30, -90), (0, -90), (0, 0), (-15, 600), (700, 610), (700, 480), (900, 480), (900, 615)]
+jambs += [(1620, 590), (1600, 0), (1600, -90), (1570, -90)]
+for walls, settings, paper in [(leaning, [], "a4"), (jambs, ["front 3 10"], "letter")]:
+    report = run(walls, marks, settings, paper, paper)
+    outline = corner_table(paper)
+    check_sheets(paper, outline)
+    check_slide(report, outline, walls)
+    xml.parse(f"{paper}/survey.svg")
+
+# Tapes of almost 100 m, the longest allowed, to 3,000 points on a wavy wall.
+big = [(20 * i, 40_000 + 300 * math.sin(i / 7)) for i in range(2998)]
+big = [(0, 0)] + big + [(big[-1][0], 0)]
+run(big, [(0, -30_000), (60_000, -30_000), (30_000, -52_000)], [], "big", "a4")
+assert len(corner_table("big")) > 2000
