@@ -88,6 +88,7 @@ test "a sound survey gives a counter" with scenarios {
         Counter: 794.0 wide and 597.0 deep overall.
         It keeps 3.0 clear of the walls, in place and on the way in.
         Slide it in square to the front edge.
+        Its front left corner ends up 3.0 to the right of point 1, and 0.0 behind it.
         No gap is over 6.0, so none needs filler.
 
         """,

@@ -63,10 +63,14 @@ fn ask_to_remeasure(job: Job) -> List<Text> {
 
 fn describe(counter: Counter) -> List<Text> {
   bounds = bounds_of(counter.outline)
+  post = counter.alcove.inner_posts()[0]
+  aside = millimetres(counter.outline[0].x - post.place.x)
+  behind = millimetres(counter.outline[0].y - post.place.y)
   [
     "Counter: {millimetres(bounds.width())} wide and {millimetres(bounds.depth())} deep overall.",
     "It keeps {millimetres(counter.clearance)} clear of the walls, in place and on the way in.",
     how_to_slide(counter.drift),
+    "Its front left corner ends up {aside} to the right of point {post.number}, and {behind} behind it.",
   ]
 }
 

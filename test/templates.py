@@ -86,20 +86,21 @@ def check_sheets(folder, outline):
 
 
 def check_slide(report, outline, walls):
-    """Centres the front edge as it is in these symmetric openings, and pulls the counter out."""
+    """Puts the counter where the report says, and pulls it out. The front left point is (0, 0)."""
     slant = re.search(r"to the (left|right) of square, which is (\d+)", report)
     drift = 0 if not slant else int(slant[2]) / (1000 if slant[1] == "right" else -1000)
-    shift = 800 - outline[-1][0] / 2
+    aside, behind = map(float, re.search(r"up (\S+) to the right .* and (\S+) behind", report).groups())
     for x, y in along(outline, 25):
         for pulled in range(0, int(y) + 200, 4):
-            assert distance((x + shift - drift * pulled, y - pulled), walls) > 2.5, (x, y, pulled)
+            spot = (x + aside - drift * pulled, y + behind - pulled)
+            assert distance(spot, walls) > 2.5, (x, y, pulled)
 
 
 marks = [(200, -500), (1450, -470), (800, -1100)]
 leaning = [(0, 0), (45, 300), (70, 620), (600, 650), (1200, 590), (1700, 610), (1600, 0)]
 jambs = [(30, -90), (0, -90), (0, 0), (-15, 600), (700, 610), (700, 480), (900, 480), (900, 615)]
 jambs += [(1620, 590), (1600, 0), (1600, -90), (1570, -90)]
-for walls, settings, paper in [(leaning, [], "a4"), (jambs, ["front 3 10"], "letter")]:
+for walls, settings, paper in [(leaning, ["setback 40"], "a4"), (jambs, ["front 3 10"], "letter")]:
     report = run(walls, marks, settings, paper, paper)
     outline = corner_table(paper)
     check_sheets(paper, outline)
