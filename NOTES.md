@@ -16,3 +16,28 @@
    over from an earlier run.
 5. The templates are full size, and together show the whole edge that I have to cut.
 6. Every gap that needs filler is shown.
+
+## Other rules
+- A point is placed by the two tapes that cross most squarely. "Off by" is the most that any reading
+  differs from what another two predict, or that a tie is off. Exactly the tolerance passes.
+- Two tapes have to cross at 20° or more to place a point or to predict a third reading. A point
+  with no such pair is flagged, and a reading that can't be predicted is "weakly checked".
+- A point with no spare measurement is "unchecked", and doesn't stop the counter.
+- A point with fewer than two readings is flagged. A repeated number makes the survey unreadable.
+- A reading of 0 puts the point on that mark.
+- With three readings, they decide which side a point is on, and `near` or `far` is ignored. So a
+  wrong reading that happens to fit the point's mirror image isn't flagged.
+- Mark C is refused if its tapes from A and B cross at under 20°.
+- Walls that cross, or that run from right to left, give no counter. The second is the only sign
+  that A and B were swapped.
+- The clearance is raised to the largest "off by" of any point, and the report gives the one used.
+  At corners and along diagonal walls, the gap is somewhat wider than the clearance.
+- The slide slants by at most 600 in 1000, and only if that gains about 1 mm of width or more. The
+  floor in front of the measured walls is taken to be clear.
+- If a wall reaches the front edge and divides the alcove, the counter takes the largest part, and
+  the rest is shown as a gap.
+- Kinks of up to 0.2 mm are smoothed out of the edge.
+- Gaps are measured from the wall to the nearest part of the counter, every millimetre.
+- A length is at most 100 m.
+- A survey that can't be read leaves the output folder as it was.
+- Where points are too crowded, a drawing leaves out some labels. The tables leave out nothing.
