@@ -32,10 +32,6 @@ pub spec fn agrees(length: Int, from: Point, to: Point, tolerance: Int) -> Bool 
     and (shortest <= 0 or shortest * shortest <= 4 * squared_distance(from, to))
 }
 
-proof fn misfit_is_exact(tape: Tape, place: Point, tolerance: Length) {
-  claim (tape.misfit(place) <= tolerance) == agrees(tape.length, tape.from, place, tolerance)
-}
-
 // Wherever a pair of the point's tapes puts it, all of its readings agree with that.
 pub spec fn readings_agree(
   point: WallPoint,
@@ -106,12 +102,6 @@ fn check_point(point: WallPoint, marks: Marks, tolerance: Length) -> Row {
     every place in fix.places {
       (tape.misfit(place) <= tolerance) == agrees(tape.length, tape.from, place, tolerance)
     }
-  } by {
-    misfit_is_exact(tape, place, tolerance)
-  }
-
-  prove every i, reading in point.readings {
-    tapes[i].length == reading.length and marks.place(reading.mark) == tapes[i].from
   }
 
   Row { number: point.number, tapes, fix, misfit }

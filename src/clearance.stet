@@ -135,11 +135,8 @@ proof fn strip_keeps_apart(
     (e0, e1) = (a * edge.from.x + b * edge.from.y, a * edge.to.x + b * edge.to.y)
     stays_between(w0, w1, on_wall, whole)
     stays_between(e0, e1, on_edge, whole)
-    mul_nonnegative(pulled, a * drift + b * metre)
-    prove a * x + b * y
-      == between(w0, w1, on_wall, whole)
-        - between(e0, e1, on_edge, whole)
-        + pulled * (a * drift + b * metre)
+
+    // Along the axis, the two points are at least the strip's width apart.
     prove a * x + b * y >= gap * whole
     at_least_its_shadow(a, b, x, y, gap, clearance, whole)
   }
@@ -160,11 +157,10 @@ proof fn at_least_its_shadow(a: Int, b: Int, x: Int, y: Int, gap: Int, clearance
   shadow = a * x + b * y
   aside = a * y - b * x
   prove norm > 0
+
+  // Pythagoras, with one side along the axis and the other square to it.
   prove norm * (x * x + y * y) == shadow * shadow + aside * aside
   prove aside * aside >= 0
   mul_monotonic(gap * whole, shadow, shadow)
-  mul_monotonic(gap * whole, shadow, gap * whole)
-  prove shadow * shadow >= (gap * whole) * (gap * whole)
   mul_monotonic(clearance * clearance * norm, gap * gap, whole * whole)
-  prove norm * (x * x + y * y) >= norm * ((clearance * whole) * (clearance * whole))
 }

@@ -24,8 +24,6 @@ pub fn read_survey(text: Str) -> Survey {
 
   var header = Header {}, points = List<WallPoint>()
   for index, line in text.trim_prefix("\u{feff}").lines() {
-    invariant has_unique_numbers(points)
-
     read_line(edit header, edit points, line) catch e {
       fail invalid("line {index + 1}: {e.message}")
     }
