@@ -29,7 +29,7 @@ Lengths are in millimetres, with at most one decimal, and `#` starts a comment.
 
     1 A=457  B=1736 C=1373        # a point's number, and its distance from each mark
     2 A=1087 B=1973 C=1897
-    3 A=1880 B=1043 C=1835
+    3 A=1871 B=1043 C=1835
     4 A=1714 B=423                # two marks locate a point, and a third checks it
 
     tie 1 4 1842                  # optional: a spare measurement between two points above
@@ -62,7 +62,8 @@ within the clearance of a located wall, in place or anywhere on its straight pat
   distance to it, rounded to 0.1 mm. A tie that's further off flags both of its ends.
 - No counter is made while a point is flagged.
 
-**Only tested:** reading the survey, locating the points and turning them square to the front, that
-the counter is as large as it can be, the choice of slant, finding the gaps, the report's layout and
-wording, the drawings, and removing an earlier run's files. Tests also slide the counter into the
-true walls of made-up alcoves, and piece the saved templates together to compare them with the plan.
+**Only tested:** reading the survey, locating the marks and points and turning them square to the
+front, that the counter is as large as it can be, the choice of slant, finding the gaps, the
+report's layout and wording, the drawings, and removing an earlier run's files. Tests also slide the
+counter into the true walls of made-up alcoves, and piece the saved templates together to compare
+them with the plan.
