@@ -6,6 +6,8 @@
   leaning alcove a slanted one saves a wedge of filler, so it may, unless the survey forbids it.
 - **Is a counter drawn while a point is flagged?** No. The crew has one chance, so they get the
   check table and a map of the points, and nothing that they could cut from.
+- **May the marks be on the floor?** No. A survey has no heights, so every tape is taken to be
+  level. Two marks can't show a slope, so the report and the plan say so beside every counter.
 - **Which units?** Millimetres only.
 
 ## Rules that must always hold

@@ -34,6 +34,11 @@ Lengths are in millimetres, with at most one decimal, and `#` starts a comment.
 
     tie 1 4 1842                  # optional: a spare measurement between two points above
 
+**Every tape has to be level,** so put the marks on stands at the counter's height, and not on the
+floor. Tapes from two marks on the floor agree with each other, and give a counter of the wrong
+depth: 389 for an alcove of 600, in one test. Only a third mark or a tie from front to back can show
+that, and only if the slope is steep enough.
+
 Facing the alcove, put mark A on the left and B on the right, preferably in front of it. List the
 points from the front left, round the walls, to the front right. Their numbers can be in any order.
 A point with only two readings is taken to be behind the line from A to B, unless its line ends with

@@ -1,4 +1,5 @@
-# Lengths are in millimetres. The marks are crosses on the floor in front of the alcove.
+# Lengths are in millimetres. The marks are on stands in front of the alcove, at the counter's
+# height, so that every tape is level.
 job Till counter, Mill Street
 
 mark B A=1510

@@ -89,6 +89,7 @@ test "a sound survey gives a counter" with scenarios {
         It keeps 3.0 clear of the walls, in place and on the way in.
         Slide it in square to the front edge.
         Its front left corner ends up 3.0 to the right of point 1, and 0.0 behind it.
+        Cut it only if every tape was level, with the marks at the counter's height.
         No gap is over 6.0, so none needs filler.
 
         """,
@@ -108,6 +109,37 @@ test "a survey that gives no counter says what to do, and exits with 1" with sce
     write_file("in", box + extra_lines)
     run = run_command("in")
     expect run.exit_code == 1 and run.stdout.contains(advice)
+  })
+}
+
+// These tapes run from marks on the floor, 500 in front of an 1800 by 600 alcove, to points 900 up.
+const sloping =
+  "mark B A=1500\n1 A=1040 B=1945\n2 A=1429 B=2178\n3 A=2178 B=1429\n4 A=1945 B=1040\n"
+
+test "sloping tapes from two marks can't be seen, so the report and the plan warn of them"
+    with scenarios {
+  with_tool(() => {
+    write_file("in", sloping + "tie 1 4 1800")
+    run = run_command("in --out o --paper a1")
+    plan = read_file("o/plan.svg") else panic("the readings agree")
+    expect run.stdout.contains("388.9 deep")
+    expect [run.stdout, plan].all(text => text.contains("Cut it only if every tape was level"))
+  })
+}
+
+test "a third mark, or ties from front to back, show that the tapes slope" with scenarios {
+  survey = each(
+    sloping + "tie 1 2 600\ntie 3 4 600",
+    sloping
+        .replace("B=1945", "B=1945 C=1682")
+        .replace("B=2178", "B=2178 C=2124")
+        .replace("B=1429", "B=1429 C=2124")
+      + "mark C A=960.5 B=960.5 near",
+  )
+  with_tool(() => {
+    write_file("in", survey)
+    run = run_command("in")
+    expect run.exit_code == 1 and run.stdout.ends_with("so that every tape is level.\n")
   })
 }
 

@@ -56,6 +56,9 @@ fn ask_to_remeasure(job: Job) -> List<Text> {
   var lines: List<Text> = ["No counter: remeasure {points} {numbers.join(", ")}."]
   if 2 * numbers.size > job.rows.size {
     lines.push("Most points are flagged, so check the distances between the marks first.")
+    lines.push(
+      "Then check that the marks are at the counter's height, so that every tape is level."
+    )
   }
 
   lines
@@ -71,6 +74,8 @@ fn describe(counter: Counter) -> List<Text> {
     "It keeps {millimetres(counter.clearance)} clear of the walls, in place and on the way in.",
     how_to_slide(counter.drift),
     "Its front left corner ends up {aside} to the right of point {post.number}, and {behind} behind it.",
+    // With two marks, sloping tapes give readings that agree on the wrong alcove.
+    "Cut it only if every tape was level, with the marks at the counter's height.",
   ]
 }
 
