@@ -8,6 +8,9 @@
   check table and a map of the points, and nothing that they could cut from.
 - **May the marks be on the floor?** No. A survey has no heights, so every tape is taken to be
   level. Two marks can't show a slope, so the report and the plan say so beside every counter.
+- **How much error should the counter allow for?** The spec says that it never overlaps a wall, but
+  no clearance covers every error. A gap can be filled and an overlap can't, so the clearance grows
+  where the marks fix a point loosely, even if the survey sets it. That can mean more filler.
 - **Which units?** Millimetres only.
 
 ## Rules that must always hold
@@ -32,7 +35,9 @@
 - Mark C is refused if its tapes from A and B cross at under 20°.
 - Walls that cross, or that run from right to left, give no counter. The second is the only sign
   that A and B were swapped.
-- The clearance is raised to the largest "off by" of any point, and the report gives the one used.
+- The clearance is multiplied by 0.8 over the sine of the narrowest crossing that places a point, if
+  that's under 0.8. Where one of the tapes is from mark C, the sine is first multiplied by C's own.
+- The clearance is at least the largest "off by" of any point, and the report gives the one used.
   At corners and along diagonal walls, the gap is somewhat wider than the clearance.
 - The slide slants by at most 600 in 1000, and only if that gains about 1 mm of width or more. The
   floor in front of the measured walls is taken to be clear.

@@ -36,7 +36,7 @@ Lengths are in millimetres, with at most one decimal, and `#` starts a comment.
 
 **Every tape has to be level,** so put the marks on stands at the counter's height, and not on the
 floor. Tapes from two marks on the floor agree with each other, and give a counter of the wrong
-depth: 389 for an alcove of 600, in one test. Only a third mark or a tie from front to back can show
+depth: 388 for an alcove of 600, in one test. Only a third mark or a tie from front to back can show
 that, and only if the slope is steep enough.
 
 Facing the alcove, put mark A on the left and B on the right, preferably in front of it. List the
@@ -48,14 +48,15 @@ A point with only two readings is taken to be behind the line from A to B, unles
 |-|-|-|
 | `job Till counter` | Countertop | The title on each drawing |
 | `tolerance 5` | 3 | How far measurements may disagree before a point is flagged |
-| `clearance 4` | 3 | The room left to the walls |
+| `clearance 4` | 3 | The room left to the walls. It's widened where tapes cross at under 53° |
 | `filler 8` | 6 | A wider gap than this needs filler |
 | `front 2 11` | first and last | The points, listed above, that the front edge lines up with. Walls beyond them, such as door jambs, still limit what can slide in |
 | `setback 20` | 0 | How far the front edge is behind those points |
 | `slide square` | the best slant | Rules out sliding in at an angle |
 
 Walls are taken to be straight between points, so measure every bump, at the counter's height. The
-clearance is the only allowance for errors that no spare measurement shows.
+clearance is the only allowance for errors that no spare measurement shows. Tapes that cross at a
+narrow angle magnify those errors, so for a close fit, set the marks well apart and clear of the front.
 
 ## What's proved, and what's tested
 **Checked on every run, by a test that's proved right:** no point of the counter's outline comes

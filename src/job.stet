@@ -53,11 +53,28 @@ fn fit_counter(survey: Survey, rows: [Row]) -> Outcome {
     return :no_alcove(problem)
   }
 
-  // A point that passed can still be out by as much as its measurements disagree.
-  clearance: Clearance = max(survey.settings.clearance, rows.map(row => row.off_by()).max() else 0)
+  clearance = Clearance.of(clearance_for(rows, survey.settings.clearance)) else return :no_room
   drift = if survey.settings.slides_square { 0 } else { slide.best_drift(walls, clearance) }
   fitted = counter.fit(walls, drift, clearance) else return :no_room
   :ready(fitted, find_gaps(fitted, survey.settings.filler))
+}
+
+// The survey's clearance is meant for tapes that cross at 53° or more.
+const firm_enough = 800
+
+fn clearance_for(rows: [Row], asked: Clearance) -> Int {
+  // A point that passed can still be out by as much as its measurements disagree.
+  off_by = rows.map(row => row.off_by()).max() else 0
+
+  // Tapes that cross narrowly magnify the errors that no spare measurement shows.
+  firmness = loosest(rows)?.fix.firmness else firm_enough
+  widened = (asked * firm_enough).ceil_div(firmness)
+  max(max(asked, off_by), widened)
+}
+
+// The point that the marks fix least firmly, if that widens the clearance.
+pub fn loosest(rows: [Row]) -> Row? {
+  rows.filter(row => row.fix.firmness < firm_enough).min_by(row => row.fix.firmness)
 }
 
 pub fn Job.counter(self) -> read Counter? {

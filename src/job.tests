@@ -1,8 +1,9 @@
 import random
 import vectors { vec2 }
-import ./geometry { Point, Vector }
+import ./geometry { Point, Vector, nearest_point }
 import ./helpers { rough_walls }
 import ./parse { read_survey }
+import ./survey { Mark }
 import ./clearance
 
 const box = "mark B A=800\n1 A=0 B=800\n2 A=600 B=1000\n3 A=1000 B=600\n4 A=800 B=0\n"
@@ -63,4 +64,101 @@ test "with readings to the nearest millimetre, the counter slides into the true 
   }
 
   expect geometry.area(fitted.outline) > 0.9 * geometry.area(truth)
+}
+
+test "the clearance grows where the marks fix a point loosely" {
+  deep = "mark B A=800\n1 A=0 B=800\n2 A=1500 B=1700\n3 A=1700 B=1500\n4 A=800 B=0\n"
+  expect work_out(read_survey(deep)).counter()?.clearance == 51
+  expect work_out(read_survey(deep + "clearance 1")).counter()?.clearance == 17
+  expect outcome_of(deep + "clearance 100000") is :no_room
+}
+
+// A made-up alcove and its marks. The first wall point is the origin, and the last is on the x
+// axis.
+data Site { walls: List<Point>, marks: List<Vector> }
+
+fn between(edit rng: random.Rng, low: F64, high: F64) -> F64 { low + (high - low) * rng.float() }
+
+// It's from 0.6 to 3 m wide, with two or three marks that may be well or badly placed.
+fn any_site(edit rng: random.Rng) -> Site {
+  (width, depth) = (between(edit rng, 6000.0, 30_000.0), between(edit rng, 4000.0, 9000.0))
+  walls = rough_walls(rng.below(1 << 30), rng.below(300)).map(corner => {
+    nearest_point(corner.vector().times(vec2(width / 16_000.0, depth / 7000.0)))
+  })
+
+  span = width * between(edit rng, 0.4, 1.2)
+  a = vec2((width - span) * rng.float(), -between(edit rng, 1000.0, 9000.0))
+  b = a + vec2(span, between(edit rng, -500.0, 500.0))
+  c = a + vec2(between(edit rng, -0.3, 1.3), -between(edit rng, 0.1, 1.5)).scale(span)
+  Site { walls, marks: if rng.below(3) == 0 { [a, b] } else { [a, b, c] } }
+}
+
+// Each reading is out by what `error` returns, in tenths, and is written to the nearest tenth.
+fn Site.measure(self, error: fn() -> F64) -> Text {
+  var lines = List<Text>()
+  for i, spot in @marks[1..] + @walls.map(corner => corner.vector()) {
+    is_mark = i + 1 < @marks.size
+    var line = if is_mark { "mark {Mark.all[i + 1].letter}" } else { "{i}" }
+    for j, mark in @marks.first_items(i + 1) {
+      line.add(" {Mark.all[j].letter}={(((spot - mark).length() + error()) / 10.0).to_fixed(1)}")
+    }
+
+    lines.push(if is_mark and i == 1 { line + " near" } else { line })
+  }
+
+  lines.join("\n")
+}
+
+// Where a spot is, for someone who stands at `origin` with `right` along their x axis.
+fn seen_from(origin: Vector, right: Vector, spot: Vector) -> Vector {
+  across = (right - origin).normalize_or_zero()
+  vec2(across.dot(spot - origin), across.cross(spot - origin))
+}
+
+fn touches(fitted: Counter, walls: [Point]) -> Bool {
+  fitted.edges().any(edge => {
+    geometry.segments(walls).any(wall => not clearance.is_clear(edge, wall, fitted.drift, 1))
+  })
+}
+
+fn expect_small_errors_are_covered(seed: u32) {
+  var rng = random.new(seed)
+  site = any_site(edit rng)
+  text = site.measure(() => if rng.below(2) == 0 { 4.5 } else { -4.5 })
+  job = work_out(read_survey(text)) catch _ { return }
+  fitted = job.counter() else return
+  places = job.rows.filter_map(row => row.place()).map(place => place.vector())
+  truth = site.walls.map(corner => seen_from(site.marks[0], site.marks[1], corner.vector()))
+  for i, place in places { expect (place - truth[i]).length() < F64(fitted.clearance) }
+
+  // The counter goes where the located points say, and the true walls are around it.
+  walls = truth.map(spot => nearest_point(seen_from(places[0], places[places.size - 1], spot)))
+  expect not touches(fitted, walls)
+}
+
+test "with every reading out by up to 0.5 mm, the counter slides in, wherever the marks are" (
+  seed: u32,
+) {
+  expect_small_errors_are_covered(seed)
+}
+
+test "marks far to one side put a point 3.7 mm out, and the clearance covers it" {
+  expect_small_errors_are_covered(1200)
+}
+
+// No clearance covers every such error. Here the counter is lined up with the true front points, so
+// their errors count twice.
+test "with errors of 0.5 mm as one standard deviation, under 1 counter in 100 touches a wall" {
+  set_time_limit(120s)
+  var rng = random.new(1), counters = 0, touching = 0
+  for _ in 0..1000 {
+    site = any_site(edit rng)
+    text = site.measure(() => 5.0 * rng.normal())
+    job = work_out(read_survey(text)) catch _ { continue }
+    fitted = job.counter() else continue
+    counters += 1
+    if touches(fitted, site.walls) { touching += 1 }
+  }
+
+  expect counters > 500 and 100 * touching < counters
 }

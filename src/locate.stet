@@ -7,8 +7,14 @@ const least_sine = 0.342
 
 const origin = Point { x: 0, y: 0 }
 
-pub data Marks { b: Point, c: Point? }
-pub data Tape { mark: Mark, from: Point, length: Length }
+// How firmly two tapes fix a place: the sine of the angle between them, in thousandths. An error in
+// a reading moves the place in inverse proportion to it.
+pub type Firmness = Int where 1 <= it <= 1000
+
+pub data Marks { b: Point, c: Point?, c_firmness: Firmness = 1000 }
+
+// The firmness is that of the mark.
+pub data Tape { mark: Mark, from: Point, length: Length, firmness: Firmness = 1000 }
 
 // Mark C's distances make no triangle with A and B, or one too flat to fix it.
 pub data LooseMark {}
@@ -20,7 +26,7 @@ pub fn place_marks(survey: Survey) -> Marks {
   from_b = Tape { mark: :b, from: b, length: c.from_b }
   crossing = cross(from_a, from_b) else fail LooseMark {}
   if crossing.sine < least_sine { fail LooseMark {} }
-  Marks { b, c: crossing.place_on(c.side) }
+  Marks { b, c: crossing.place_on(c.side), c_firmness: crossing.firmness }
 }
 
 pub fn Marks.place(self, mark: Mark) -> Point? {
@@ -36,6 +42,7 @@ pub fn Marks.tapes(self, point: WallPoint) -> List<Tape> {
     mark: reading.mark,
     from: @place(reading.mark) else panic("a survey only has readings from its own marks"),
     length: reading.length,
+    firmness: if reading.mark == :c { @c_firmness } else { 1000 },
   })
 }
 
@@ -43,7 +50,7 @@ pub fn Marks.tapes(self, point: WallPoint) -> List<Tape> {
 pub fn Tape.misfit(self, place: Point) -> Int { (@length - distance(@from, place)).abs() }
 
 // The two places where two tapes meet, and the sine of the angle between the tapes there.
-data Crossing { marks: (Mark, Mark), near: Point, far: Point, sine: F64 }
+data Crossing { marks: (Mark, Mark), near: Point, far: Point, sine: F64, firmness: Firmness }
 
 fn Crossing.place_on(self, side: Side) -> Point {
   if side == :near { @near } else { @far }
@@ -62,7 +69,11 @@ fn cross(first: Tape, second: Tape) -> Crossing? {
   offset = between.perpendicular().scale(aside / span)
   (one, other) = (nearest_point(foot + offset), nearest_point(foot - offset))
   (near, far) = if one.y < other.y { (one, other) } else { (other, one) }
-  Crossing { marks: (first.mark, second.mark), near, far, sine: span * aside / (r * s) }
+  sine = span * aside / (r * s)
+
+  // A mark that's loosely fixed passes its error on.
+  firmness = (sine * F64(min(first.firmness, second.firmness))).round().to_int_clamped(1, 1000)
+  Crossing { marks: (first.mark, second.mark), near, far, sine, firmness }
 }
 
 // Why a point's readings don't say where it is.
@@ -74,6 +85,7 @@ pub data Fix {
   // The marks whose readings the other two can't predict.
   unchecked: List<Mark> = [],
   doubt: Doubt? = none,
+  firmness: Firmness = 1000,  // of the first place, if there's no doubt
 }
 
 pub fn locate(tapes: [Tape], side: Side?, tolerance: Length) -> Fix {
@@ -81,7 +93,7 @@ pub fn locate(tapes: [Tape], side: Side?, tolerance: Length) -> Fix {
 
   if tapes.size < 2 { return Fix { doubt: :too_few_readings } }
   if tapes.first_where(tape => tape.length == 0) is some(at_mark) {
-    return Fix { places: [at_mark.from] }
+    return Fix { places: [at_mark.from], firmness: at_mark.firmness }
   }
 
   var crossings = List<Crossing>()
@@ -103,7 +115,7 @@ pub fn locate(tapes: [Tape], side: Side?, tolerance: Length) -> Fix {
   unchecked = tapes
     .map(tape => tape.mark)
     .filter(mark => good.all(crossing => crossing.marks.0 == mark or crossing.marks.1 == mark))
-  Fix { places: [place] + others, unchecked }
+  Fix { places: [place] + others, unchecked, firmness: best.firmness }
 }
 
 // Picks one of a crossing's two places: by the spare tape if there is one, or else by the crew's

@@ -1,6 +1,10 @@
-import ./survey { MarkC }
+import ./survey { MarkC, Reading }
 
-const marks = Marks { b: Point { x: 16_000, y: 0 }, c: Point { x: 8000, y: -6000 } }
+const marks = Marks {
+  b: Point { x: 16_000, y: 0 },
+  c: Point { x: 8000, y: -6000 },
+  c_firmness: 960,
+}
 
 fn tapes_to(x: Int, y: Int, from: [Mark]) -> List<Tape> {
   from.map(mark => {
@@ -35,7 +39,7 @@ test "three tapes find a point on either side of the marks" (x: Across, y: Depth
 test "two tapes put a point behind A and B, unless it's said to be near" {
   tapes = tapes_to(8000, 6000, [:a, :b])
   expect locate(tapes, none, 30)
-    == Fix { places: [Point { x: 8000, y: 6000 }], unchecked: [:a, :b] }
+    == Fix { places: [Point { x: 8000, y: 6000 }], unchecked: [:a, :b], firmness: 960 }
   expect locate(tapes, :near, 30).places == [Point { x: 8000, y: -6000 }]
 }
 
@@ -48,6 +52,18 @@ test "a point isn't guessed when both of its places are behind A and B" {
   ]
   expect locate(tapes, none, 30).doubt == :two_places
   expect distance(locate(tapes, :far, 30).places[0], point) <= 2
+}
+
+test "a point that's placed from mark C is fixed no more firmly than C is" {
+  flat = place_marks(with_mark_c(8246, 8246, :near))
+  point = WallPoint { number: 1, readings: [Reading { mark: :c, length: 0 }] }
+  expect flat.c_firmness == 470 and flat.tapes(point)[0].firmness == 470
+
+  square = tapes_to(0, -6000, [:a, :c]).map(tape => {
+    Tape { ..tape, firmness: if tape.mark == :c { 470 } else { 1000 } }
+  })
+
+  expect locate(square, :near, 30).firmness == 470
 }
 
 test "a point may be a mark itself" {

@@ -122,7 +122,7 @@ test "sloping tapes from two marks can't be seen, so the report and the plan war
     write_file("in", sloping + "tie 1 4 1800")
     run = run_command("in --out o --paper a1")
     plan = read_file("o/plan.svg") else panic("the readings agree")
-    expect run.stdout.contains("388.9 deep")
+    expect run.stdout.contains("388.3 deep")
     expect [run.stdout, plan].all(text => text.contains("Cut it only if every tape was level"))
   })
 }
@@ -140,6 +140,17 @@ test "a third mark, or ties from front to back, show that the tapes slope" with 
     write_file("in", survey)
     run = run_command("in")
     expect run.exit_code == 1 and run.stdout.ends_with("so that every tape is level.\n")
+  })
+}
+
+test "the report names the point that widened the clearance" with scenarios {
+  with_tool(() => {
+    write_file("in", "mark B A=800\n1 A=0 B=800\n2 A=1500 B=1700\n3 A=1700 B=1500\n4 A=800 B=0\n")
+    report = run_command("in").stdout
+    expect report.contains("It keeps 5.1 clear")
+      and report.contains(
+        "The clearance is over 3.0, as the tapes that fix point 2 cross at a narrow angle.\n"
+      )
   })
 }
 

@@ -5,7 +5,7 @@ import ./clearance { Drift, metre }
 import ./counter { Counter }
 import ./gaps { Gap }
 import ./geometry { Length, bounds_of, millimetres }
-import ./job { Job }
+import ./job { Job, loosest }
 import ./locate { Doubt }
 import ./survey { Mark }
 
@@ -35,7 +35,8 @@ pub fn problems(job: Job) -> List<Text> {
 
 pub fn conclusion(job: Job) -> List<Text> {
   match job.outcome {
-    :ready(counter, gaps) => describe(counter) + list_gaps(gaps, job.survey.settings.filler)
+    :ready(counter, gaps) =>
+      describe(counter) + explain_clearance(job) + list_gaps(gaps, job.survey.settings.filler)
     :remeasure => ask_to_remeasure(job)
     :no_room => ["No counter: the clearance and the setback leave no room for one."]
     :no_alcove(:no_opening) => ["No counter: the two front points are in the same place."]
@@ -76,6 +77,14 @@ fn describe(counter: Counter) -> List<Text> {
     "Its front left corner ends up {aside} to the right of point {post.number}, and {behind} behind it.",
     // With two marks, sloping tapes give readings that agree on the wrong alcove.
     "Cut it only if every tape was level, with the marks at the counter's height.",
+  ]
+}
+
+fn explain_clearance(job: Job) -> List<Text> {
+  row = loosest(job.rows) else return []
+  asked = millimetres(job.survey.settings.clearance)
+  [
+    "The clearance is over {asked}, as the tapes that fix point {row.number} cross at a narrow angle.",
   ]
 }
 
