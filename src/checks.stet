@@ -21,7 +21,13 @@ pub fn Row.is_flagged(self, tolerance: Length) -> Bool {
 }
 
 // The most that any of the point's measurements is off.
-pub fn Row.off_by(self) -> Int { max(@misfit, @ties.map(tie => tie.misfit).max() else 0) }
+pub fn Row.off_by(self) -> Int {
+  claim every limit: Length {
+    (result <= limit) == (@misfit <= limit and every tie in @ties { tie.misfit <= limit })
+  }
+
+  max(@misfit, @ties.map(tie => tie.misfit).max() else 0)
+}
 
 // The true distance is within the tolerance of the reading, once it's rounded to a tenth.
 pub spec fn agrees(length: Int, from: Point, to: Point, tolerance: Int) -> Bool {
@@ -46,10 +52,32 @@ pub spec fn readings_agree(
   }
 }
 
+// If both of its ends were located, the tie is within the limit of the distance between them.
+pub spec fn tie_agrees(tie: Tie, rows: [Row], limit: Int) -> Bool {
+  if place_at(rows, tie.from) is some(from) and place_at(rows, tie.to) is some(to) {
+    (tie.length - distance(from, to)).abs() <= limit
+  }
+}
+
+// The readings to this point, and the ties at it, all agree with the table to within the limit.
+pub spec fn all_agree(survey: Survey, marks: Marks, rows: [Row], index: Size, limit: Int) -> Bool {
+  index < rows.size
+    and index < survey.points.size
+    and readings_agree(survey.points[index], marks, rows[index].fix.places, limit)
+    and every tie in survey.ties {
+      if tie.from == index or tie.to == index { tie_agrees(tie, rows, limit) }
+    }
+}
+
 pub fn check_points(survey: Survey, marks: Marks) -> List<Row> {
-  // Every point has one row, with its own number.
+  // Every point has one row, with its own number, and is placed by its own readings.
   claim result.size == survey.points.size
   claim every i, row in result { row.number == survey.points[i].number }
+  claim every i, row in result {
+    point = survey.points[i]
+    row.tapes == marks.tapes(point)
+      and row.fix == locate.locate(row.tapes, point.side, survey.settings.tolerance)
+  }
 
   // A point that isn't flagged was located, and its readings agree.
   claim every i, row in result {
@@ -68,6 +96,20 @@ pub fn check_points(survey: Survey, marks: Marks) -> List<Row> {
     }
   }
 
+  // A point that was located is flagged only if one of its own measurements disagrees.
+  claim every i, row in result {
+    if row.fix.doubt is none and all_agree(survey, marks, result, i, survey.settings.tolerance) {
+      not row.is_flagged(survey.settings.tolerance)
+    }
+  }
+
+  // "Off by" is the tightest limit within which they all agree.
+  claim every i, row in result {
+    every limit: Length {
+      (row.off_by() <= limit) == all_agree(survey, marks, result, i, limit)
+    }
+  }
+
   rows = survey.points.map(point => check_point(point, marks, survey.settings.tolerance))
   List.filled_by(rows.size, i => Row { ..rows[i], ties: check_ties(i, rows, survey.ties) })
 }
@@ -77,6 +119,10 @@ fn place_at(rows: [Row], index: Size) -> Point? { (try rows.get(index)).place() 
 fn check_ties(index: Size, rows: [Row], ties: [Tie]) -> List<TieCheck> {
   claim every tie in ties {
     if check_tie(index, rows, tie) is some(checked) { result.has(checked) }
+  }
+
+  claim every checked in result {
+    any tie in ties { check_tie(index, rows, tie) == checked }
   }
 
   ties.filter_map(tie => check_tie(index, rows, tie))
@@ -93,14 +139,20 @@ fn check_tie(index: Size, rows: [Row], tie: Tie) -> TieCheck? {
 fn check_point(point: WallPoint, marks: Marks, tolerance: Length) -> Row {
   claim result.number == point.number
   claim result.fix.doubt is not none or result.fix.places.size > 0
-  claim (result.misfit <= tolerance) == readings_agree(point, marks, result.fix.places, tolerance)
+  claim result.tapes == marks.tapes(point)
+  claim result.fix == locate.locate(result.tapes, point.side, tolerance)
+  claim every limit: Length {
+    (result.misfit <= limit) == readings_agree(point, marks, result.fix.places, limit)
+  }
 
   tapes = marks.tapes(point)
   fix = locate.locate(tapes, point.side, tolerance)
   misfit = worst_misfit(tapes, fix.places)
   prove every tape in tapes {
     every place in fix.places {
-      (tape.misfit(place) <= tolerance) == agrees(tape.length, tape.from, place, tolerance)
+      every limit: Length {
+        (tape.misfit(place) <= limit) == agrees(tape.length, tape.from, place, limit)
+      }
     }
   }
 

@@ -162,3 +162,26 @@ test "with errors of 0.5 mm as one standard deviation, under 1 counter in 100 to
 
   expect counters > 500 and 100 * touching < counters
 }
+
+// The sine of the squarest angle at which tapes from any two of the marks meet at this spot.
+fn best_sine(marks: [Vector], spot: Vector) -> F64 {
+  ways = marks.map(mark => (mark - spot).normalize_or_zero())
+  ways.flat_map(one => ways.map(other => one.cross(other))).max() else panic("there are marks")
+}
+
+// The claims say when a located point is flagged. This is about which points are located.
+test "right readings are refused only where their tapes cross at under 20°" (seed: u32) {
+  var rng = random.new(seed)
+  site = any_site(edit rng)
+  job = work_out(read_survey(site.measure(() => 0.0))) catch _ {
+    expect best_sine(site.marks[..2], site.marks[2]) < 0.345
+    return
+  }
+
+  for i, row in job.rows {
+    sine = best_sine(site.marks, site.walls[i].vector())
+    if (sine - 0.342).abs() > 0.003 { expect row.is_flagged(30) == (sine < 0.342) }
+  }
+
+  expect job.outcome is :ready(_, _) | :remeasure
+}

@@ -90,6 +90,8 @@ pub data Fix {
 
 pub fn locate(tapes: [Tape], side: Side?, tolerance: Length) -> Fix {
   claim result.doubt is not none or (result.places.size > 0 and tapes.size >= 2)
+  claim (result.doubt == :too_few_readings) == (tapes.size < 2)
+  claim if result.doubt == :two_places { tapes.size == 2 }
 
   if tapes.size < 2 { return Fix { doubt: :too_few_readings } }
   if tapes.first_where(tape => tape.length == 0) is some(at_mark) {
