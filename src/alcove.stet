@@ -1,6 +1,6 @@
 // Joins the located points into walls, and turns them so that the counter's front edge is y = 0.
-import vectors { vec2 }
-import ./geometry { Length, Point, Segment, nearest_point, segments }
+import ./frame { is_square_to, square_to }
+import ./geometry { Length, Point, Segment, distance, segments }
 import ./survey { Front, Number }
 
 pub data Post { number: Number, place: Point }
@@ -19,19 +19,31 @@ pub fn Alcove.walls(self) -> List<Segment> { segments(@corners()) }
 // The posts from one side of the opening round to the other.
 pub fn Alcove.inner_posts(self) -> [Post] { @posts[@front.left..=@front.right] }
 
-pub fn rebuild(posts: [Post], front: Front, setback: Length) -> Alcove {
-  claim if succeeds { result.posts.size == posts.size }
-
-  start = posts[front.left].place.vector()
-  across = (posts[front.right].place.vector() - start).normalize() else fail Problem.no_opening
-  turned = posts.map(post => {
-    offset = post.place.vector() - start
-    Post {
-      number: post.number,
-      place: nearest_point(vec2(across.dot(offset), across.cross(offset) - F64(setback))),
+// The alcove has these posts, with the same numbers, in the same order and the same distances
+// apart. They've only been turned and shifted to put the front where the survey wants it.
+pub spec fn is_built_from(alcove: Alcove, posts: [Post], front: Front, setback: Int) -> Bool {
+  alcove.front == front
+    and alcove.posts.size == posts.size
+    and front.right < posts.size
+    and every i, post in alcove.posts {
+      line = Segment { from: posts[front.left].place, to: posts[front.right].place }
+      post.number == posts[i].number
+        and is_square_to(line, setback, posts[i].place, post.place)
+        and every j, other in alcove.posts {
+          (distance(post.place, other.place) - distance(posts[i].place, posts[j].place)).abs() <= 2
+        }
     }
-  })
+}
 
+pub fn rebuild(posts: [Post], front: Front, setback: Length) -> Alcove {
+  require front.right < posts.size
+  claim if succeeds { is_built_from(result, posts, front, setback) }
+  claim (fails Problem.no_opening) == (posts[front.left].place == posts[front.right].place)
+
+  line = Segment { from: posts[front.left].place, to: posts[front.right].place }
+  if line.from == line.to { fail Problem.no_opening }
+  places = square_to(line, setback, posts.map(post => post.place))
+  turned = List.filled_by(posts.size, i => Post { number: posts[i].number, place: places[i] })
   alcove = Alcove { posts: turned, front }
   if first_crossing(alcove.walls()) is some((i, j)) {
     fail Problem.walls_cross(posts[i].number, posts[j].number)

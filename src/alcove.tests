@@ -27,3 +27,13 @@ test "points that make no alcove are refused" {
     3,
   )
 }
+
+test "the shortest and the longest fronts are turned exactly" {
+  short = posts_at([(0, 0), (-800_000, 600_000), (3, 4)])
+  expect rebuild(short, Front { left: 0, right: 2 }, 0).posts
+    == posts_at([(0, 0), (0, 1_000_000), (5, 0)])
+
+  long = posts_at([(-1_200_000, -1_600_000), (-800_000, 600_000), (1_200_000, 1_600_000)])
+  expect rebuild(long, Front { left: 0, right: 2 }, 0).posts
+    == posts_at([(0, 0), (2_000_000, 1_000_000), (4_000_000, 0)])
+}

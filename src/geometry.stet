@@ -38,6 +38,29 @@ pub fn distance(a: Point, b: Point) -> Int {
 expect distance(Point { x: 1, y: 1 }, Point { x: 4, y: 5 }) == 5
 expect distance(Point { x: 0, y: 0 }, Point { x: 2, y: 2 }) == 3
 
+// The triangle inequality: two steps, no longer than `first` and `second`, go no further than both.
+pub proof fn triangle(a: Int, b: Int, first: Int, c: Int, d: Int, second: Int) {
+  require first >= 0, a * a + b * b <= first * first
+  require second >= 0, c * c + d * d <= second * second
+  claim (a + c) * (a + c) + (b + d) * (b + d) <= (first + second) * (first + second)
+
+  (along, aside) = (a * c + b * d, a * d - b * c)
+  prove along * along + aside * aside == (a * a + b * b) * (c * c + d * d)
+  mul_monotonic(a * a + b * b, first * first, c * c + d * d)
+  mul_monotonic(c * c + d * d, second * second, first * first)
+  at_most_by_squares(along, first * second)
+}
+
+pub proof fn at_most_by_squares(value: Int, bound: Int) {
+  require bound >= 0, value * value <= bound * bound
+  claim value <= bound
+}
+
+pub proof fn square_is_at_most(value: Int, bound: Int) {
+  require value.abs() <= bound
+  claim value * value <= bound * bound
+}
+
 pub data Segment { from: Point, to: Point }
 
 // Joins each point to the next.
