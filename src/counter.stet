@@ -34,7 +34,9 @@ pub fn Counter.edges(self) -> List<Segment> { segments(@outline) }
 
 // Returns none if there's no room for a counter.
 pub fn fit(alcove: Alcove, drift: Drift, clearance: Clearance) -> Counter? {
-  claim if result is some(counter) { counter.alcove == alcove and counter.clearance == clearance }
+  claim if result is some(counter) {
+    counter.alcove == alcove and counter.drift == drift and counter.clearance == clearance
+  }
 
   // Rounding and simplifying can move an edge toward a wall. Trim a tenth more until that's made
   // up.

@@ -1,11 +1,11 @@
 // Takes a survey as far as it can go: to a counter, or to the reason that there isn't one.
-import ./alcove { Post }
-import ./checks { Row }
+import ./alcove { Post, is_built_from }
+import ./checks { Row, all_agree }
 import ./counter { Counter }
 import ./gaps { Gap, find_gaps }
 import ./locate { Marks }
 import ./slide
-import ./survey { Clearance, Survey, has_unique_numbers }
+import ./survey { Clearance, Front, Survey, has_unique_numbers }
 
 pub type Outcome = remeasure | no_alcove(alcove.Problem) | no_room | ready(Counter, List<Gap>)
 
@@ -23,13 +23,47 @@ pub type Job {
   }
   // There's nothing to cut from while a point is flagged.
   claim (@outcome is :remeasure) == @rows.any(row => row.is_flagged(@survey.settings.tolerance))
-  // The counter was fitted to all the points, with at least the clearance that was asked for.
-  claim if @outcome is :ready(fitted, _) {
-    fitted.alcove.posts.size == @rows.size and fitted.clearance >= @survey.settings.clearance
+  // A point is flagged just if it wasn't located, or its measurements disagree beyond tolerance.
+  claim every i, row in @rows {
+    tolerance = @survey.settings.tolerance
+    row.is_flagged(tolerance)
+      == (row.fix.doubt is not none or not all_agree(@survey, @marks, @rows, i, tolerance))
   }
+  // The counter was fitted to the table's points, as the survey asked.
+  claim if @outcome is :ready(fitted, _) { is_fitted_to(fitted, @survey, @rows) }
+  // No measurement differs from the table by more than the counter's clearance.
+  claim if @outcome is :ready(fitted, _) {
+    every i in 0..@rows.size { all_agree(@survey, @marks, @rows, i, fitted.clearance) }
+  }
+
+spec fn is_fitted_to(fitted: Counter, survey: Survey, rows: [Row]) -> Bool {
+  settings = survey.settings
+  rows.size >= 2
+    and rows.all(row => row.fix.places.size > 0)
+    and is_built_from(
+      fitted.alcove,
+      rows.map(row => Post { number: row.number, place: row.fix.places[0] }),
+      settings.front else Front { left: 0, right: rows.size - 1 },
+      settings.setback,
+    )
+    and is_enough(fitted.clearance, rows, settings.clearance)
+    and (fitted.drift == 0 or not settings.slides_square)
+}
+
+// The clearance is at least what was asked for, and allows for how far each point may be out.
+spec fn is_enough(clearance: Int, rows: [Row], asked: Int) -> Bool {
+  clearance >= asked and every row in rows {
+    clearance >= row.off_by() and clearance * row.fix.firmness >= asked * 800
+  }
+}
 
 pub fn work_out(survey: Survey) -> Job {
   proved require has_unique_numbers(survey.points)
+  claim if succeeds {
+    result.survey == survey and result.marks == locate.place_marks(survey)
+  }
+
+  claim if succeeds { result.rows == checks.check_points(survey, result.marks) }
 
   marks = locate.place_marks(survey)
   rows = checks.check_points(survey, marks)
@@ -39,10 +73,9 @@ pub fn work_out(survey: Survey) -> Job {
 }
 
 fn fit_counter(survey: Survey, rows: [Row]) -> Outcome {
+  proved require rows.size == survey.points.size
   claim result is not :remeasure
-  claim if result is :ready(fitted, _) {
-    fitted.alcove.posts.size == rows.size and fitted.clearance >= survey.settings.clearance
-  }
+  claim if result is :ready(fitted, _) { is_fitted_to(fitted, survey, rows) }
 
   posts = rows.map(row => Post {
     number: row.number,
@@ -63,6 +96,8 @@ fn fit_counter(survey: Survey, rows: [Row]) -> Outcome {
 const firm_enough = 800
 
 fn clearance_for(rows: [Row], asked: Clearance) -> Int {
+  claim is_enough(result, rows, asked) and not is_enough(result - 1, rows, asked)
+
   // A point that passed can still be out by as much as its measurements disagree.
   off_by = rows.map(row => row.off_by()).max() else 0
 
