@@ -1,6 +1,6 @@
 // A counter that's known to fit. Only this module can make one, and all the drawings need one.
 import ./alcove { Alcove }
-import ./clearance { Drift, is_clear, stays_clear }
+import ./clearance { Drift, is_clear, metre, stays_clear }
 import ./geometry { Point, Segment, segments }
 import ./survey { Clearance }
 import ./trim
@@ -14,6 +14,8 @@ pub type Counter {
 }
   // The counter never overlaps a wall, either in place or on its straight path in.
   claim keeps_off_walls(@outline, @alcove, @drift, @clearance)
+  // An empty outline would keep off the walls too.
+  claim geometry.area(@outline) > 0.0
 
 // Every edge, including the front one, stays clear of the wall between each point and the next.
 pub spec fn keeps_off_walls(outline: [Point], alcove: Alcove, drift: Int, clearance: Int) -> Bool {
@@ -38,17 +40,49 @@ pub fn fit(alcove: Alcove, drift: Drift, clearance: Clearance) -> Counter? {
     counter.alcove == alcove and counter.drift == drift and counter.clearance == clearance
   }
 
+  claim result is not none or not has_room(alcove, drift, clearance)
+
   // Rounding and simplifying can move an edge toward a wall. Trim a tenth more until that's made
   // up.
   for extra in 0..=trim.smallest_kink + 1 {
-    outline = trim.simplified(try trim.largest_outline(alcove, drift, clearance + extra))
-    if geometry.area(outline) <= 0.0 { return none }
+    outline = trimmed(alcove, drift, clearance + extra) else {
+      if has_room(alcove, drift, clearance) { panic("trimming keeps any space that's this roomy") }
+      return none
+    }
+
     if slides_in(outline, alcove, drift, clearance) {
       return Counter { alcove, outline, drift, clearance }
     }
   }
 
   panic("the last trim allows for all that rounding and simplifying can add")
+}
+
+fn trimmed(alcove: Alcove, drift: Drift, margin: Int) -> List<Point>? {
+  outline = trim.simplified(try trim.largest_outline(alcove, drift, margin))
+  if geometry.area(outline) > 0.0 { outline } else { none }
+}
+
+const block = 500
+
+// Whether a block of 50 by 50 mm slides in between the front points, with three times the clearance
+// and 2 mm to spare. It's tried every 50 mm across the opening.
+pub fn has_room(alcove: Alcove, drift: Drift, clearance: Clearance) -> Bool {
+  roomy = Clearance.of(3 * clearance + 20) else return false
+  walls = alcove.walls()
+
+  // Where a path through each front point crosses the back of the block.
+  [left, right] = [alcove.front.left, alcove.front.right].map(index => {
+    place = alcove.posts[index].place
+    place.x + (block - place.y) * drift / metre
+  }) else panic("the front has two ends")
+
+  for x in left..right - block by block {
+    back = Segment { from: Point { x, y: block }, to: Point { x: x + block, y: block } }
+    if walls.all(wall => is_clear(back, wall, drift, roomy)) { return true }
+  }
+
+  false
 }
 
 fn slides_in(outline: [Point], alcove: Alcove, drift: Drift, clearance: Clearance) -> Bool {

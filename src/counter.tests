@@ -1,7 +1,7 @@
 import random
 import vectors { vec2 }
 import ./geometry { Vector }
-import ./helpers { alcove_of, is_inside, points, rough_walls }
+import ./helpers { alcove_of, is_inside, points, rough_alcove, rough_walls }
 
 test "the check refuses an outline that's too deep, too wide or caught on the way in" {
   alcove = alcove_of(points([(0, 0), (-50, 600), (1000, 600), (1000, 0)]))
@@ -19,7 +19,7 @@ test "the check refuses an outline that's too deep, too wide or caught on the wa
 fn closest_on_way_out(spot: Vector, walls: [Segment], drift: Drift) -> F64 {
   step = vec2(F64(drift), 1000.0).normalize_or_zero().scale(20.0)
   var closest = F64.infinity(), at = spot
-  while at.y > -200.0 {
+  while at.y > -2000.0 {
     for wall in walls { closest = min(closest, wall.distance_to(at)) }
     at -= step
   }
@@ -34,8 +34,14 @@ test "the counter covers the spots that can get in, and no others" (
   seed: u16,
   roughness: Roughness,
   drift: Slant,
+  has_jambs: Bool,
 ) {
-  alcove = alcove_of(rough_walls(seed, roughness))
+  alcove = if has_jambs {
+    rough_alcove(seed, roughness)
+  } else {
+    alcove_of(rough_walls(seed, roughness))
+  }
+
   counter = fit(alcove, drift, 30) else panic("there's plenty of room")
   var rng = random.new(seed)
   for wall in alcove.walls() {
@@ -50,6 +56,19 @@ test "the counter covers the spots that can get in, and no others" (
       expect closest < 60.0 or not is_inside(alcove.corners(), spot)
     }
   }
+}
+
+test "there's room wherever a block goes in with space to spare" {
+  (walls, drift, is_roomy) = each(
+    (points([(0, 0), (0, 61), (150, 61), (150, 0)]), 0, true),
+    (points([(0, 0), (0, 60), (150, 60), (150, 0)]), 0, false),
+    (points([(0, 0), (0, 600), (70, 600), (70, 0)]), 0, false),
+    (points([(0, 0), (200, 300), (400, 0)]), -300, true),
+    (points([(0, -500), (300, 100), (500, 100), (200, -500)]), 500, true),
+    (points([(0, -500), (300, 100), (500, 100), (200, -500)]), 0, false),
+    (points([(0, -700), (0, -100), (900, -100), (900, -700)]), 600, false),
+  )
+  expect has_room(alcove_of(walls), drift, 30) == is_roomy
 }
 
 type Place = Int where -60 <= it <= 60

@@ -52,3 +52,18 @@ pub fn rough_walls(seed: Int, roughness: Int) -> List<Point> {
 
   walls + points([(1600, 0)])
 }
+
+// Rough walls behind a front edge that may be set back, with a door jamb on either side or both.
+pub fn rough_alcove(seed: Int, roughness: Int) -> Alcove {
+  var rng = random.new(seed)
+  [setback, left_jamb, right_jamb] =
+    [0; 3].map(_ => rng.below(2) * rng.below(800)) else panic("there are three")
+  left = [Point { x: left_jamb, y: -900 }, Point { x: 0, y: -900 }]
+  right = [Point { x: 16_000, y: -900 }, Point { x: 16_000 - right_jamb, y: -900 }]
+  corners = (left + rough_walls(seed, roughness) + right).map(corner => Point {
+    x: corner.x,
+    y: corner.y - setback,
+  })
+
+  Alcove { ..alcove_of(corners), front: Front { left: 2, right: corners.size - 3 } }
+}

@@ -77,6 +77,12 @@ fn fit_counter(survey: Survey, rows: [Row]) -> Outcome {
   claim result is not :remeasure
   claim if result is :ready(fitted, _) { is_fitted_to(fitted, survey, rows) }
 
+  // It gives up only for the reason that it names.
+  claim if result is :no_alcove(_) { alcove.rebuild failed _ }
+  claim if result is :no_room {
+    counter.fit returned none or clearance_for(rows, survey.settings.clearance) > 1_000_000
+  }
+
   posts = rows.map(row => Post {
     number: row.number,
     place: row.place() else panic("a point that isn't flagged has a place"),
