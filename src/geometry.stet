@@ -44,6 +44,14 @@ pub proof fn triangle(a: Int, b: Int, first: Int, c: Int, d: Int, second: Int) {
   require second >= 0, c * c + d * d <= second * second
   claim (a + c) * (a + c) + (b + d) * (b + d) <= (first + second) * (first + second)
 
+  dot_is_at_most(a, b, first, c, d, second)
+}
+
+pub proof fn dot_is_at_most(a: Int, b: Int, first: Int, c: Int, d: Int, second: Int) {
+  require first >= 0, a * a + b * b <= first * first
+  require second >= 0, c * c + d * d <= second * second
+  claim a * c + b * d <= first * second
+
   (along, aside) = (a * c + b * d, a * d - b * c)
   prove along * along + aside * aside == (a * a + b * b) * (c * c + d * d)
   mul_monotonic(a * a + b * b, first * first, c * c + d * d)
@@ -51,7 +59,7 @@ pub proof fn triangle(a: Int, b: Int, first: Int, c: Int, d: Int, second: Int) {
   at_most_by_squares(along, first * second)
 }
 
-pub proof fn at_most_by_squares(value: Int, bound: Int) {
+proof fn at_most_by_squares(value: Int, bound: Int) {
   require bound >= 0, value * value <= bound * bound
   claim value <= bound
 }
