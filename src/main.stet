@@ -18,10 +18,25 @@ Options is cli.Cli {
   survey as "SURVEY", out as "-o --out FOLDER", paper as "--paper"
 }
 
+// Only one function changes any file, so its claims cover all that's saved or removed.
+claim never uses files except [files.read, folder.save]
+
 // Why a run stopped early.
 type Failure { exit_code: u8, message: Text }
 
 fn run(options: Options) -> u8 {
+  // A survey that could be read always replaces an earlier run's files, whatever came of it.
+  claim if succeeds and options.out is some(out) {
+    any job.work_out(_) returned done {
+      any folder.save(saved, _, into, _) returned _ { saved == done and into == out.path() }
+    }
+  }
+
+  // It exits with 0 just if there's a counter.
+  claim if succeeds {
+    any job.work_out(_) returned done { (result == 0) == (done.outcome is :ready(_, _)) }
+  }
+
   text = io.read_text(options.survey.path()) catch e {
     fail Failure { exit_code: 2, message: "{e}" }
   }

@@ -231,3 +231,53 @@ test "two runs at once never mix their sheets" with scenarios {
     check_concurrent("{first} --out o --paper a1", "{second} --out o --paper a1")
   })
 }
+
+// The name and the text of each file that a job of up to three sheets can leave.
+fn outputs(folder: Str) -> List<(Str, Text)> {
+  [
+    "check.txt", "survey.svg", "plan.svg", "template-01.svg", "template-02.svg", "template-03.svg",
+  ].filter_map(name => read_file("{folder}/{name}").map(text => (name, text)))
+}
+
+test "wherever a run is cut short, the folder never mixes two jobs or has a plan without its sheets"
+    with scenarios {
+  set_time_limit(120s)
+  second = box.replace("Till", "Bar") + each("tie 2 3 820", "setback 300")
+  with_tool(() => {
+    write_file("first", box)
+    write_file("second", second)
+    expect run_command("first --out o --paper a1").exit_code == 0
+    finished = run_command("second --out whole --paper a1")
+    (before, after) = (outputs("o"), outputs("whole"))
+
+    run = simulate(() => run_command("second --out o --paper a1"))
+    left = outputs("o")
+    expect left.all(file => before.has(file)) or left.all(file => after.has(file))
+    if read_file("o/plan.svg") is not none { expect left == before or left == after }
+    if run.stdout.contains("Verdict") { expect left == after }
+
+    expect run_command("second --out o --paper a1") == finished and outputs("o") == after
+  })
+}
+
+test "a run removes an earlier run's sheets, however many, and no other file" with scenarios {
+  with_tool(() => {
+    write_file("in", box)
+    expect run_command("in --out o --paper a1").exit_code == 0
+    mine = ["template-.svg", "template-1a.svg", "template-01.svg.bak", "my-plan.svg", "plan.pdf"]
+    for name in mine[..] + ["template-0123.svg"] { write_file("o/{name}", "old") }
+    write_file("in", box + "tie 2 3 820")
+    expect run_command("in --out o").exit_code == 1 and read_file("o/template-0123.svg") is none
+    expect mine.all(name => read_file("o/{name}") == "old")
+  })
+}
+
+test "a survey that can't be read leaves the folder as it was" with scenarios {
+  with_tool(() => {
+    write_file("in", box)
+    expect run_command("in --out o --paper a1").exit_code == 0
+    before = outputs("o")
+    write_file("in", box + each("5 A=1,5", "mark C A=400 B=401 near"))
+    expect run_command("in --out o").exit_code == 2 and outputs("o") == before
+  })
+}
