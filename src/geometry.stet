@@ -116,16 +116,18 @@ pub fn bounds_of(points: [Point]) -> Bounds {
     back: points[0].y,
   }
 
-  for point in points {
-    bounds = Bounds {
-      left: min(bounds.left, point.x),
-      right: max(bounds.right, point.x),
-      front: min(bounds.front, point.y),
-      back: max(bounds.back, point.y),
-    }
-  }
+  for point in points { bounds = bounds.including(point) }
 
   bounds
+}
+
+pub fn Bounds.including(self, point: Point) -> Bounds {
+  Bounds {
+    left: min(@left, point.x),
+    right: max(@right, point.x),
+    front: min(@front, point.y),
+    back: max(@back, point.y),
+  }
 }
 
 pub fn Bounds.width(self) -> Int { @right - @left }

@@ -1,4 +1,4 @@
-import ./geometry { segments }
+import ./geometry { nearest_point, segments }
 import ./helpers { points }
 
 // An upright A4 sheet takes 150 by 213 mm of the edge, and a sideways one 237 by 126.
