@@ -16,10 +16,26 @@ const grid_step = 500
 const label_margin = 150
 
 pub fn draw(job_name: Str, counter: Counter, gaps: [Gap], sheets: [Sheet], index: Size) -> Text {
+  require index < sheets.size
+
+  // The page is the size of the sheet, and has this counter and its gaps, in the sheet's window.
+  claim svg.page returned result
+  claim before svg.page(size, _, body) {
+    is_in_millimetres(size.x, sheets[index].width)
+      and is_in_millimetres(size.y, sheets[index].height)
+      and any scene.draw(_, _, _, _) returned drawn { body.has(drawn) }
+  }
+
+  claim before scene.draw(drawn, fillers, view, window) {
+    drawn == counter
+      and fillers == gaps
+      and window == sheets[index].window
+      and identical(view, view_of(window))
+  }
+
   sheet = sheets[index]
-  size = vec2(F64(sheet.width), F64(sheet.height)).scale(full_size)
-  (left, top) = (border - sheet.window.left, border + header + sheet.window.back)
-  view = View { origin: vec2(F64(left), F64(top)).scale(full_size), scale: full_size }
+  size = vec2(on_paper(sheet.width), on_paper(sheet.height))
+  view = view_of(sheet.window)
   title = "{job_name}: sheet {index + 1} of {sheets.size}"
   key = "Cut on the black line. Grey is wall, and orange is filler. Overlap the joins and the grid."
   var labels = Labels.new()
@@ -35,6 +51,29 @@ pub fn draw(job_name: Str, counter: Counter, gaps: [Gap], sheets: [Sheet], index
   ]
 
   svg.page(size, title, body)
+}
+
+spec fn is_in_millimetres(length: F64, tenths: Int) -> Bool {
+  tenths.abs() > 100_000_000 or (length - F64(tenths) / 10.0).abs() <= 1e-6
+}
+
+fn on_paper(tenths: Int) -> F64 {
+  claim is_in_millimetres(result, tenths)
+
+  F64(tenths) * full_size
+}
+
+fn view_of(window: Bounds) -> View {
+  (left, top) = (border - window.left, border + header + window.back)
+  View { origin: vec2(on_paper(left), on_paper(top)), scale: full_size }
+}
+
+// Each point is drawn at its true distance from the window's left and back sides, which are just
+// inside the border and the header. So the drawing is full size, and isn't mirrored.
+pub proof fn is_full_size(window: Bounds, point: Point) {
+  require window.has(point), window.width() <= 10_000, window.depth() <= 10_000
+  claim is_in_millimetres(view_of(window).at(point).x, border + point.x - window.left)
+  claim is_in_millimetres(view_of(window).at(point).y, border + header + window.back - point.y)
 }
 
 // Without this, a browser prints on its default paper and shrinks the sheet to fit.
