@@ -69,9 +69,11 @@ fn gap_along(run: [Sample], counter: Counter) -> Gap {
     if run[i].is_corner or i == run.size - 1 { shape.push(nearest_point(run[i].at)) }
   }
 
-  shape.push(nearest_point(last.nearest))
-  for corner in reverse first.edge + 1..last.edge + 1 { shape.push(counter.outline[corner]) }
-  shape.push(nearest_point(first.nearest))
+  ((first_edge, start), (last_edge, end)) =
+    (across_from(first, counter), across_from(last, counter))
+  shape.push(end)
+  for corner in reverse first_edge + 1..last_edge + 1 { shape.push(counter.outline[corner]) }
+  shape.push(start)
 
   posts = counter.alcove.inner_posts()
   Gap {
@@ -81,6 +83,18 @@ fn gap_along(run: [Sample], counter: Counter) -> Gap {
     widest: whole(widest.width()),
     widest_at: nearest_point(widest.at),
     shape,
+  }
+}
+
+// Where one end of a gap meets the counter, and on which edge. A gap that's open to the front is
+// closed along the front, though some other part of the counter may be nearer.
+fn across_from(end: Sample, counter: Counter) -> (Size, Point) {
+  if end.at.y >= step { return (end.edge, nearest_point(end.nearest)) }
+  outline = counter.outline
+  if end.at.x < F64(outline[0].x) {
+    (0, outline[0])
+  } else {
+    (outline.size - 2, outline[outline.size - 1])
   }
 }
 
