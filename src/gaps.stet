@@ -1,4 +1,5 @@
 // Finds the stretches of wall that the counter stands too far from for sealant alone.
+import ./alcove { Post }
 import ./counter { Counter }
 import ./geometry { Length, Point, Segment, Vector, nearest_point }
 import ./survey { Number }
@@ -16,31 +17,76 @@ pub data Gap {
   shape: List<Point>,  // along the wall, and back along the counter
 }
 
-// A spot on a wall, and the nearest spot on the counter.
-data Sample { wall: Size, at: Vector, is_corner: Bool, edge: Size, nearest: Vector }
+// A spot on a wall, the nearest spot on the counter, and the distance between them.
+data Sample { wall: Size, at: Vector, is_corner: Bool, edge: Size, nearest: Vector, width: Int }
 
-fn Sample.width(self) -> F64 { (@nearest - @at).length() }
+// The gap's points are on either side of this wall, and it's at least this wide.
+spec fn Gap.covers(self, posts: [Post], wall: Int, width: Int) -> Bool {
+  @widest >= width
+    and (any i in 0..posts.size { i <= wall and posts[i].number == @first })
+    and (any i in 0..posts.size { i > wall and posts[i].number == @last })
+}
+
+// If this spot is beside the counter and too far from it, it's in a gap.
+spec fn is_listed(sample: Sample, gaps: [Gap], posts: [Post], filler: Int) -> Bool {
+  if sample.at.y >= 0.0 and sample.width > filler {
+    any gap in gaps { gap.covers(posts, sample.wall, sample.width) }
+  }
+}
 
 pub fn find_gaps(counter: Counter, filler: Length) -> List<Gap> {
-  walls = geometry.segments(counter.alcove.inner_posts().map(post => post.place))
-  edges = counter.edges()
-  var gaps = List<Gap>(), run = List<Sample>()
-  for index, wall in walls {
-    for sample in samples_along(index, wall, edges) {
-      // A wall in front of the counter has nothing beside it to fill.
-      if sample.at.y >= 0.0 and sample.width().round() > F64(filler) {
-        run.push(sample)
-      } else if run.size > 0 {
-        gaps.push(gap_along(replace(edit run, []), counter))
-      }
-    }
+  claim every sample in walk(counter) {
+    is_listed(sample, result, counter.alcove.inner_posts(), filler)
   }
 
-  if run.size > 0 { gaps.push(gap_along(run, counter)) }
+  claim every gap in result { gap.widest > filler }
+
+  posts = counter.alcove.inner_posts()
+  samples = walk(counter)
+  var gaps = List<Gap>(), from = 0
+  for at, sample in samples {
+    invariant 0 <= from <= at and every gap in gaps { gap.widest > filler }
+    invariant every i in from..at { samples[i].width > filler }
+    invariant every i in 0..from { is_listed(samples[i], gaps, posts, filler) }
+
+    // A wall in front of the counter has nothing beside it to fill.
+    if sample.at.y >= 0.0 and sample.width > filler { continue }
+    if from < at { gaps.push(gap_along(samples[from..at], posts, counter)) }
+    from = at + 1
+  }
+
+  if from < samples.size { gaps.push(gap_along(samples[from..], posts, counter)) }
   gaps
 }
 
+spec fn is_in_order(run: [Sample]) -> Bool {
+  every i in 0..run.size, j in 0..run.size { i > j or run[i].wall <= run[j].wall }
+}
+
+// Measures every wall from one side of the opening round to the other.
+fn walk(counter: Counter) -> List<Sample> {
+  claim is_in_order(result)
+  claim every wall in 0..counter.alcove.front.right - counter.alcove.front.left {
+    any sample in result { sample.wall == wall }
+  }
+
+  edges = counter.edges()
+  var samples = List<Sample>()
+  for index, wall in geometry.segments(counter.alcove.inner_posts().map(post => post.place)) {
+    invariant is_in_order(samples) and every sample in samples { sample.wall < index }
+    invariant every done in 0..index {
+      any sample in samples { sample.wall == done }
+    }
+
+    samples.append(samples_along(index, wall, edges))
+  }
+
+  samples
+}
+
 fn samples_along(index: Size, wall: Segment, edges: [Segment]) -> List<Sample> {
+  claim result.size > 0 and every sample in result { sample.wall == index }
+
   (start, end) = (wall.from.vector(), wall.to.vector())
   length = (end - start).length()
 
@@ -56,13 +102,20 @@ fn samples_along(index: Size, wall: Segment, edges: [Segment]) -> List<Sample> {
   List.filled_by(steps + 1, i => {
     at = start.mix(end, F64(i) / F64(steps))
     edge = nearby.min_by(edge => edges[edge].distance_to(at)) else panic("the nearest is nearby")
-    Sample { wall: index, at, is_corner: i == steps, edge, nearest: edges[edge].nearest_to(at) }
+    nearest = edges[edge].nearest_to(at)
+    width = whole((nearest - at).length())
+    Sample { wall: index, at, is_corner: i == steps, edge, nearest, width }
   })
 }
 
-fn gap_along(run: [Sample], counter: Counter) -> Gap {
+fn gap_along(run: [Sample], posts: [Post], counter: Counter) -> Gap {
+  proved require is_in_order(run)
+  claim any sample in run { sample.width == result.widest }
+  claim every sample in run { result.covers(posts, sample.wall, sample.width) }
+
   (first, last) = (run[0], run[run.size - 1])
-  widest = run.max_by(sample => sample.width()) else panic("a run isn't empty")
+  widest =
+    run.max_by(sample => (sample.nearest - sample.at).length()) else panic("a run isn't empty")
   var shape: List<Point> = [nearest_point(first.at)], length = 0.0
   for i in 1..run.size {
     length += (run[i].at - run[i - 1].at).length()
@@ -75,12 +128,11 @@ fn gap_along(run: [Sample], counter: Counter) -> Gap {
   for corner in reverse first_edge + 1..last_edge + 1 { shape.push(counter.outline[corner]) }
   shape.push(start)
 
-  posts = counter.alcove.inner_posts()
   Gap {
     first: posts[first.wall].number,
     last: posts[last.wall + 1].number,
     length: whole(length),
-    widest: whole(widest.width()),
+    widest: run.map(sample => sample.width).max() else panic("a run isn't empty"),
     widest_at: nearest_point(widest.at),
     shape,
   }

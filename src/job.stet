@@ -31,6 +31,8 @@ pub type Job {
   }
   // The counter was fitted to the table's points, as the survey asked.
   claim if @outcome is :ready(fitted, _) { is_fitted_to(fitted, @survey, @rows) }
+  // Its gaps were found for that counter, and for the survey's filler.
+  claim if @outcome is :ready(fitted, gaps) { gaps == find_gaps(fitted, @survey.settings.filler) }
   // No measurement differs from the table by more than the counter's clearance.
   claim if @outcome is :ready(fitted, _) {
     every i in 0..@rows.size { all_agree(@survey, @marks, @rows, i, fitted.clearance) }
@@ -76,6 +78,7 @@ fn fit_counter(survey: Survey, rows: [Row]) -> Outcome {
   proved require rows.size == survey.points.size
   claim result is not :remeasure
   claim if result is :ready(fitted, _) { is_fitted_to(fitted, survey, rows) }
+  claim if result is :ready(fitted, gaps) { gaps == find_gaps(fitted, survey.settings.filler) }
 
   // It gives up only for the reason that it names.
   claim if result is :no_alcove(_) { alcove.rebuild failed _ }

@@ -34,6 +34,11 @@ pub fn problems(job: Job) -> List<Text> {
 }
 
 pub fn conclusion(job: Job) -> List<Text> {
+  // Every gap has a line.
+  claim if job.outcome is :ready(_, gaps) {
+    every i, gap in gaps { result.has(describe_gap(i + 1, gap)) }
+  }
+
   match job.outcome {
     :ready(counter, gaps) =>
       describe(counter) + explain_clearance(job) + list_gaps(gaps, job.survey.settings.filler)
@@ -89,17 +94,21 @@ fn explain_clearance(job: Job) -> List<Text> {
 }
 
 fn list_gaps(gaps: [Gap], filler: Length) -> List<Text> {
+  claim result.size == gaps.size + 1
+  claim every i, gap in gaps { result[i + 1] == describe_gap(i + 1, gap) }
+
   if gaps.is_empty() {
     return ["No gap is over {millimetres(filler)}, so none needs filler."]
   }
 
   var lines: List<Text> = ["Gaps over {millimetres(filler)}, which need filler:"]
-  for i, gap in gaps {
-    size = "up to {millimetres(gap.widest)} wide, along {millimetres(gap.length)} of wall"
-    lines.push("  F{i + 1}, between points {gap.first} and {gap.last}: {size}")
-  }
-
+  for i, gap in gaps { lines.push(describe_gap(i + 1, gap)) }
   lines
+}
+
+fn describe_gap(number: Int, gap: Gap) -> Text {
+  size = "up to {millimetres(gap.widest)} wide, along {millimetres(gap.length)} of wall"
+  "  F{number}, between points {gap.first} and {gap.last}: {size}"
 }
 
 fn how_to_slide(drift: Drift) -> Text {
