@@ -1,4 +1,5 @@
-import ./helpers { alcove_of, points }
+import ./clearance { Drift }
+import ./helpers { alcove_of, points, rough_alcove }
 
 test "the plan has the overall sizes, each corner and each gap" {
   walls = points([(0, 0), (0, 600), (800, 600), (800, 400), (1040, 400), (1000, 0)])
@@ -15,4 +16,26 @@ test "the overall width is given too, where it's more than the front's" {
   walls = points([(0, 0), (60, 600), (1060, 600), (1000, 0)])
   fitted = counter.fit(alcove_of(walls), 100, 30) else panic("it fits")
   expect draw("Till", fitted, [], []).contains(">1053.5 overall<")
+}
+
+type Roughness = Int where 0 <= it <= 600
+
+test "the plan draws the whole of every gap, within the page" (
+  seed: u16,
+  roughness: Roughness,
+  drift: Drift,
+) {
+  fitted = counter.fit(rough_alcove(seed, roughness), drift, 30) else panic("it fits")
+  found = gaps.find_gaps(fitted, 60)
+  drawn = draw("Till", fitted, found, []).lines().filter_map(line => {
+    line.strip_prefix("<polygon class='filler' points='")?.strip_suffix("'/>")
+  })
+
+  expect drawn.map(pairs => pairs.words().count()) == found.map(gap => gap.shape.size)
+  for pairs in drawn {
+    for pair in pairs.words() {
+      [x, y] = pair.split(',').filter_map(number => number.to_float()) else panic("it's a pair")
+      expect 0.0 < x < page_width and 0.0 < y < tables_top
+    }
+  }
 }

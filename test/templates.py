@@ -40,7 +40,7 @@ def corner_table(folder):
 
 
 def set_out(path):
-    """Returns the sheet's window and its cut line, in millimetres from the front left corner."""
+    """Returns the window, cut line, floor and fillers, in millimetres from the front left corner."""
     root = xml.parse(path).getroot()
     _, _, width, height = root.get("viewBox").split()
     assert (root.get("width"), root.get("height")) == (f"{width}mm", f"{height}mm"), "full size"
@@ -50,7 +50,18 @@ def set_out(path):
     [dx] = {round(int(value) - at[0], 3) for (axis, value), at in named if axis == "x"}
     [dy] = {round(int(value) + at[1], 3) for (axis, value), at in named if axis == "y"}
     place = lambda spots: [(x + dx, dy - y) for x, y in spots]
-    return place(frame), place(points(of_class(root, "counter")[0]))
+    shapes = lambda name: [place(points(shape)) for shape in of_class(root, name)]
+    return place(frame), shapes("counter")[0], shapes("floor")[0], shapes("filler")
+
+
+def sheets_in(folder):
+    return [set_out(path) for path in glob.glob(f"{folder}/template-*.svg")]
+
+
+def is_inside(spot, corners):
+    x, y = spot
+    sides = edges(corners + corners[:1])
+    return sum((b > y) != (d > y) and x < a + (c - a) * (y - b) / (d - b) for (a, b), (c, d) in sides) % 2
 
 
 def edges(corners):
@@ -75,21 +86,44 @@ def along(corners, step):
 
 
 def check_sheets(folder, outline):
-    sheets = [set_out(path) for path in glob.glob(f"{folder}/template-*.svg")]
+    sheets = sheets_in(folder)
     for spot in along(outline, 10):
         cuts = [
             cut
-            for ((left, front), _, (right, back), _), cut in sheets
+            for ((left, front), _, (right, back), _), cut, _, _ in sheets
             if left < spot[0] < right and front < spot[1] < back
         ]
         assert cuts and all(distance(spot, cut) < 0.01 for cut in cuts), f"{spot} isn't drawn right"
 
 
+def corner_place(report):
+    """Where the report puts the counter's front left corner. The front left point is (0, 0)."""
+    return map(float, re.search(r"up (\S+) to the right .* and (\S+) behind", report).groups())
+
+
+def check_fillers(folder, report, outline, walls):
+    """Wherever the true alcove is well over 6 mm from the counter, each sheet is orange."""
+    aside, behind = corner_place(report)
+    walls = [(x - aside, y - behind) for x, y in walls]
+    checked = 0
+    for ((left, front), _, (right, back), _), _, floor, fillers in sheets_in(folder):
+        for x in range(int(left) + 2, int(right) - 1, 4):
+            for y in range(max(int(front), 0) + 2, int(back) - 1, 4):
+                spot = (x, y)
+                if is_inside(spot, outline) or not is_inside(spot, walls):
+                    continue
+                if distance(spot, outline) > 7.5 and distance(spot, walls) > 0.5:
+                    assert is_inside(spot, floor), f"{spot} is clipped"
+                    assert any(is_inside(spot, shape) for shape in fillers), f"{spot} isn't orange"
+                    checked += 1
+    assert checked > 100, "the alcove has gaps"
+
+
 def check_slide(report, outline, walls):
-    """Puts the counter where the report says, and pulls it out. The front left point is (0, 0)."""
+    """Puts the counter where the report says, and pulls it out."""
     slant = re.search(r"to the (left|right) of square, which is (\d+)", report)
     drift = 0 if not slant else int(slant[2]) / (1000 if slant[1] == "right" else -1000)
-    aside, behind = map(float, re.search(r"up (\S+) to the right .* and (\S+) behind", report).groups())
+    aside, behind = corner_place(report)
     for x, y in along(outline, 25):
         for pulled in range(0, int(y) + 200, 4):
             spot = (x + aside - drift * pulled, y + behind - pulled)
@@ -104,6 +138,7 @@ for walls, settings, paper in [(leaning, ["setback 40"], "a4"), (jambs, ["front 
     report = run(walls, marks, settings, paper, paper)
     outline = corner_table(paper)
     check_sheets(paper, outline)
+    check_fillers(paper, report, outline, walls)
     check_slide(report, outline, walls)
     xml.parse(f"{paper}/survey.svg")
 
