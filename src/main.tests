@@ -144,8 +144,11 @@ test "a third mark, or ties from front to back, show that the tapes slope" with 
 }
 
 test "the report names the point that widened the clearance" with scenarios {
+  deep = "mark B A=800\n1 A=0 B=800\n2 A=1500 B=1700\n3 A=1700 B=1500\n4 A=800 B=0\n"
   with_tool(() => {
-    write_file("in", "mark B A=800\n1 A=0 B=800\n2 A=1500 B=1700\n3 A=1700 B=1500\n4 A=800 B=0\n")
+    write_file("in", deep + "clearance 300")
+    expect run_command("in").stdout.contains("no room for one.\nThe clearance is over 300.0, as")
+    write_file("in", deep)
     report = run_command("in").stdout
     expect report.contains("It keeps 5.1 clear")
       and report.contains(

@@ -43,7 +43,8 @@ pub fn conclusion(job: Job) -> List<Text> {
     :ready(counter, gaps) =>
       describe(counter) + explain_clearance(job) + list_gaps(gaps, job.survey.settings.filler)
     :remeasure => ask_to_remeasure(job)
-    :no_room => ["No counter: the clearance and the setback leave no room for one."]
+    :no_room =>
+      ["No counter: the clearance and the setback leave no room for one."] + explain_clearance(job)
     :no_alcove(:no_opening) => ["No counter: the two front points are in the same place."]
     :no_alcove(:walls_cross(first, second)) => [
       "No counter: the wall after point {first} crosses the wall after point {second}.",
