@@ -45,6 +45,7 @@
   the rest is shown as a gap.
 - Kinks of up to 0.2 mm are smoothed out of the edge.
 - Gaps are measured from the wall to the nearest part of the counter, every millimetre.
+- A gap that's open to the front is drawn up to the counter's front corner.
 - A length is at most 100 m.
-- A survey that can't be read leaves the output folder as it was.
+- A survey that can't be read, or whose mark C is refused, leaves the output folder as it was.
 - Where points are too crowded, a drawing leaves out some labels. The tables leave out nothing.
