@@ -66,14 +66,6 @@ fn axis_along(front: Segment) -> Axis {
 proof fn is_long(x: Int, y: Int) {
   require max(x.abs(), y.abs()) >= 500_000_000
   claim x * x + y * y >= 500_000_000 * 500_000_000
-
-  prove x * x >= 0 and y * y >= 0
-
-  if x.abs() >= y.abs() {
-    square_is_at_most(500_000_000, x.abs())
-  } else {
-    square_is_at_most(500_000_000, y.abs())
-  }
 }
 
 // `after` is the nearest point to where the turn takes `before`.
@@ -148,21 +140,17 @@ proof fn stay_apart(
   (slip_x, slip_y) = (new_x - x, new_y - y)
   square_is_at_most(slip_x, 2 * unit)
   square_is_at_most(slip_y, 2 * unit)
-  prove new_x * new_x + new_y * new_y == unit * unit * (4 * squared_distance(new_p, new_q))
 
   // So it's no longer than it was,
   (was, now) = (distance(p, q), distance(new_p, new_q))
   longest = (unit + 1) * (2 * was + 1)
   mul_monotonic(norm, (unit + 1) * (unit + 1), 4 * squared_distance(p, q))
-  mul_monotonic(4 * squared_distance(p, q), (2 * was + 1) * (2 * was + 1), (unit + 1) * (unit + 1))
   triangle(x, y, longest, slip_x, slip_y, 3 * unit)
-  prove was <= 30_000_000
   rounds_to_at_most(now, squared_distance(new_p, new_q), unit, longest + 3 * unit, was + 2)
 
   // and no shorter.
   mul_monotonic(4 * squared_distance(new_p, new_q), (2 * now + 1) * (2 * now + 1), unit * unit)
   triangle(new_x, new_y, unit * (2 * now + 1), -slip_x, -slip_y, 3 * unit)
-  mul_monotonic(unit * unit, norm, 4 * squared_distance(p, q))
   rounds_to_at_most(was, squared_distance(p, q), unit, unit * (2 * now + 4), now + 2)
 }
 

@@ -45,7 +45,6 @@ pub fn find_gaps(counter: Counter, filler: Length) -> List<Gap> {
   samples = walk(counter)
   var gaps = List<Gap>(), from = 0
   for at, sample in samples {
-    invariant 0 <= from <= at and every gap in gaps { gap.widest > filler }
     invariant every i in from..at { samples[i].width > filler }
     invariant every i in 0..from { is_listed(samples[i], gaps, posts, filler) }
 

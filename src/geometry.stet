@@ -53,6 +53,8 @@ pub proof fn dot_is_at_most(a: Int, b: Int, first: Int, c: Int, d: Int, second: 
   claim a * c + b * d <= first * second
 
   (along, aside) = (a * c + b * d, a * d - b * c)
+
+  // Pythagoras, with one side along (a, b) and the other square to it.
   prove along * along + aside * aside == (a * a + b * b) * (c * c + d * d)
   mul_monotonic(a * a + b * b, first * first, c * c + d * d)
   mul_monotonic(c * c + d * d, second * second, first * first)

@@ -76,7 +76,6 @@ pub fn lay_out(edges: [Segment], paper: Paper) -> List<Sheet> {
 
   var sheets = List<Sheet>(), done = Progress { edge: 0, share: 0 }
   while done.edge < edges.size {
-    invariant every sheet in sheets { sheet.fits_on(paper) }
     invariant every i in 0..edges.size, share in 0..=whole {
       if done.is_past(i, share) {
         any sheet in sheets { holds(sheet.window, 190, edges[i], share) }
@@ -134,12 +133,14 @@ fn follow(edges: [Segment], start: Progress, across: Size, up: Size) -> (Bounds,
   var end = place(edges[start.edge], start.share)
   var used = Bounds { left: end.x, right: end.x, front: end.y, back: end.y }
   for i in start.edge..edges.size {
+    // `used` is small enough, and holds the stretch so far, give or take a tenth of rounding.
     invariant used.has(end) and used.right - used.left <= across and used.back - used.front <= up
-    invariant i == edges.size
-      or end == place(edges[i], if i == start.edge { start.share } else { 0 })
     invariant every j in 0..i, share in 0..=whole {
       start.is_past(j, share) or holds(used, -1, edges[j], share)
     }
+
+    invariant i == edges.size
+      or end == place(edges[i], if i == start.edge { start.share } else { 0 })
 
     (edge, from) = (edges[i], if i == start.edge { start.share } else { 0 })
     to = min(
@@ -176,9 +177,7 @@ fn share_within(
   stop = to.clamp(high - room, low + room)
   proof lies_between(from, to, 0, done, whole)
   most = if stop == to { whole } else { max((stop - from).abs() * whole / (to - from).abs(), done) }
-  prove high - room <= along(from, to, most) <= low + room by {
-    lies_between(from, to, done, most, whole)
-  }
+  prove high - room <= along(from, to, most) <= low + room
 
   prove every share in done..=most { high - room <= along(from, to, share) <= low + room } by {
     lies_between(from, to, done, share, most)

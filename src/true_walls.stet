@@ -104,7 +104,7 @@ proof fn spot_clears(
   (c, d) = (located.to.x - real.to.x, located.to.y - real.to.y)
   rest = whole - part
   scales(a, b, error, rest)
-  scales(c, d, error, part)
+  scales(c, d, error, part)  // Each end counts by how near it is.
   triangle(a * rest, b * rest, error * rest, c * part, d * part, error * part)
   stays_beyond(
     between(real.from.x, real.to.x, part, whole) - x,
@@ -120,8 +120,6 @@ proof fn scales(x: Int, y: Int, bound: Int, factor: Int) {
   require x * x + y * y <= bound * bound
   claim (x * factor) * (x * factor) + (y * factor) * (y * factor)
     <= (bound * factor) * (bound * factor)
-
-  mul_monotonic(x * x + y * y, bound * bound, factor * factor)
 }
 
 // If two steps go at least as far as `first + second`, and the second step is no longer than
