@@ -56,18 +56,19 @@ A point with only two readings is taken to be behind the line from A to B, unles
 
 Walls are taken to be straight between points, so measure every bump, at the counter's height. The
 clearance is the only allowance for errors that no spare measurement shows. Tapes that cross at a
-narrow angle magnify those errors, so for a close fit, set the marks well apart and clear of the front.
+narrow angle magnify those errors, so for a close fit, set the marks well apart, and back from the
+front.
 
 ## What's proved, and what's tested
 ### Where the proof stops
 **The fit is proved against the walls as they were located, and not against the real ones.** It
-carries over to the real walls, and that's proved too, only if they're straight between the points
-and every point was located to within less than the clearance. No proof can say that they were:
+carries over to the real walls, and that's proved too, if they're straight between the points, every
+point was located to within less than the clearance, and the counter follows the planned path. No
+proof can say that those are so:
 - **Small errors in the tapes move the points,** even when every reading agrees. In a test of about
-  700 made-up alcoves, 0.6 to 3 m wide, with errors of 0.5 mm (one standard deviation) and the default
-  clearance, one counter touched a true wall. Narrow alcoves, whose marks are close together, are the
-  most at risk. In another test, where no error is over 0.5 mm, none does. For rougher tapes, or to
-  be surer, set a larger clearance.
+  700 made-up alcoves, 0.6 to 3 m wide, with errors of 0.5 mm (one standard deviation) and the
+  default clearance, one counter touched a true wall. In another, where no error is over 0.5 mm,
+  none does. For rougher tapes, or to be surer in a narrow alcove, set a larger clearance.
 - **Sloping tapes, a bump between points, and a wrong reading that no spare one checks** can each
   give a counter that doesn't fit, with exit code 0.
 
@@ -75,16 +76,18 @@ and every point was located to within less than the clearance. No proof can say 
 If one of these checks fails, the program stops, and gives no counter.
 - No point of the counter's outline comes within the clearance of a located wall, in place or
   anywhere on its straight path in. The check is proved never to pass an outline that does.
-- Trimming finds "no room" only if a 50 mm square block wouldn't go in either, with three times the
-  clearance and 2 mm to spare. The block is tried every 50 mm across the opening, on the same slant.
+- Trimming finds "no room" only if that same check also refuses a 50 mm square block, with three
+  times the clearance and 2 mm to spare. The block is tried every 50 mm across the opening, on the
+  same slant. That the check's refusals are right is only tested.
 
 ### Proved
 These start from the survey as it was read, and say nothing of a run that crashes.
 - **The check table.** Every point has exactly one row, with its own number and its place. The row
   says REMEASURE just if the point is flagged.
-- **Flags.** A point is flagged just if it couldn't be located, or one of its readings or ties is
-  further than the tolerance from the located distance, rounded to 0.1 mm. "Off by" is the most that
-  any of them is out. Locating the points, and which ones can't be located, are only tested.
+- **Flags.** A point is flagged just if it couldn't be located, or a reading or a tie at it differs
+  by more than the tolerance from the distance to where its tapes put it, rounded to 0.1 mm. "Off
+  by" is the largest such difference. Where the tapes put a point, and which points can't be
+  located, are only tested.
 - **The alcove.** The counter is fitted to the table's points, with the same numbers, in the same
   order, and the same distances apart to within 0.2 mm. They aren't mirrored, and the front and the
   setback are the survey's.
@@ -92,11 +95,11 @@ These start from the survey as it was read, and say nothing of a run that crashe
   by". The slide is square if the survey says so.
 - **Nothing to cut from while a point is flagged.** Then there's no counter, the exit code isn't 0,
   and only check.txt and survey.svg are saved. A run saves nothing until it has removed every file
-  that a run could have left in that folder. A run that exits with 2, or has no `--out`, doesn't
-  clear the folder.
+  that a run could have left in that folder. A run that exits with 2 or 3, or has no `--out`, may
+  leave an earlier run's files there.
 - **The templates.** Every spot on the cut edge is at least 19 mm inside some sheet's window. Each
-  window fits on the paper and is placed there at full size, and a run that exits with 0 has saved
-  every sheet. Turning the shapes into SVG is only tested.
+  window fits on the paper and is placed there at full size, and a run with `--out` that exits with
+  0 has saved every sheet. Turning the shapes into SVG is only tested.
 - **The gaps.** Each spot that was measured on a wall beside the counter, and found further from it
   than the filler setting, is in a gap that has a line in the report and is at least that wide.
   Measuring the spots, and each gap's length and orange shape, are only tested.
@@ -104,7 +107,8 @@ These start from the survey as it was read, and say nothing of a run that crashe
 ### Only tested
 Besides those named above: reading the survey, placing the marks, how loosely they fix each point,
 refusing walls that cross or run backward, that the counter is as large as it can be, the choice of
-slant, the report's layout and wording, the plan and the map, and which names count as a run's files.
+slant, putting the rows and lines together into the report, the plan and the map, and that other
+people's files are left alone.
 
 Tests also cut a run short at each file operation, run two at once, and piece the saved templates
 together to compare them with the plan and with the true walls. Nothing has been printed on paper,

@@ -23,18 +23,24 @@ claim never uses files except [files.read, folder.save]
 
 // Why a run stopped early.
 type Failure { exit_code: u8, message: Text }
+  claim @exit_code >= 2
 
 fn run(options: Options) -> u8 {
+  // The job is worked out once, from the survey as it was read.
+  claim job.work_out.calls.size <= 1
+  claim before job.work_out(survey) { parse.read_survey returned survey }
+
   // A survey that could be read always replaces an earlier run's files, whatever came of it.
   claim if succeeds and options.out is some(out) {
-    any job.work_out(_) returned done {
-      any folder.save(saved, _, into, _) returned _ { saved == done and into == out.path() }
-    }
+    any job.work_out(_) returned done { folder.save(done, options.paper, out.path(), _) returned _ }
   }
 
-  // It exits with 0 just if there's a counter.
+  // It prints that job's report, and exits with 0 just if there's a counter.
   claim if succeeds {
-    any job.work_out(_) returned done { (result == 0) == (done.outcome is :ready(_, _)) }
+    any job.work_out(_) returned done {
+      io.write_stdout(report.full_report(done)) returned _
+        and (result == 0) == (done.outcome is :ready(_, _))
+    }
   }
 
   text = io.read_text(options.survey.path()) catch e {

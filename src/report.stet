@@ -132,9 +132,10 @@ fn table_cells(rows: [Row], tolerance: Length) -> List<List<Text>> {
   claim result.size == rows.size
   claim every i, cells in result { cells.size > 0 and cells[0] == "{rows[i].number}" }
 
-  // It gives the point's place, and says to remeasure it just if it's flagged.
+  // It gives the point's place and "off by", and says to remeasure it just if it's flagged.
   claim every i, cells in result {
     cells.size == 8
+      and (cells[6] == "-" or cells[6] == millimetres(rows[i].off_by()))
       and cells[7].starts_with("REMEASURE") == rows[i].is_flagged(tolerance)
       and if rows[i].place() is some(place) {
         cells[4] == millimetres(place.x) and cells[5] == millimetres(place.y)
