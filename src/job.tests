@@ -185,3 +185,16 @@ test "right readings are refused only where their tapes cross at under 20°" (se
 
   expect job.outcome is :ready(_, _) | :remeasure
 }
+
+// Point 1 is 201 to the left of A, in line with A and B. Its mirror image is 250 away from there.
+test "a point in line with A and B isn't mistaken for its mirror image" {
+  job = work_out(read_survey("""
+    mark B A=1500
+    mark C A=960 B=960 near
+    1 A=201 C=1124
+    2 A=633 B=1804 C=1531
+    3 A=1803 B=632 C=1531
+    4 A=1700 B=200 C=1124
+    """))
+  expect job.flagged().map(row => row.number) == [1]
+}
