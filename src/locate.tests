@@ -1,3 +1,6 @@
+import random
+import vectors { vec2 }
+import ./geometry { Vector }
 import ./survey { MarkC, Reading }
 
 const marks = Marks {
@@ -79,4 +82,42 @@ test "readings that can't fix a point say why" {
 
 test "a reading is unchecked when the other two tapes lie along one line" {
   expect locate(tapes_to(20_000, 3000, Mark.all), none, 30).unchecked == [:a]
+}
+
+// A position in tenths, which is as often within 2 mm of 0 as anywhere in the range.
+fn often_near_zero(edit rng: random.Rng, low: Int, high: Int) -> F64 {
+  F64(if rng.below(2) == 0 { rng.below(41) - 20 } else { low + rng.below(high - low) })
+}
+
+fn to_the_millimetre(from: Vector, to: Vector) -> Length {
+  10 * ((to - from).length() / 10.0).round().to_int_clamped(0, 100_000)
+}
+
+fn expect_no_mirror_image(edit rng: random.Rng) {
+  c = vec2(often_near_zero(edit rng, -5000, 20_000), F64(6000 - 12_000 * rng.below(2)))
+  spots = [vec2(0.0, 0.0), vec2(16_000.0, 0.0), c]
+  truth = vec2(F64(rng.below(26_000) - 5000), often_near_zero(edit rng, -5000, 12_000))
+  (from_a, from_b) = (to_the_millimetre(spots[0], c), to_the_millimetre(spots[1], c))
+  placed = place_marks(with_mark_c(from_a, from_b, if c.y < 0.0 { :near } else { :far }))
+  unused = rng.below(3)
+  used = Mark.all.filter(mark => Int(mark) != unused)
+  readings = used.map(mark => Reading { mark, length: to_the_millimetre(spots[Int(mark)], truth) })
+  tapes = placed.tapes(WallPoint { number: 1, readings })
+
+  start = spots[Int(used[0])]
+  along = (spots[Int(used[1])] - start).normalize_or_zero()
+  mirror = start + along.scale(2.0 * (truth - start).dot(along)) - (truth - start)
+
+  // The crew may go by the line from A to B, or by which of the two places is nearer the room.
+  by_line: Side? = if truth.y < 0.0 { :near } else { none }
+  by_place: Side? = if truth.y < mirror.y { :near } else { :far }
+  for side in [by_line, by_place] {
+    fix = locate(tapes, side, rng.below(60))
+    if fix.doubt is none { expect (fix.places[0].vector() - truth).length() < 100.0 }
+  }
+}
+
+test "two right readings, from any two marks, never put a point on its mirror image" (seed: u32) {
+  var rng = random.new(seed)
+  for _ in 0..100 { expect_no_mirror_image(edit rng) }
 }
