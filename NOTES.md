@@ -29,6 +29,9 @@
   with no such pair is flagged, and a reading that can't be predicted is "weakly checked".
 - A point with no spare measurement is "unchecked", and doesn't stop the counter.
 - A point with fewer than two readings is flagged. A repeated number makes the survey unreadable.
+- A point with two readings, one of them from C, is flagged if a small error could change which of
+  its two places is meant. That's the tolerance, or 3 mm if more, over the sine of the crossing.
+  `near` doesn't settle it if both places are in front of A and B.
 - A reading of 0 puts the point on that mark.
 - With three readings, they decide which side a point is on, and `near` or `far` is ignored. So a
   wrong reading that happens to fit the point's mirror image isn't flagged.

@@ -42,7 +42,8 @@ that, and only if the slope is steep enough.
 Facing the alcove, put mark A on the left and B on the right, preferably in front of it. List the
 points from the front left, round the walls, to the front right. Their numbers can be in any order.
 A point with only two readings is taken to be behind the line from A to B, unless its line ends with
-`near`. If both places that fit are behind that line, it's flagged until you say `near` or `far`.
+`near`. If one reading is from C, both places that fit can be behind that line. Then it's flagged
+until you add the third reading, or say which of the two it is: `near` the room, or `far` from it.
 
 | Setting | Default | Meaning |
 |-|-|-|

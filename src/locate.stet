@@ -5,6 +5,9 @@ import ./survey { Mark, Side, Survey, WallPoint }
 // Where tapes cross at under 20°, half a millimetre on each can move the point by 3 mm.
 const least_sine = 0.342
 
+// The errors in a point's tapes and in mark C's can add up to this, however tight the tolerance is.
+const usual_error = 30
+
 const origin = Point { x: 0, y: 0 }
 
 // How firmly two tapes fix a place: the sine of the angle between them, in thousandths. An error in
@@ -127,13 +130,16 @@ fn choose(crossing: Crossing, tapes: [Tape], side: Side?, tolerance: Length) -> 
     return [crossing.far, crossing.near].min_by(place => tapes.sum(tape => tape.misfit(place)))
   }
 
-  if side is some(named) {
-    return if crossing.far.y - crossing.near.y > tolerance {
-      crossing.place_on(named)
-    } else {
-      none
-    }
+  // A and B fix their own line. With mark C, a place this close to it may be on either side.
+  has_c = tapes.any(tape => tape.mark == :c)
+  slack = if has_c { max(tolerance, usual_error) * 1000 / crossing.firmness } else { 0 }
+  (near, far) = (crossing.near.y, crossing.far.y)
+  is_settled = match side {
+    none => near < -slack and far >= 0
+    some(:far) => far - near > 2 * slack
+    // If both places are on the room's side of A and B, the crew would call either of them near.
+    some(:near) => far - near > 2 * slack and far >= slack
   }
 
-  if crossing.near.y < 0 <= crossing.far.y { crossing.far } else { none }
+  if is_settled { crossing.place_on(side else :far) } else { none }
 }
