@@ -198,3 +198,16 @@ test "a point in line with A and B isn't mistaken for its mirror image" {
     """))
   expect job.flagged().map(row => row.number) == [1]
 }
+
+// Point 1's reading from C should be 1421. As it is, it fits the point's mirror image.
+test "a point that's said to be far is flagged if its three readings put it near" {
+  job = work_out(read_survey("""
+    mark B A=1500
+    mark C A=960.5 B=960.5 near
+    1 A=522 B=1724 C=906 far
+    2 A=1110 B=1983 C=1923.5
+    3 A=1983 B=1110 C=1923.5
+    4 A=1724 B=522 C=1421 far
+    """))
+  expect job.flagged().map(row => row.number) == [1]
+}
