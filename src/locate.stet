@@ -96,6 +96,12 @@ pub fn locate(tapes: [Tape], side: Side?, tolerance: Length) -> Fix {
   claim (result.doubt == :too_few_readings) == (tapes.size < 2)
   claim if result.doubt == :two_places { tapes.size == 2 }
 
+  // Three readings never pass with a point on the other side of A and B from where the crew said.
+  claim if tapes.size > 2 and result.doubt is none {
+    (side != :far or result.places[0].y >= -tolerance)
+      and (side != :near or result.places[0].y <= tolerance)
+  }
+
   if tapes.size < 2 { return Fix { doubt: :too_few_readings } }
   if tapes.first_where(tape => tape.length == 0) is some(at_mark) {
     return Fix { places: [at_mark.from], firmness: at_mark.firmness }
