@@ -33,8 +33,9 @@
   its two places is meant. That's the tolerance, or 3 mm if more, over the sine of the crossing.
   `near` doesn't settle it if both places are in front of A and B.
 - A reading of 0 puts the point on that mark.
-- With three readings, they decide which side a point is on, and `near` or `far` is ignored. So a
-  wrong reading that happens to fit the point's mirror image isn't flagged.
+- With three readings, they decide which side of A and B a point is on. It's flagged if it says
+  `near` or `far` and is more than the tolerance on the other side. Without that word, a wrong
+  reading that happens to fit the point's mirror image isn't flagged.
 - Mark C is refused if its tapes from A and B cross at under 20°.
 - Walls that cross, or that run from right to left, give no counter. The second is the only sign
   that A and B were swapped.

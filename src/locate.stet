@@ -80,7 +80,7 @@ fn cross(first: Tape, second: Tape) -> Crossing? {
 }
 
 // Why a point's readings don't say where it is.
-pub type Doubt = too_few_readings | tapes_do_not_meet | flat_crossing | two_places
+pub type Doubt = too_few_readings | tapes_do_not_meet | flat_crossing | two_places | wrong_side
 
 pub data Fix {
   // Where the point is according to each pair of tapes that cross well. The best pair comes first.
@@ -103,6 +103,15 @@ pub fn locate(tapes: [Tape], side: Side?, tolerance: Length) -> Fix {
   }
 
   if tapes.size < 2 { return Fix { doubt: :too_few_readings } }
+  fix = where_tapes_meet(tapes, side, tolerance)
+  if tapes.size == 2 or fix.doubt is not none { return fix }
+  named = side else return fix
+  depth = fix.places[0].y
+  is_on_its_side = if named == :far { depth >= -tolerance } else { depth <= tolerance }
+  if is_on_its_side { fix } else { Fix { places: [fix.places[0]], doubt: :wrong_side } }
+}
+
+fn where_tapes_meet(tapes: [Tape], side: Side?, tolerance: Length) -> Fix {
   if tapes.first_where(tape => tape.length == 0) is some(at_mark) {
     return Fix { places: [at_mark.from], firmness: at_mark.firmness }
   }

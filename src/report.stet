@@ -186,4 +186,5 @@ table advice(doubt: Doubt) -> Str {
   :tapes_do_not_meet => "the tapes don't meet"
   :flat_crossing     => "the tapes cross at under 20°"
   :two_places        => "it fits two places, so use the third mark, or say near or far"
+  :wrong_side        => "its readings put it on the other side of A and B from its near or far"
 }
