@@ -74,3 +74,16 @@ test "one wrong reading is flagged, unless the table says that it's weakly check
 test "a wrong reading can fit the mirror image" {
   expect_slip_is_caught(Point { x: 0, y: 6066 }, :c, -6507)
 }
+
+// Every length is right, but point 3's tapes are too flat to say which of two places it's in.
+test "a tie to a point whose place is only a guess doesn't flag its other end" {
+  expect flags("""
+    mark B A=1500
+    mark C A=960.5 B=960.5 far
+    1 A=223.6 B=1702.9 C=1073.5
+    2 A=922 B=1923.5 C=996.2
+    3 A=1923.5 C=996.2
+    tie 1 3 2061.6
+    """)
+    == [false, false, true]
+}
