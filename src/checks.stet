@@ -52,10 +52,15 @@ pub spec fn readings_agree(
   }
 }
 
+spec fn Row.is_located(self) -> Bool { @fix.doubt is none and @fix.places.size > 0 }
+
 // If both of its ends were located, the tie is within the limit of the distance between them.
 pub spec fn tie_agrees(tie: Tie, rows: [Row], limit: Int) -> Bool {
-  if place_at(rows, tie.from) is some(from) and place_at(rows, tie.to) is some(to) {
-    (tie.length - distance(from, to)).abs() <= limit
+  if rows.get(tie.from) is some(from)
+      and rows.get(tie.to) is some(to)
+      and from.is_located()
+      and to.is_located() {
+    (tie.length - distance(from.fix.places[0], to.fix.places[0])).abs() <= limit
   }
 }
 
