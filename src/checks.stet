@@ -94,11 +94,9 @@ pub fn check_points(survey: Survey, marks: Marks) -> List<Row> {
 
   // A tie that disagrees flags both of its ends.
   claim every tie in survey.ties {
-    if place_at(result, tie.from) is some(from) and place_at(result, tie.to) is some(to) {
-      (tie.length - distance(from, to)).abs() <= survey.settings.tolerance
-        or (result[tie.from].is_flagged(survey.settings.tolerance)
-          and result[tie.to].is_flagged(survey.settings.tolerance))
-    }
+    tie_agrees(tie, result, survey.settings.tolerance)
+      or (result[tie.from].is_flagged(survey.settings.tolerance)
+        and result[tie.to].is_flagged(survey.settings.tolerance))
   }
 
   // A point that was located is flagged only if one of its own measurements disagrees.
@@ -119,7 +117,11 @@ pub fn check_points(survey: Survey, marks: Marks) -> List<Row> {
   List.filled_by(rows.size, i => Row { ..rows[i], ties: check_ties(i, rows, survey.ties) })
 }
 
-fn place_at(rows: [Row], index: Size) -> Point? { (try rows.get(index)).place() }
+// A point that's in doubt may have a place for the map, but that's only a guess.
+fn place_at(rows: [Row], index: Size) -> Point? {
+  row = try rows.get(index)
+  if row.fix.doubt is none { row.place() } else { none }
+}
 
 fn check_ties(index: Size, rows: [Row], ties: [Tie]) -> List<TieCheck> {
   claim every tie in ties {
