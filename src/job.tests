@@ -211,3 +211,19 @@ test "a point that's said to be far is flagged if its three readings put it near
     """))
   expect job.flagged().map(row => row.number) == [1]
 }
+
+// Point 2's reading from B is 2.8 too long, and every other reading is right.
+test "a wrong reading that's within the tolerance doesn't put the counter into a wall" {
+  :ready(fitted, _) = outcome_of("""
+    mark B A=2000
+    mark C A=1562 B=1280.6 near
+    1 A=761.6 B=2404.2 C=2267.2
+    2 A=942.5 B=2454 C=2408.4
+    3 A=1140.2 B=2549.5 C=2580.7
+    4 A=2549.5 B=1140.2 C=2370.7
+    5 A=2404.2 B=761.6 C=2024.8
+    slide square
+    """)
+    else panic("every point passes")
+  expect not touches(fitted, helpers.points([(0, 0), (20, 200), (0, 400), (2600, 400), (2600, 0)]))
+}
