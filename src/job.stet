@@ -37,6 +37,11 @@ pub type Job {
   claim if @outcome is :ready(fitted, _) {
     every i in 0..@rows.size { all_agree(@survey, @marks, @rows, i, fitted.clearance) }
   }
+  // Whichever pair of a point's tapes is right, the point is less than the clearance from its row's
+  // place.
+  claim if @outcome is :ready(fitted, _) {
+    every row in @rows { row.fix.is_within(fitted.clearance) }
+  }
 
 spec fn is_fitted_to(fitted: Counter, survey: Survey, rows: [Row]) -> Bool {
   settings = survey.settings

@@ -91,6 +91,10 @@ pub data Fix {
   firmness: Firmness = 1000,  // of the first place, if there's no doubt
 }
 
+pub spec fn Fix.is_within(self, limit: Int) -> Bool {
+  every place in @places { distance(@places[0], place) < limit }
+}
+
 pub fn locate(tapes: [Tape], side: Side?, tolerance: Length) -> Fix {
   claim result.doubt is not none or (result.places.size > 0 and tapes.size >= 2)
   claim (result.doubt == :too_few_readings) == (tapes.size < 2)
