@@ -41,7 +41,8 @@
   that A and B were swapped.
 - The clearance is multiplied by 0.8 over the sine of the narrowest crossing that places a point, if
   that's under 0.8. Where one of the tapes is from mark C, the sine is first multiplied by C's own.
-- The clearance is at least the largest "off by" of any point, and the report gives the one used.
+- The clearance is at least the largest "off by" of any point, and 0.5 mm more than the distance
+  from a point to where any other pair of its tapes puts it. The report gives the one used.
   At corners and along diagonal walls, the gap is somewhat wider than the clearance.
 - The slide slants by at most 600 in 1000, and only if that gains about 1 mm of width or more. The
   floor in front of the measured walls is taken to be clear.

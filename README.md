@@ -49,7 +49,7 @@ until you add the third reading, or say which of the two it is: `near` the room,
 |-|-|-|
 | `job Till counter` | Countertop | The title on each drawing |
 | `tolerance 5` | 3 | How far measurements may disagree before a point is flagged |
-| `clearance 4` | 3 | The room left to the walls. It's widened where tapes cross at under 53° |
+| `clearance 4` | 3 | The room left to the walls. It's widened where readings disagree, or tapes cross at under 53° |
 | `filler 8` | 6 | A wider gap than this needs filler |
 | `front 2 11` | first and last | The points, listed above, that the front edge lines up with. Walls beyond them, such as door jambs, still limit what can slide in |
 | `setback 20` | 0 | How far the front edge is behind those points |
@@ -93,7 +93,8 @@ These start from the survey as it was read, and say nothing of a run that crashe
   order, and the same distances apart to within 0.2 mm. They aren't mirrored, and the front and the
   setback are the survey's.
 - **The clearance and the slide.** The clearance is at least the survey's, and at least every "off
-  by". The slide is square if the survey says so.
+  by". It reaches 0.5 mm beyond any other place that was found for a point, by
+  another pair of its tapes. The slide is square if the survey says so.
 - **Nothing to cut from while a point is flagged.** Then there's no counter, the exit code isn't 0,
   and only check.txt and survey.svg are saved. A run saves nothing until it has removed every file
   that a run could have left in that folder. A run that exits with 2 or 3, or has no `--out`, may

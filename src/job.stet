@@ -60,7 +60,9 @@ spec fn is_fitted_to(fitted: Counter, survey: Survey, rows: [Row]) -> Bool {
 // The clearance is at least what was asked for, and allows for how far each point may be out.
 spec fn is_enough(clearance: Int, rows: [Row], asked: Int) -> Bool {
   clearance >= asked and every row in rows {
-    clearance >= row.off_by() and clearance * row.fix.firmness >= asked * 800
+    clearance >= row.off_by()
+      and row.fix.is_within(clearance)
+      and clearance * row.fix.firmness >= asked * 800
   }
 }
 
@@ -112,14 +114,17 @@ const firm_enough = 800
 fn clearance_for(rows: [Row], asked: Clearance) -> Int {
   claim is_enough(result, rows, asked) and not is_enough(result - 1, rows, asked)
 
-  // A point that passed can still be out by as much as its measurements disagree.
-  off_by = rows.map(row => row.off_by()).max() else 0
+  disagreement = rows.map(row => room_for_disagreement(row)).max() else 0
 
   // Tapes that cross narrowly magnify the errors that no spare measurement shows.
   firmness = loosest(rows)?.fix.firmness else firm_enough
   widened = (asked * firm_enough).ceil_div(firmness)
-  max(max(asked, off_by), widened)
+  max(max(asked, disagreement), widened)
 }
+
+// A point that passed can still be out by as much as its measurements disagree, or be where another
+// pair of its tapes puts it.
+fn room_for_disagreement(row: Row) -> Int { max(row.off_by(), row.fix.spread()) }
 
 // The point that the marks fix least firmly, if that widens the clearance.
 pub fn loosest(rows: [Row]) -> Row? {

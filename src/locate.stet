@@ -91,8 +91,21 @@ pub data Fix {
   firmness: Firmness = 1000,  // of the first place, if there's no doubt
 }
 
+// Where tapes cross at 20°, rounding right readings to a tenth can move their place this far.
+const rounding = 5
+
 pub spec fn Fix.is_within(self, limit: Int) -> Bool {
-  every place in @places { distance(@places[0], place) < limit }
+  limit >= 0 and every place in @places {
+    place == @places[0] or distance(@places[0], place) + rounding <= limit
+  }
+}
+
+// How far the point is from its first place, at most, if another pair of tapes is the right one.
+pub fn Fix.spread(self) -> Int {
+  claim every limit: Int { @is_within(limit) == (result <= limit) }
+
+  others = @places.filter(place => place != @places[0])
+  others.map(place => distance(@places[0], place) + rounding).max() else 0
 }
 
 pub fn locate(tapes: [Tape], side: Side?, tolerance: Length) -> Fix {
