@@ -284,3 +284,14 @@ test "a survey that can't be read leaves the folder as it was" with scenarios {
     expect run_command("in --out o").exit_code == 2 and outputs("o") == before
   })
 }
+
+test "the report blames a wide clearance on the tie that caused it" with scenarios {
+  deep = "mark B A=800\n1 A=0 B=800\n2 A=1500 B=1700\n3 A=1700 B=1500\n4 A=800 B=0\n"
+  survey = each(deep, box) + "tolerance 10\ntie 1 4 809"
+  with_tool(() => {
+    write_file("in", survey)
+    report = run_command("in").stdout
+    expect report.contains("It keeps 9.0 clear") and not report.contains("narrow angle")
+    expect report.contains("The clearance is over 3.0, as the measurements to point 1 disagree.\n")
+  })
+}
