@@ -5,7 +5,7 @@ import ./counter { Counter }
 import ./gaps { Gap, find_gaps }
 import ./locate { Marks }
 import ./slide
-import ./survey { Clearance, Front, Survey, has_unique_numbers }
+import ./survey { Clearance, Front, Number, Survey, has_unique_numbers }
 
 pub type Outcome = remeasure | no_alcove(alcove.Problem) | no_room | ready(Counter, List<Gap>)
 
@@ -114,21 +114,31 @@ const firm_enough = 800
 fn clearance_for(rows: [Row], asked: Clearance) -> Int {
   claim is_enough(result, rows, asked) and not is_enough(result - 1, rows, asked)
 
-  disagreement = rows.map(row => room_for_disagreement(row)).max() else 0
-
-  // Tapes that cross narrowly magnify the errors that no spare measurement shows.
-  firmness = loosest(rows)?.fix.firmness else firm_enough
-  widened = (asked * firm_enough).ceil_div(firmness)
-  max(max(asked, disagreement), widened)
+  max(asked, greatest_need(rows, asked)?.clearance else 0)
 }
 
-// A point that passed can still be out by as much as its measurements disagree, or be where another
-// pair of its tapes puts it.
-fn room_for_disagreement(row: Row) -> Int { max(row.off_by(), row.fix.spread()) }
+pub type Cause = narrow_crossing | disagreement
 
-// The point that the marks fix least firmly, if that widens the clearance.
-pub fn loosest(rows: [Row]) -> Row? {
-  rows.filter(row => row.fix.firmness < firm_enough).min_by(row => row.fix.firmness)
+// The clearance that one point calls for, and why.
+pub data Need { number: Number, cause: Cause, clearance: Int }
+
+pub fn greatest_need(rows: [Row], asked: Clearance) -> Need? {
+  // Tapes that cross narrowly magnify the errors that no spare measurement shows.
+  narrow = rows.map(row => Need {
+    number: row.number,
+    cause: :narrow_crossing,
+    clearance: (asked * firm_enough).ceil_div(row.fix.firmness),
+  })
+
+  // A point that passed can still be out by as much as its measurements disagree, or be where
+  // another pair of its tapes puts it.
+  disagreeing = rows.map(row => Need {
+    number: row.number,
+    cause: :disagreement,
+    clearance: max(row.off_by(), row.fix.spread()),
+  })
+
+  (narrow + disagreeing).max_by(need => need.clearance)
 }
 
 pub fn Job.counter(self) -> read Counter? {

@@ -5,7 +5,7 @@ import ./clearance { Drift, metre }
 import ./counter { Counter }
 import ./gaps { Gap }
 import ./geometry { Length, bounds_of, millimetres }
-import ./job { Job, loosest }
+import ./job { Job, greatest_need }
 import ./locate { Doubt }
 import ./survey { Mark }
 
@@ -87,11 +87,15 @@ fn describe(counter: Counter) -> List<Text> {
 }
 
 fn explain_clearance(job: Job) -> List<Text> {
-  row = loosest(job.rows) else return []
-  asked = millimetres(job.survey.settings.clearance)
-  [
-    "The clearance is over {asked}, as the tapes that fix point {row.number} cross at a narrow angle.",
-  ]
+  asked = job.survey.settings.clearance
+  need = greatest_need(job.rows, asked) else panic("a survey has points")
+  if need.clearance <= asked { return [] }
+  cause = match need.cause {
+    :narrow_crossing => "the tapes that fix point {need.number} cross at a narrow angle"
+    :disagreement => "the measurements to point {need.number} disagree"
+  }
+
+  ["The clearance is over {millimetres(asked)}, as {cause}."]
 }
 
 fn list_gaps(gaps: [Gap], filler: Length) -> List<Text> {
