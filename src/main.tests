@@ -295,3 +295,16 @@ test "the report blames a wide clearance on the tie that caused it" with scenari
     expect report.contains("The clearance is over 3.0, as the measurements to point 1 disagree.\n")
   })
 }
+
+test "marks that disagree flag every point, and take away an earlier run's plan" with scenarios {
+  mark = each("mark C A=300 B=400 near\n", "mark C A=400 B=401 near\n")
+  with_tool(() => {
+    write_file("in", box)
+    expect run_command("in --out o --paper a1").exit_code == 0
+    write_file("in", mark + box.replace("B=600", "B=600 C=900"))
+    run = run_command("in --out o")
+    expect read_file("o/plan.svg") is none and template_count("o") == 0
+    expect run.exit_code == 1 and run.stdout.count("REMEASURE: mark C") == 4
+    expect run.stdout.contains("3  1000.0   600.0  900.0  -  -")
+  })
+}
