@@ -31,6 +31,7 @@ fn run(options: Options) -> u8 {
   claim before job.work_out(survey) { parse.read_survey returned survey }
 
   // A survey that could be read always replaces an earlier run's files, whatever came of it.
+  claim after parse.read_survey(_) returned _ { options.out is none or folder.save called }
   claim if succeeds and options.out is some(out) {
     any job.work_out(_) returned done { folder.save(done, options.paper, out.path(), _) returned _ }
   }
