@@ -36,7 +36,7 @@
 - With three readings, they decide which side of A and B a point is on. It's flagged if it says
   `near` or `far` and is more than the tolerance on the other side. Without that word, a wrong
   reading that happens to fit the point's mirror image isn't flagged.
-- Mark C is refused if its tapes from A and B cross at under 20°.
+- If mark C's tapes from A and B don't meet, or cross at under 20°, every point is flagged.
 - Walls that cross, or that run from right to left, give no counter. The second is the only sign
   that A and B were swapped.
 - The clearance is multiplied by 0.8 over the sine of the narrowest crossing that places a point, if
@@ -52,5 +52,5 @@
 - Gaps are measured from the wall to the nearest part of the counter, every millimetre.
 - A gap that's open to the front is drawn up to the counter's front corner.
 - A length is at most 100 m.
-- A survey that can't be read, or whose mark C is refused, leaves the output folder as it was.
+- A survey that can't be read leaves the output folder as it was.
 - Where points are too crowded, a drawing leaves out some labels. The tables leave out nothing.

@@ -1,13 +1,14 @@
 // Checks each point's spare measurements, and decides which points have to be measured again.
 import ./geometry { Length, Point, distance, squared_distance }
 import ./locate { Fix, Marks, Tape }
-import ./survey { Number, Survey, Tie, WallPoint }
+import ./survey { Number, Reading, Survey, Tie, WallPoint }
 
 pub data TieCheck { other: Number, misfit: Int }
 
 // One line of the check table.
 pub data Row {
   number: Number,
+  readings: List<Reading>,
   tapes: List<Tape>,
   fix: Fix,
   misfit: Int,  // the most that any reading is off, at any of the fix's places
@@ -80,8 +81,9 @@ pub fn check_points(survey: Survey, marks: Marks) -> List<Row> {
   claim every i, row in result { row.number == survey.points[i].number }
   claim every i, row in result {
     point = survey.points[i]
-    row.tapes == marks.tapes(point)
-      and row.fix == locate.locate(row.tapes, point.side, survey.settings.tolerance)
+    row.readings == point.readings
+      and row.tapes == marks.tapes(point)
+      and row.fix == marks.fix(point, survey.settings.tolerance)
   }
 
   // A point that isn't flagged was located, and its readings agree.
@@ -146,14 +148,14 @@ fn check_tie(index: Size, rows: [Row], tie: Tie) -> TieCheck? {
 fn check_point(point: WallPoint, marks: Marks, tolerance: Length) -> Row {
   claim result.number == point.number
   claim result.fix.doubt is not none or result.fix.places.size > 0
-  claim result.tapes == marks.tapes(point)
-  claim result.fix == locate.locate(result.tapes, point.side, tolerance)
+  claim result.readings == point.readings and result.tapes == marks.tapes(point)
+  claim result.fix == marks.fix(point, tolerance)
   claim every limit: Length {
     (result.misfit <= limit) == readings_agree(point, marks, result.fix.places, limit)
   }
 
   tapes = marks.tapes(point)
-  fix = locate.locate(tapes, point.side, tolerance)
+  fix = marks.fix(point, tolerance)
   misfit = worst_misfit(tapes, fix.places)
   prove every tape in tapes {
     every place in fix.places {
@@ -163,7 +165,7 @@ fn check_point(point: WallPoint, marks: Marks, tolerance: Length) -> Row {
     }
   }
 
-  Row { number: point.number, tapes, fix, misfit }
+  Row { number: point.number, readings: point.readings, tapes, fix, misfit }
 }
 
 fn worst_misfit(tapes: [Tape], places: [Point]) -> Int {

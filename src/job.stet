@@ -68,11 +68,8 @@ spec fn is_enough(clearance: Int, rows: [Row], asked: Int) -> Bool {
 
 pub fn work_out(survey: Survey) -> Job {
   proved require has_unique_numbers(survey.points)
-  claim if succeeds {
-    result.survey == survey and result.marks == locate.place_marks(survey)
-  }
-
-  claim if succeeds { result.rows == checks.check_points(survey, result.marks) }
+  claim result.survey == survey and result.marks == locate.place_marks(survey)
+  claim result.rows == checks.check_points(survey, result.marks)
 
   marks = locate.place_marks(survey)
   rows = checks.check_points(survey, marks)

@@ -125,7 +125,7 @@ fn expect_small_errors_are_covered(seed: u32) {
   var rng = random.new(seed)
   site = any_site(edit rng)
   text = site.measure(() => if rng.below(2) == 0 { 4.5 } else { -4.5 })
-  job = work_out(read_survey(text)) catch _ { return }
+  job = work_out(read_survey(text))
   fitted = job.counter() else return
   places = job.rows.filter_map(row => row.place()).map(place => place.vector())
   truth = site.walls.map(corner => seen_from(site.marks[0], site.marks[1], corner.vector()))
@@ -154,7 +154,7 @@ test "with errors of 0.5 mm as one standard deviation, under 1 counter in 100 to
   for _ in 0..1000 {
     site = any_site(edit rng)
     text = site.measure(() => 5.0 * rng.normal())
-    job = work_out(read_survey(text)) catch _ { continue }
+    job = work_out(read_survey(text))
     fitted = job.counter() else continue
     counters += 1
     if touches(fitted, site.walls) { touching += 1 }
@@ -173,8 +173,9 @@ fn best_sine(marks: [Vector], spot: Vector) -> F64 {
 test "right readings are refused only where their tapes cross at under 20°" (seed: u32) {
   var rng = random.new(seed)
   site = any_site(edit rng)
-  job = work_out(read_survey(site.measure(() => 0.0))) catch _ {
-    expect best_sine(site.marks[..2], site.marks[2]) < 0.345
+  job = work_out(read_survey(site.measure(() => 0.0)))
+  if job.marks.is_loose {
+    expect best_sine(site.marks[..2], site.marks[2]) < 0.345 and job.flagged() == job.rows
     return
   }
 

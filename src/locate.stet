@@ -14,22 +14,27 @@ const origin = Point { x: 0, y: 0 }
 // a reading moves the place in inverse proportion to it.
 pub type Firmness = Int where 1 <= it <= 1000
 
-pub data Marks { b: Point, c: Point?, c_firmness: Firmness = 1000 }
+pub data Marks {
+  b: Point,
+  c: Point?,
+  c_firmness: Firmness = 1000,
+  // Mark C's distances make no triangle with A and B, or one too flat to fix it.
+  is_loose: Bool = false,
+}
 
 // The firmness is that of the mark.
 pub data Tape { mark: Mark, from: Point, length: Length, firmness: Firmness = 1000 }
-
-// Mark C's distances make no triangle with A and B, or one too flat to fix it.
-pub data LooseMark {}
 
 pub fn place_marks(survey: Survey) -> Marks {
   b = Point { x: survey.baseline, y: 0 }
   c = survey.mark_c else return Marks { b, c: none }
   from_a = Tape { mark: :a, from: origin, length: c.from_a }
   from_b = Tape { mark: :b, from: b, length: c.from_b }
-  crossing = cross(from_a, from_b) else fail LooseMark {}
-  if crossing.sine < least_sine { fail LooseMark {} }
-  Marks { b, c: crossing.place_on(c.side), c_firmness: crossing.firmness }
+  if cross(from_a, from_b) is some(crossing) and crossing.sine >= least_sine {
+    Marks { b, c: crossing.place_on(c.side), c_firmness: crossing.firmness }
+  } else {
+    Marks { b, c: none, is_loose: true }
+  }
 }
 
 pub fn Marks.place(self, mark: Mark) -> Point? {
@@ -41,6 +46,7 @@ pub fn Marks.place(self, mark: Mark) -> Point? {
 }
 
 pub fn Marks.tapes(self, point: WallPoint) -> List<Tape> {
+  if @is_loose { return [] }
   point.readings.map(reading => Tape {
     mark: reading.mark,
     from: @place(reading.mark) else panic("a survey only has readings from its own marks"),
@@ -80,7 +86,13 @@ fn cross(first: Tape, second: Tape) -> Crossing? {
 }
 
 // Why a point's readings don't say where it is.
-pub type Doubt = too_few_readings | tapes_do_not_meet | flat_crossing | two_places | wrong_side
+pub type Doubt =
+  | loose_marks
+  | too_few_readings
+  | tapes_do_not_meet
+  | flat_crossing
+  | two_places
+  | wrong_side
 
 pub data Fix {
   // Where the point is according to each pair of tapes that cross well. The best pair comes first.
@@ -108,7 +120,12 @@ pub fn Fix.spread(self) -> Int {
   others.map(place => distance(@places[0], place) + rounding).max() else 0
 }
 
-pub fn locate(tapes: [Tape], side: Side?, tolerance: Length) -> Fix {
+// Any of the distances between loose marks may be the wrong one, so they locate nothing.
+pub fn Marks.fix(self, point: WallPoint, tolerance: Length) -> Fix {
+  if @is_loose { Fix { doubt: :loose_marks } } else { locate(@tapes(point), point.side, tolerance) }
+}
+
+fn locate(tapes: [Tape], side: Side?, tolerance: Length) -> Fix {
   claim result.doubt is not none or (result.places.size > 0 and tapes.size >= 2)
   claim (result.doubt == :too_few_readings) == (tapes.size < 2)
   claim if result.doubt == :two_places { tapes.size == 2 }

@@ -27,7 +27,8 @@ test "mark C is placed on the side that the survey gives" {
 
 test "mark C is refused if it's out of reach, on another mark or almost in line with them" {
   (from_a, from_b) = each((5000, 5000), (0, 16_000), (8010, 8010), (30_000, 1000))
-  expect place_marks(with_mark_c(from_a, from_b, :near)) fails LooseMark {}
+  expect place_marks(with_mark_c(from_a, from_b, :near))
+    == Marks { b: marks.b, c: none, is_loose: true }
 }
 
 type Across = Int where -3000 <= it <= 19_000

@@ -49,11 +49,7 @@ fn run(options: Options) -> u8 {
   }
 
   survey = parse.read_survey(text) catch e { fail Failure { exit_code: 2, message: e.message } }
-  done = job.work_out(survey) catch _ {
-    message = "mark C has to make a clear triangle with A and B: check its distances, or move it"
-    fail Failure { exit_code: 2, message }
-  }
-
+  done = job.work_out(survey)
   if options.out is some(out) {
     folder.save(done, options.paper, out.path(), options.survey.path()) catch e {
       fail match e {

@@ -280,7 +280,7 @@ test "a survey that can't be read leaves the folder as it was" with scenarios {
     write_file("in", box)
     expect run_command("in --out o --paper a1").exit_code == 0
     before = outputs("o")
-    write_file("in", box + each("5 A=1,5", "mark C A=400 B=401 near"))
+    write_file("in", box + each("5 A=1,5", "mark C A=400 B=401"))
     expect run_command("in --out o").exit_code == 2 and outputs("o") == before
   })
 }

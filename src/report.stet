@@ -159,7 +159,7 @@ fn table_cells(rows: [Row], tolerance: Length) -> List<List<Text>> {
 }
 
 fn reading(row: Row, mark: Mark) -> Text {
-  length_or_dash(row.tapes.first_where(tape => tape.mark == mark)?.length)
+  length_or_dash(row.readings.first_where(taken => taken.mark == mark)?.length)
 }
 
 fn length_or_dash(tenths: Int?) -> Text { tenths.map(value => millimetres(value)) else "-" }
@@ -186,6 +186,7 @@ fn reason(row: Row, tolerance: Length) -> Text {
 }
 
 table advice(doubt: Doubt) -> Str {
+  :loose_marks       => "mark C makes no clear triangle with A and B, so check them, or move it"
   :too_few_readings  => "it needs readings from two marks"
   :tapes_do_not_meet => "the tapes don't meet"
   :flat_crossing     => "the tapes cross at under 20°"
