@@ -43,3 +43,10 @@ fn expect_gap_is_orange(outside: [Point]) {
 test "a gap is shown beside a bent partition that was measured on both faces" {
   expect_gap_is_orange(points([(120, 600), (-40, 300), (-40, 0)]))
 }
+
+type Across = Int where -2000 <= it <= 2000
+type Behind = Int where 700 <= it <= 2000
+
+test "wherever the walls outside the alcove start, its gap is shown" (x: Across, y: Behind) {
+  expect_gap_is_orange(points([(x, y), (-40, 700), (-40, 0)]))
+}
