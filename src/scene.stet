@@ -8,28 +8,33 @@ import ./svg { Labels, View }
 // Whatever lies outside `window` is cut off.
 pub fn draw(counter: Counter, gaps: [Gap], view: View, window: Bounds) -> Html {
   walls = counter.alcove.corners()
-  (first, last) = (walls[0], walls[walls.size - 1])
-
-  // The room reaches from the ends of the walls to the front of the window.
-  open_floor = [last, first].map(end => Point { x: end.x, y: min(end.y, window.front) })
   reach = window.grown((10.0 / view.scale).to_int_clamped())  // Thick lines can spill over.
-  floor = view.all(thinned(walls + open_floor, reach))
+  inner_walls = counter.alcove.inner_posts().map(post => post.place)
+  floor = svg.shape("floor", view.all(thinned(floor_within(walls, window), reach)))
+  inner_floor = svg.shape("floor", view.all(thinned(floor_within(inner_walls, window), reach)))
   wall_line = view.all(thinned(walls, reach))
   outline = view.all(thinned(counter.outline, reach))
   fillers = gaps
     .filter(gap => not is_to_one_side(gap.shape, reach))
     .map(gap => svg.shape("filler", view.all(thinned(gap.shape, reach))))
 
-  // The masonry is a thick line along the walls, with the floor drawn over its inner half.
+  // The masonry is a thick line along the walls, with the floor drawn over its inner half. Walls
+  // beyond the front points may end anywhere, so only the inner floor is sure to hold every gap.
   """
     <clipPath id="window">{svg.shape("window", view.all(window.corners()))}</clipPath>
-    <clipPath id="floor">{svg.shape("floor", floor)}</clipPath>
+    <clipPath id="floor">{inner_floor}</clipPath>
     <g clip-path="url(#window)">
-    {svg.line("masonry", wall_line)}{svg.shape("floor", floor)}<g clip-path="url(#floor)">
+    {svg.line("masonry", wall_line)}{floor}{inner_floor}<g clip-path="url(#floor)">
     {fillers}</g>
     {svg.line("wall", wall_line)}{svg.shape("counter", outline)}</g>
 
     """
+}
+
+// The floor reaches from the ends of these walls to the front of the window.
+fn floor_within(walls: [Point], window: Bounds) -> List<Point> {
+  ends = [walls[walls.size - 1], walls[0]]
+  walls + ends.map(end => Point { x: end.x, y: min(end.y, window.front) })
 }
 
 // Drops the corners that make no difference inside the window, so that each sheet of a long
