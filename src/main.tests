@@ -308,3 +308,12 @@ test "marks that disagree flag every point, and take away an earlier run's plan"
     expect run.stdout.contains("3  1000.0   600.0  900.0  -  -")
   })
 }
+
+test "a user's drawing is kept if no run could have given a sheet its name" with scenarios {
+  name = each("template-1.svg", "template-00.svg")
+  with_tool(() => {
+    write_file("in", box)
+    write_file(name, "mine")
+    expect run_command("in --out . --paper a1").exit_code == 0 and read_file(name) == "mine"
+  })
+}
