@@ -13,8 +13,9 @@ pub data SurveyInTheWay { name: Text }
 
 // Whether a run may have written a file of this name.
 fn is_output(name: Str) -> Bool {
-  sheet_number = name.strip_prefix("template-")?.strip_suffix(".svg")?.parse_digits(10)
-  name is "check.txt" | "survey.svg" | "plan.svg" or sheet_number is not none
+  if name is "check.txt" | "survey.svg" | "plan.svg" { return true }
+  digits = name.strip_prefix("template-")?.strip_suffix(".svg") else return false
+  digits.size >= 2 and digits.parse_digits(10) is some(number) and number >= 1
 }
 
 // Replaces all that an earlier run wrote, so that nothing out of date is left to cut from.
