@@ -24,3 +24,18 @@ test "every sheet asks the printer for its own size of paper" {
     expect draw("Till", fitted, [], pages, i).contains("size: {size}")
   }
 }
+
+// An upright A4 sheet has room for 40 of the widest letters.
+fn expect_number_is_on_the_paper(job_name: Str) {
+  fitted = counter.fit(alcove_of(points([(0, 0), (0, 600), (1000, 600), (1000, 0)])), 0, 30)
+    else panic("it fits")
+  drawing = draw(job_name, fitted, [], sheets.lay_out(fitted.edges(), :a4), 1)
+  heading = drawing.cut_text("<text class='name'").1?.cut('>').1 else panic("it has a heading")
+  expect heading.first_bytes(40).contains("2 of 9")
+}
+
+test "a long job name doesn't push the sheet's number off the paper" {
+  expect_number_is_on_the_paper(
+    "Till counter and back bar servery, Unit 14, Mill Street Shopping Centre, Upper Ground Floor"
+  )
+}
