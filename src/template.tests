@@ -39,3 +39,7 @@ test "a long job name doesn't push the sheet's number off the paper" {
     "Till counter and back bar servery, Unit 14, Mill Street Shopping Centre, Upper Ground Floor"
   )
 }
+
+test "no job name hides the sheet's number" (name: Text, times: u8) {
+  expect_number_is_on_the_paper(name.repeat(times))
+}
