@@ -36,7 +36,9 @@ pub fn draw(job_name: Str, counter: Counter, gaps: [Gap], sheets: [Sheet], index
   sheet = sheets[index]
   size = vec2(on_paper(sheet.width), on_paper(sheet.height))
   view = view_of(sheet.window)
-  title = "{job_name}: sheet {index + 1} of {sheets.size}"
+
+  // The number comes first, since a long name runs off the paper.
+  title = "Sheet {index + 1} of {sheets.size}: {job_name}"
   key = "Cut on the black line. Grey is wall, and orange is filler. Overlap the joins and the grid."
   var labels = Labels.new()
   body = [

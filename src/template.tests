@@ -10,7 +10,7 @@ test "a sheet is full size, and shows the cut, the gap beside it and its joins" 
   // The left edge is 597 long, and runs up the middle of the page.
   expect drawing.contains("<polygon class='counter' points='105,468 105,-129 1099,-129 1099,468'/>")
   expect drawing.contains("<polygon class='filler'")
-  for words in ["Till: sheet 2 of 9", "join to 1", "join to 3", "x 0", "y 300"] {
+  for words in ["Sheet 2 of 9: Till", "join to 1", "join to 3", "x 0", "y 300"] {
     expect drawing.contains(">{words}</text>")
   }
 }
