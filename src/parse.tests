@@ -59,3 +59,7 @@ test "an incomplete survey is refused" {
   expect refusal("mark B A=1000\n1\n2") == "an alcove needs at least three points"
   expect refusal(two_marks + "7 C=5") == "point 7 is measured from C, but there's no `mark C` line"
 }
+
+test "a length in metres isn't taken for millimetres" {
+  expect refusal(two_marks + "setback 0.100").starts_with("line 5: `0.100` isn't a length")
+}
