@@ -63,3 +63,18 @@ test "an incomplete survey is refused" {
 test "a length in metres isn't taken for millimetres" {
   expect refusal(two_marks + "setback 0.100").starts_with("line 5: `0.100` isn't a length")
 }
+
+type Digit = Int where 0 <= it <= 9
+
+test "a length is read exactly if it has one decimal, and refused if it has more" (
+  whole: u16,
+  tenths: Digit,
+  more: List<Digit>,
+) {
+  word = "{whole}.{tenths}" + more.map(digit => "{digit}").join("")
+  if more.is_empty() {
+    expect read_length(word) == 10 * Int(whole) + tenths
+  } else {
+    expect read_length(word) fails InvalidSurvey { .. }
+  }
+}
