@@ -146,8 +146,9 @@ fn read_reading(word: Str) -> Reading {
 type Millimetres = Decimal(1)
 
 fn read_length(word: Str) -> Length {
-  // Decimal would also read 1e3, which on a site sheet is a typing mistake.
-  is_plain = word.bytes.all(byte => byte is '0'..='9' | '.')
+  // Decimal would also read 1e3, which is a typing mistake, and 1.500, which is in metres.
+  decimals = word.cut('.').1?.size else 0
+  is_plain = decimals <= 1 and word.bytes.all(byte => byte is '0'..='9' | '.')
   if is_plain
       and Millimetres.read(word) is some(amount)
       and Length.of(amount.units) is some(length) {
