@@ -8,6 +8,9 @@ const least_sine = 0.342
 // The errors in a point's tapes and in mark C's can add up to this, however tight the tolerance is.
 const usual_error = 30
 
+// Where tapes cross at 20°, rounding right readings to a tenth can move their place this far.
+const rounding = 5
+
 const origin = Point { x: 0, y: 0 }
 
 // How firmly two tapes fix a place: the sine of the angle between them, in thousandths. An error in
@@ -103,12 +106,10 @@ pub data Fix {
   firmness: Firmness = 1000,  // of the first place, if there's no doubt
 }
 
-// Where tapes cross at 20°, rounding right readings to a tenth can move their place this far.
-const rounding = 5
-
+// Every other place is within this limit of the first, with 0.5 mm to spare.
 pub spec fn Fix.is_within(self, limit: Int) -> Bool {
   limit >= 0 and every place in @places {
-    place == @places[0] or distance(@places[0], place) + rounding <= limit
+    place == @places[0] or distance(@places[0], place) + 5 <= limit
   }
 }
 
