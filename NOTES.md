@@ -11,6 +11,13 @@
 - **How much error should the counter allow for?** The spec says that it never overlaps a wall, but
   no clearance covers every error. A gap can be filled and an overlap can't, so the clearance grows
   where the marks fix a point loosely, even if the survey sets it. That can mean more filler.
+- **Should a point that nothing checks stop the counter?** It doesn't, since the spec allows two
+  marks. So a wrong or forgotten `near` or `far`, on such a point or on mark C, can give a counter
+  of the wrong depth. Asking for one tie from front to back would show most of those.
+- **Should a survey that can't be read clear the output folder?** It doesn't, so that a mistyped
+  name loses nothing. The earlier plan stays there, and may be out of date.
+- **Is there a smallest counter, or a shortest gap?** No. A counter 1 mm deep is drawn, and a
+  corner that's just over the filler setting is listed, even along 0.0 mm of wall.
 - **Which units?** Millimetres only.
 
 ## Rules that must always hold
@@ -28,6 +35,7 @@
 - Two tapes have to cross at 20° or more to place a point or to predict a third reading. A point
   with no such pair is flagged, and a reading that can't be predicted is "weakly checked".
 - A point with no spare measurement is "unchecked", and doesn't stop the counter.
+- A tie to a point that couldn't be located checks nothing. That point's x and y are a guess.
 - A point with fewer than two readings is flagged. A repeated number makes the survey unreadable.
 - A point with two readings, one of them from C, is flagged if a small error could change which of
   its two places is meant. That's the tolerance, or 3 mm if more, over the sine of the crossing.
@@ -38,7 +46,7 @@
   reading that happens to fit the point's mirror image isn't flagged.
 - If mark C's tapes from A and B don't meet, or cross at under 20°, every point is flagged.
 - Walls that cross, or that run from right to left, give no counter. The second is the only sign
-  that A and B were swapped.
+  that A and B were swapped. Walls that only touch, or cross exactly at a point, are accepted.
 - The clearance is multiplied by 0.8 over the sine of the narrowest crossing that places a point, if
   that's under 0.8. Where one of the tapes is from mark C, the sine is first multiplied by C's own.
 - The clearance is at least the largest "off by" of any point, and 0.5 mm more than the distance
@@ -52,5 +60,6 @@
 - Gaps are measured from the wall to the nearest part of the counter, every millimetre.
 - A gap that's open to the front is drawn up to the counter's front corner.
 - A length is at most 100 m.
-- A survey that can't be read leaves the output folder as it was.
+- A run takes any template-N.svg in the folder for an old sheet, and removes it, if N has two digits
+  or more and isn't 0.
 - Where points are too crowded, a drawing leaves out some labels. The tables leave out nothing.

@@ -44,6 +44,7 @@ points from the front left, round the walls, to the front right. Their numbers c
 A point with only two readings is taken to be behind the line from A to B, unless its line ends with
 `near`. If one reading is from C, both places that fit can be behind that line. Then it's flagged
 until you add the third reading, or say which of the two it is: `near` the room, or `far` from it.
+Beside three readings, `near` or `far` is a check on which side of A and B they put the point.
 
 | Setting | Default | Meaning |
 |-|-|-|
@@ -70,8 +71,9 @@ proof can say that those are so:
   700 made-up alcoves, 0.6 to 3 m wide, with errors of 0.5 mm (one standard deviation) and the
   default clearance, one counter touched a true wall. In another, where no error is over 0.5 mm,
   none does. For rougher tapes, or to be surer in a narrow alcove, set a larger clearance.
-- **Sloping tapes, a bump between points, and a wrong reading that no spare one checks** can each
-  give a counter that doesn't fit, with exit code 0.
+- **Sloping tapes, a bump between points, and a wrong reading, `near` or `far` that nothing checks**
+  can each give a counter that doesn't fit, with exit code 0. So can a reading that's wrong and only
+  "weakly checked".
 
 ### Checked on every run
 If one of these checks fails, the program stops, and gives no counter.
@@ -87,8 +89,10 @@ These start from the survey as it was read, and say nothing of a run that crashe
   says REMEASURE just if the point is flagged.
 - **Flags.** A point is flagged just if it couldn't be located, or a reading or a tie at it differs
   by more than the tolerance from the distance to where its tapes put it, rounded to 0.1 mm. "Off
-  by" is the largest such difference. Where the tapes put a point, and which points can't be
-  located, are only tested.
+  by" is the largest such difference. A tie counts only if both of its ends were located. A point
+  with three readings is flagged if they put it more than the tolerance on the other side of A and B
+  from its `near` or `far`. Where the tapes put a point, which other points can't be located, and
+  when the table leaves "off by" blank, are only tested.
 - **The alcove.** The counter is fitted to the table's points, with the same numbers, in the same
   order, and the same distances apart to within 0.2 mm. They aren't mirrored, and the front and the
   setback are the survey's.
@@ -97,8 +101,8 @@ These start from the survey as it was read, and say nothing of a run that crashe
   another pair of its tapes. The slide is square if the survey says so.
 - **Nothing to cut from while a point is flagged.** Then there's no counter, the exit code isn't 0,
   and only check.txt and survey.svg are saved. A run saves nothing until it has removed every file
-  that a run could have left in that folder. A run that exits with 2 or 3, or has no `--out`, may
-  leave an earlier run's files there.
+  that a run could have left in that folder. With `--out`, it sets about that for every survey that
+  it can read. A run that exits with 2 or 3, or has no `--out`, may leave an earlier run's files.
 - **The templates.** Every spot on the cut edge is at least 19 mm inside some sheet's window. Each
   window fits on the paper and is placed there at full size, and a run with `--out` that exits with
   0 has saved every sheet. Turning the shapes into SVG is only tested.
@@ -108,9 +112,9 @@ These start from the survey as it was read, and say nothing of a run that crashe
 
 ### Only tested
 Besides those named above: reading the survey, placing the marks, how loosely they fix each point,
-refusing walls that cross or run backward, that the counter is as large as it can be, the choice of
-slant, putting the rows and lines together into the report, the plan and the map, and that other
-people's files are left alone.
+refusing walls that cross or run backward, that the counter lies inside the alcove and is as large as
+it can be, the choice of slant, putting the rows and lines together into the report, the plan and
+the map, and that other people's files are left alone.
 
 Tests also cut a run short at each file operation, run two at once, and piece the saved templates
 together to compare them with the plan and with the true walls. Nothing has been printed on paper,
