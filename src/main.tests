@@ -317,3 +317,62 @@ test "a user's drawing is kept if no run could have given a sheet its name" with
     expect run_command("in --out . --paper a1").exit_code == 0 and read_file(name) == "mine"
   })
 }
+
+// Mark C is really near.
+test "a wrong word on mark C flags the points that it puts in front of A and B" with scenarios {
+  with_tool(() => {
+    write_file(
+      "in",
+      """
+        mark B A=1400
+        mark C A=1063 B=1063 far
+        1 A=447 B=1649 C=1500
+        2 A=1020 B=1887
+        3 A=1887 B=1020
+        4 A=1649 B=447 C=1500
+        """,
+    )
+    run = run_command("in")
+    expect run.exit_code == 1
+    expect run.stdout.ends_with("""
+      Point       A       B       C       x       y  Off by  Verdict
+          1   447.0  1649.0  1500.0  -199.8  -399.9       -  REMEASURE: its readings put it in front of A and B, so check them and mark C's near or far, or say near
+          2  1020.0  1887.0       -  -200.1  1000.2       -  unchecked: no spare reading
+          3  1887.0  1020.0       -  1600.1  1000.2       -  unchecked: no spare reading
+          4  1649.0   447.0  1500.0  1599.8  -399.9       -  REMEASURE: its readings put it in front of A and B, so check them and mark C's near or far, or say near
+
+      No counter: remeasure points 1, 4.
+
+      """)
+  })
+}
+
+// Point 1's reading from C should be 1500.
+test "a wrong reading that fits a point's mirror image flags it, with no near or far"
+    with scenarios {
+  with_tool(() => {
+    write_file(
+      "in",
+      """
+        mark B A=1400
+        mark C A=1063 B=1063 near
+        1 A=447 B=1649 C=985
+        2 A=1009 B=1878 C=2002
+        3 A=1888 B=1029 C=2019
+        4 A=1649 B=447 C=1500
+        """,
+    )
+    run = run_command("in")
+    expect run.exit_code == 1
+    expect run.stdout.ends_with("""
+      Point       A       B       C       x       y  Off by  Verdict
+          1   447.0  1649.0   985.0  -200.0  -399.8       -  REMEASURE: its readings put it in front of A and B, so check them and mark C's near or far, or say near
+          2  1009.0  1878.0  2002.0  -196.0   989.8     0.6  ok, but B is weakly checked
+          3  1888.0  1029.0  2019.0  1594.9  1010.4     0.7  ok, but A is weakly checked
+          4  1649.0   447.0  1500.0  1599.8   399.9     0.3  ok, but A is weakly checked
+
+      No counter: remeasure point 1.
+
+      """)
+  })
+}
