@@ -71,6 +71,15 @@ pub fn work_out(survey: Survey) -> Job {
   claim result.survey == survey and result.marks == locate.place_marks(survey)
   claim result.rows == checks.check_points(survey, result.marks)
 
+  // A point with three readings never passes more than the tolerance in front of A and B, unless
+  // the crew wrote near.
+  claim every i, row in result.rows {
+    (point, tolerance) = (survey.points[i], survey.settings.tolerance)
+    if point.readings.size > 2 and point.side != :near and not row.is_flagged(tolerance) {
+      row.place() is some(place) and place.y >= -tolerance
+    }
+  }
+
   marks = locate.place_marks(survey)
   rows = checks.check_points(survey, marks)
   is_flagged = rows.any(row => row.is_flagged(survey.settings.tolerance))

@@ -132,8 +132,9 @@ fn locate(tapes: [Tape], side: Side?, tolerance: Length) -> Fix {
   claim if result.doubt == :two_places { tapes.size == 2 }
 
   // Three readings never pass with a point on the other side of A and B from where the crew said.
+  // To say nothing is to say far.
   claim if tapes.size > 2 and result.doubt is none {
-    (side != :far or result.places[0].y >= -tolerance)
+    (side == :near or result.places[0].y >= -tolerance)
       and (side != :near or result.places[0].y <= tolerance)
   }
 
