@@ -28,6 +28,8 @@
    over from an earlier run.
 5. The templates are full size, and together show the whole edge that I have to cut.
 6. Every gap that needs filler is shown.
+7. A point with three readings never passes more than the tolerance in front of A and B unless I
+   wrote `near`.
 
 ## Other rules
 - A point is placed by the two tapes that cross most squarely. "Off by" is the most that any reading
@@ -41,9 +43,8 @@
   its two places is meant. That's the tolerance, or 3 mm if more, over the sine of the crossing.
   `near` doesn't settle it if both places are in front of A and B.
 - A reading of 0 puts the point on that mark.
-- With three readings, they decide which side of A and B a point is on. It's flagged if it says
-  `near` or `far` and is more than the tolerance on the other side. Without that word, a wrong
-  reading that happens to fit the point's mirror image isn't flagged.
+- A point with three readings and no word is treated as if it said `far`. Only the reason for its
+  flag differs.
 - If mark C's tapes from A and B don't meet, or cross at under 20°, every point is flagged.
 - Walls that cross, or that run from right to left, give no counter. The second is the only sign
   that A and B were swapped. Walls that only touch, or cross exactly at a point, are accepted.

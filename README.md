@@ -41,10 +41,10 @@ that, and only if the slope is steep enough.
 
 Facing the alcove, put mark A on the left and B on the right, preferably in front of it. List the
 points from the front left, round the walls, to the front right. Their numbers can be in any order.
-A point with only two readings is taken to be behind the line from A to B, unless its line ends with
-`near`. If one reading is from C, both places that fit can be behind that line. Then it's flagged
-until you add the third reading, or say which of the two it is: `near` the room, or `far` from it.
-Beside three readings, `near` or `far` is a check on which side of A and B they put the point.
+A point is taken to be behind the line from A to B, unless its line ends with `near`. With three
+readings, it's flagged if they put it more than the tolerance on the other side. With two, of which
+one is from C, both places that fit can be behind that line. Then it's flagged until you add the
+third reading, or say which of the two it is: `near` the room, or `far` from it.
 
 | Setting | Default | Meaning |
 |-|-|-|
@@ -91,8 +91,8 @@ These start from the survey as it was read, and say nothing of a run that crashe
   by more than the tolerance from the distance to where its tapes put it, rounded to 0.1 mm. "Off
   by" is the largest such difference. A tie counts only if both of its ends were located. A point
   with three readings is flagged if they put it more than the tolerance on the other side of A and B
-  from its `near` or `far`. Where the tapes put a point, which other points can't be located, and
-  when the table leaves "off by" blank, are only tested.
+  from its `near` or `far`, and no word counts as `far`. Where the tapes put a point, which other
+  points can't be located, and when the table leaves "off by" blank, are only tested.
 - **The alcove.** The counter is fitted to the table's points, with the same numbers, in the same
   order, and the same distances apart to within 0.2 mm. They aren't mirrored, and the front and the
   setback are the survey's.

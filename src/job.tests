@@ -228,3 +228,19 @@ test "a wrong reading that's within the tolerance doesn't put the counter into a
     else panic("every point passes")
   expect not touches(fitted, helpers.points([(0, 0), (20, 200), (0, 400), (2600, 400), (2600, 0)]))
 }
+
+// Point 2 is in front too, but by less than the tolerance.
+test "points that really are in front of A and B pass once they say near" {
+  text = """
+    mark B A=1000
+    mark C A=1029.6 B=1029.6 near
+    1 A=447.2 B=1414.2 C=1140.2 near
+    2 A=400 B=1400 C=1271.4
+    3 A=572.8 B=1458.8 C=1589.4
+    4 A=1453.3 B=558.7 C=1572.9
+    5 A=1414.2 B=447.2 C=1140.2 near
+    """
+  expect outcome_of(text) is :ready(_, _)
+  unsaid = work_out(read_survey(text.replace("1140.2 near", "1140.2")))
+  expect unsaid.flagged().map(row => row.number) == [1, 5]
+}

@@ -96,6 +96,7 @@ pub type Doubt =
   | flat_crossing
   | two_places
   | wrong_side
+  | in_front
 
 pub data Fix {
   // Where the point is according to each pair of tapes that cross well. The best pair comes first.
@@ -141,10 +142,10 @@ fn locate(tapes: [Tape], side: Side?, tolerance: Length) -> Fix {
   if tapes.size < 2 { return Fix { doubt: :too_few_readings } }
   fix = where_tapes_meet(tapes, side, tolerance)
   if tapes.size == 2 or fix.doubt is not none { return fix }
-  named = side else return fix
   depth = fix.places[0].y
-  is_on_its_side = if named == :far { depth >= -tolerance } else { depth <= tolerance }
-  if is_on_its_side { fix } else { Fix { places: [fix.places[0]], doubt: :wrong_side } }
+  is_on_its_side = if side == :near { depth <= tolerance } else { depth >= -tolerance }
+  if is_on_its_side { return fix }
+  Fix { places: [fix.places[0]], doubt: if side is none { :in_front } else { :wrong_side } }
 }
 
 fn where_tapes_meet(tapes: [Tape], side: Side?, tolerance: Length) -> Fix {

@@ -35,9 +35,34 @@ type Across = Int where -3000 <= it <= 19_000
 type Depth = Int where -4000 <= it <= 15_000
 
 test "three tapes find a point on either side of the marks" (x: Across, y: Depth) {
-  fix = locate(tapes_to(x, y, Mark.all), none, 30)
+  fix = locate(tapes_to(x, y, Mark.all), if y < 0 { :near } else { none }, 30)
   expect fix.doubt is none
   expect fix.places.all(place => distance(place, Point { x, y }) <= 5)
+}
+
+test "with three tapes, no word is the same as far, apart from the reason" (
+  x: Across,
+  y: Depth,
+  wrong: Mark,
+  slip: u8,
+  tolerance: u8,
+) {
+  var tapes = tapes_to(x, y, Mark.all)
+  tapes[Int(wrong)].length += slip
+  far = locate(tapes, :far, tolerance)
+  expect locate(tapes, none, tolerance)
+    == if far.doubt == :wrong_side { Fix { ..far, doubt: :in_front } } else { far }
+}
+
+test "a point with no word may be just the tolerance in front of A and B, and not a tenth more" {
+  expect locate(tapes_to(0, -30, Mark.all), none, 30).doubt is none
+  expect locate(tapes_to(0, -31, Mark.all), none, 30).doubt == :in_front
+}
+
+test "a point on a near mark C has to say near, if it has three readings" {
+  expect locate(tapes_to(8000, -6000, Mark.all), none, 30).doubt == :in_front
+  expect locate(tapes_to(8000, -6000, Mark.all), :near, 30).doubt is none
+  expect locate(tapes_to(8000, -6000, [:a, :c]), none, 30).doubt is none
 }
 
 test "two tapes put a point behind A and B, unless it's said to be near" {

@@ -192,4 +192,6 @@ table advice(doubt: Doubt) -> Str {
   :flat_crossing     => "the tapes cross at under 20°"
   :two_places        => "it fits two places, so use the third mark, or say near or far"
   :wrong_side        => "its readings put it on the other side of A and B from its near or far"
+  :in_front          =>
+    "its readings put it in front of A and B, so check them and mark C's near or far, or say near"
 }
