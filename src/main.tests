@@ -376,3 +376,28 @@ test "a wrong reading that fits a point's mirror image flags it, with no near or
       """)
   })
 }
+
+// Both alcoves are about 600 deep. The first has sloping tapes, and the second a forgotten near.
+test "if no tie checks the depth, the report and the plan say what to measure" with scenarios {
+  (survey, size, measurement) = each(
+    (
+      "mark B A=1400\n1 A=1100 B=1931\n2 A=1513 B=2193\n3 A=2193 B=1513\n4 A=1931 B=1100\n",
+      "1791.6 wide and 414.2 deep",
+      "point 1 to point 2 is 418.0",
+    ),
+    (
+      "mark B A=1000\n1 A=224 B=1118\n2 A=402 B=1163\n3 A=1169 B=421\n4 A=1118 B=224\n",
+      "1193.6 wide and 206.6 deep",
+      "point 4 to point 3 is 209.8",
+    ),
+  )
+  line = "No tie checks the depth, so check that {measurement} before cutting."
+  with_tool(() => {
+    write_file("in", survey)
+    run = run_command("in --out o --paper a1")
+    plan = read_file("o/plan.svg") else panic("the readings agree")
+    expect run.exit_code == 0 and run.stdout.contains(size)
+    expect run.stdout.contains("with the marks at the counter's height.\n{line}\n")
+    expect plan.contains(">{line}</text>")
+  })
+}
