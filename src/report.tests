@@ -1,4 +1,6 @@
-import ./geometry { millimetres }
+import random
+import ./geometry { Point, distance, millimetres }
+import ./helpers { rough_walls }
 import ./job { work_out }
 import ./parse { read_survey }
 
@@ -18,4 +20,73 @@ test "the report explains the clearance just if it's widened, and by what widene
   report = full_report(tied)
   expect report.contains("point 1 disagree") == (with_tie > without_tie)
   expect report.contains("narrow angle") == (with_tie == without_tie and with_tie > asked)
+}
+
+fn tape(from: Point, to: Point) -> Text { millimetres(distance(from, to)) }
+
+// Rough walls with a door jamb on each side, and any front, setback and ties. The marks are askew,
+// and the points are numbered backward.
+fn any_survey(edit rng: random.Rng) -> Text {
+  jambs = helpers.points([(0, -90), (1600, -90)])
+  walls = jambs[..1] + rough_walls(rng.below(1 << 30), rng.below(2) * rng.below(300)) + jambs[1..]
+  a = Point { x: 1000, y: -5000 }
+  b = Point { x: 15_000, y: -5000 + rng.below(2) * (rng.below(4000) - 2000) }
+  var text = "mark B A={tape(a, b)}\nsetback {rng.below(100)}\n"
+  for i, spot in walls {
+    text.add("{walls.size - i} A={tape(a, spot)} B={tape(b, spot)}\n")
+  }
+
+  text.add("front {walls.size - rng.below(3)} {1 + rng.below(3)}\n")
+  for _ in 0..rng.below(3) {
+    (i, j) = (rng.below(walls.size), rng.below(walls.size))
+    if i != j {
+      text.add("tie {walls.size - i} {walls.size - j} {tape(walls[i], walls[j])}\n")
+    }
+  }
+
+  text
+}
+
+// The measurement to ask for, worked out from the check table alone.
+fn expected_measurement(job: Job) -> (Int, Int, Text)? {
+  places = job.rows.filter_map(row => row.place())
+  front = job.survey.front()
+  start = places[front.left].vector()
+  along = (places[front.right].vector() - start).normalize_or_zero()
+  depths = places.map(place => along.cross(place.vector() - start).round())
+  var deepest = front.left
+  for i in front.left..=front.right {
+    if depths[i] > depths[deepest] { deepest = i }
+  }
+
+  for tie in job.survey.ties {
+    if (depths[tie.from] - depths[tie.to]).abs() >= depths[deepest] / 2.0 { return none }
+  }
+
+  lengths = places.map(place => (place.vector() - places[deepest].vector()).length().round())
+  nearer = if lengths[front.right] < lengths[front.left] { front.right } else { front.left }
+  (job.rows[nearer].number, job.rows[deepest].number, (lengths[nearer] / 10.0).to_fixed(1))
+}
+
+test "every counter's depth is checked by a tie, or the report asks for one that will do" (
+  seed: u32,
+) {
+  var rng = random.new(seed)
+  text = any_survey(edit rng)
+  job = work_out(read_survey(text))
+  expect job.counter() is not none
+  report = full_report(job)
+  (from, to, length) = expected_measurement(job) else {
+    expect not report.contains("No tie")
+    return
+  }
+
+  advice = "so check that point {from} to point {to} is {length} before cutting."
+  expect report.contains("the counter's height.\nNo tie checks the depth, {advice}\n")
+
+  // The crew's tape may be out by up to the tolerance, and they may write either end first.
+  taken = (length.to_float() else panic("it's a length")) + F64(rng.below(61) - 30) / 10.0
+  ends = if rng.below(2) == 0 { "{from} {to}" } else { "{to} {from}" }
+  tied = work_out(read_survey(text + "tie {ends} {taken.to_fixed(1)}"))
+  expect tied.counter() is not none and not full_report(tied).contains("No tie")
 }
