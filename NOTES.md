@@ -30,6 +30,9 @@
 6. Every gap that needs filler is shown.
 7. A point with three readings never passes more than the tolerance in front of A and B unless I
    wrote `near`.
+8. Whenever I get a counter, either a tie has checked its depth, or the report and the plan tell me
+   what to measure.
+9. If I take that measurement, it agrees, and I add it as a tie, the line goes away.
 
 ## Other rules
 - A point is placed by the two tapes that cross most squarely. "Off by" is the most that any reading
@@ -38,6 +41,11 @@
   with no such pair is flagged, and a reading that can't be predicted is "weakly checked".
 - A point with no spare measurement is "unchecked", and doesn't stop the counter.
 - A tie to a point that couldn't be located checks nothing. That point's x and y are a guess.
+- A point's depth is to 0.1 mm, and ignores the setback. It's negative in front of the front points,
+  and a tie from such a point counts like any other.
+- The measurement that's asked for runs to the deepest point from the left front point to the right
+  one, or the first listed of equals. It starts at the nearer front point, or the left of equals.
+  Its length is between their places in the check table.
 - A point with fewer than two readings is flagged. A repeated number makes the survey unreadable.
 - A point with two readings, one of them from C, is flagged if a small error could change which of
   its two places is meant. That's the tolerance, or 3 mm if more, over the sine of the crossing.

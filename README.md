@@ -39,6 +39,15 @@ floor. Tapes from two marks on the floor agree with each other, and give a count
 depth: 388 for an alcove of 600, in one test. Only a third mark or a tie from front to back can show
 that, and only if the slope is steep enough.
 
+**Take one tie from front to back.** A tie checks the depth if the depths of its ends differ by at
+least half of the deepest point's. Depths are from the line through the two front points. Without
+such a tie you still get a counter, and the report and the plan say what to measure first:
+
+    No tie checks the depth, so check that point 1 to point 5 is 823.5 before cutting.
+
+Add what you measure as a tie, and the line goes away. This measurement checks only its two points,
+so a forgotten `near` elsewhere can still pass.
+
 Facing the alcove, put mark A on the left and B on the right, preferably in front of it. List the
 points from the front left, round the walls, to the front right. Their numbers can be in any order.
 A point is taken to be behind the line from A to B, unless its line ends with `near`. With three

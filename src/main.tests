@@ -90,6 +90,7 @@ test "a sound survey gives a counter" with scenarios {
         Slide it in square to the front edge.
         Its front left corner ends up 3.0 to the right of point 1, and 0.0 behind it.
         Cut it only if every tape was level, with the marks at the counter's height.
+        No tie checks the depth, so check that point 1 to point 2 is 600.0 before cutting.
         No gap is over 6.0, so none needs filler.
 
         """,

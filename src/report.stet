@@ -3,6 +3,7 @@ import unicode
 import ./checks { Row }
 import ./clearance { Drift, metre }
 import ./counter { Counter }
+import ./depth { Measurement, still_to_measure }
 import ./gaps { Gap }
 import ./geometry { Length, bounds_of, millimetres }
 import ./job { Job, greatest_need }
@@ -40,8 +41,10 @@ pub fn conclusion(job: Job) -> List<Text> {
   }
 
   match job.outcome {
-    :ready(counter, gaps) =>
-      describe(counter) + explain_clearance(job) + list_gaps(gaps, job.survey.settings.filler)
+    :ready(counter, gaps) => describe(counter)
+      + ask_for_depth(job, counter)
+      + explain_clearance(job)
+      + list_gaps(gaps, job.survey.settings.filler)
     :remeasure => ask_to_remeasure(job)
     :no_room =>
       ["No counter: the clearance and the setback leave no room for one."] + explain_clearance(job)
@@ -84,6 +87,16 @@ fn describe(counter: Counter) -> List<Text> {
     // With two marks, sloping tapes give readings that agree on the wrong alcove.
     "Cut it only if every tape was level, with the marks at the counter's height.",
   ]
+}
+
+fn ask_for_depth(job: Job, counter: Counter) -> List<Text> {
+  needed = still_to_measure(job.survey, job.rows, counter.alcove) else return []
+  [describe_measurement(needed, job.rows)]
+}
+
+fn describe_measurement(needed: Measurement, rows: [Row]) -> Text {
+  ends = "point {rows[needed.front].number} to point {rows[needed.deepest].number}"
+  "No tie checks the depth, so check that {ends} is {millimetres(needed.length)} before cutting."
 }
 
 fn explain_clearance(job: Job) -> List<Text> {

@@ -90,3 +90,63 @@ test "every counter's depth is checked by a tie, or the report asks for one that
   tied = work_out(read_survey(text + "tie {ends} {taken.to_fixed(1)}"))
   expect tied.counter() is not none and not full_report(tied).contains("No tie")
 }
+
+fn depth_line(text: Str) -> Text? {
+  lines = conclusion(work_out(read_survey(text)))
+  lines.first_where(line => line.starts_with("No tie checks the depth"))
+}
+
+test "a tie along the front doesn't check the depth" {
+  expect depth_line("""
+    job Till counter, Mill Street
+    mark B A=1510
+    mark C A=954 B=978 near
+    1  A=457   B=1736  C=1373
+    2  A=652   B=1782  C=1526
+    3  A=858   B=1873  C=1704
+    4  A=1087  B=1973  C=1897
+    5  A=1129  B=1611  C=1737
+    6  A=1292  B=1306  C=1659
+    7  A=1565  B=1097  C=1699
+    8  A=1871  B=1043  C=1835
+    9  A=1800  B=901   C=1710
+    10 A=1945  B=920   C=1793
+    11 A=1851  B=756   C=1644
+    12 A=1767  B=586   C=1494
+    13 A=1714  B=423   C=1361
+    tie 1 13 1842
+    """)
+    == "No tie checks the depth, so check that point 1 to point 5 is 823.5 before cutting."
+}
+
+test "the depth is from the front points, and not from the jambs or the setback" {
+  expect depth_line("""
+    mark B A=1400
+    mark C A=1063 B=1063 near
+    1 A=358 B=1610 C=1417
+    2 A=369 B=1630 C=1429
+    3 A=447 B=1649 C=1500
+    4 A=679 B=1725 C=1706
+    5 A=1029 B=1889 C=2020
+    6 A=1224 B=1224 C=1804
+    7 A=1877 B=1009 C=2001
+    8 A=1649 B=447 C=1500
+    front 3 8
+    setback 100
+    tie 3 4 250
+    """)
+    == "No tie checks the depth, so check that point 3 to point 5 is 610.2 before cutting."
+}
+
+test "a diagonal tie checks the depth" {
+  text = """
+    mark B A=1400
+    mark C A=1063 B=1063 near
+    1 A=447 B=1649 C=1500
+    2 A=1009 B=1878 C=2002
+    3 A=1888 B=1029 C=2019
+    4 A=1649 B=447 C=1500
+    tie 2 4 1890
+    """
+  expect work_out(read_survey(text)).counter() is not none and depth_line(text) is none
+}
