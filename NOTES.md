@@ -71,4 +71,5 @@
 - A length is at most 100 m.
 - A run takes any template-N.svg in the folder for an old sheet, and removes it, if N has two digits
   or more and isn't 0.
+- If long point numbers make a note on the plan over 90 characters, the corner table moves below it.
 - Where points are too crowded, a drawing leaves out some labels. The tables leave out nothing.

@@ -11,10 +11,16 @@ import ./svg { Labels, View }
 const page_width = 420.0
 const tables_top = 222.0
 
+// A note of up to this many characters ends before the corner table, even in a wide font.
+const note_room = 90
+
 pub fn draw(job_name: Str, counter: Counter, gaps: [Gap], notes: [Text]) -> Text {
   bounds = bounds_of(counter.alcove.corners() + counter.outline)
   view = View.fitting(bounds, vec2(32.0, 46.0), vec2(344.0, 132.0))
   title = "{job_name}: plan"
+
+  // Long point numbers can make a note too wide, and then the corner table goes below the notes.
+  skipped = if notes.any(note => note.char_count() > note_room) { notes.size + 1 } else { 0 }
   var labels = Labels.new()
   body = [
     svg.text("title", vec2(15.0, 17.0), title),
@@ -25,10 +31,10 @@ pub fn draw(job_name: Str, counter: Counter, gaps: [Gap], notes: [Text]) -> Text
     edge_lengths(counter.outline, view, edit labels),
     names(counter, gaps, bounds, view, edit labels),
     svg.paragraph("note", vec2(15.0, tables_top), notes),
-    corner_table(counter.outline),
+    corner_table(counter.outline, tables_top + svg.line_height * F64(skipped)),
   ]
 
-  lines = max(notes.size, table_rows(counter.outline) + 2)
+  lines = max(notes.size, skipped + table_rows(counter.outline) + 2)
   height = max(297.0, tables_top + svg.line_height * F64(lines) + 10.0)
   svg.page(vec2(page_width, height), title, body)
 }
@@ -126,13 +132,13 @@ const table_count = 3
 
 fn table_rows(outline: [Point]) -> Int { max(outline.size.ceil_div(table_count), 10) }
 
-fn corner_table(outline: [Point]) -> Html {
+fn corner_table(outline: [Point], top: F64) -> Html {
   left = 190.0
   intro = "Corners of the counter: x runs along the front edge from c1, and y is square to it."
-  var parts: List<Html> = [svg.text("note", vec2(left, tables_top), intro)]
+  var parts: List<Html> = [svg.text("note", vec2(left, top), intro)]
   rows = table_rows(outline)
   for i, corner in outline {
-    at = vec2(left + 74.0 * F64(i / rows), tables_top + svg.line_height * F64(2 + i % rows))
+    at = vec2(left + 74.0 * F64(i / rows), top + svg.line_height * F64(2 + i % rows))
     if i % rows == 0 {
       parts.push(table_line("heading", at - vec2(0.0, svg.line_height), [
         "corner", "x", "y", "to next",

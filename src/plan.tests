@@ -1,5 +1,8 @@
 import ./clearance { Drift }
 import ./helpers { alcove_of, points, rough_alcove }
+import ./job
+import ./parse
+import ./report
 
 test "the plan has the overall sizes, each corner and each gap" {
   walls = points([(0, 0), (0, 600), (800, 600), (800, 400), (1040, 400), (1000, 0)])
@@ -38,4 +41,31 @@ test "the plan draws the whole of every gap, within the page" (
       expect 0.0 < x < page_width and 0.0 < y < tables_top
     }
   }
+}
+
+fn attribute(element: Str, name: Str) -> F64 {
+  element.cut_text(" {name}='").1?.cut('\'').0.to_float() else panic("a text has a position")
+}
+
+test "the line about the depth is on the page and clear of the corner table, with any numbers" {
+  prefix = "1".repeat(each(0..19))
+  lines = ["1 A=0 B=800", "2 A=600 B=1000", "3 A=1000 B=600", "4 A=800 B=0"]
+  done = job.work_out(parse.read_survey("mark B A=800\n{prefix}" + lines.join("\n{prefix}")))
+  fitted = done.counter() else panic("it fits")
+  drawing = draw("Till", fitted, [], report.conclusion(done))
+  texts = drawing.lines().filter(line => line.starts_with("<text") and line.contains(" y='"))
+  note = texts.first_where(text => text.contains(">No tie checks")) else panic("there's no tie")
+
+  // In DejaVu Sans, which is a wide font, the line's words take under 128 mm and a digit 2.2.
+  digits = 2 * (prefix.size + 1) + 4
+  end = attribute(note, "x") + 128.0 + 2.2 * F64(digits)
+  expect end < page_width
+  for text in texts {
+    if text != note and (attribute(text, "y") - attribute(note, "y")).abs() < svg.line_height {
+      expect attribute(text, "x") - 10.0 > end
+    }
+  }
+
+  height = drawing.cut_text(`height="`).1?.cut('m').0.to_float() else panic("a page has a height")
+  expect texts.all(text => attribute(text, "y") < height)
 }
