@@ -150,3 +150,14 @@ test "a diagonal tie checks the depth" {
     """
   expect work_out(read_survey(text)).counter() is not none and depth_line(text) is none
 }
+
+test "two weakly checked readings are plural" {
+  job = work_out(read_survey("""
+    mark B A=800
+    mark C A=640.3 B=500 near
+    1 A=2039.6 B=2039.6 C=2402.1
+    2 A=600 B=1000
+    3 A=800 B=0
+    """))
+  expect verdict(job.rows[0], 30) == "ok, but A and B are weakly checked"
+}
