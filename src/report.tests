@@ -2,6 +2,7 @@ import random
 import ./geometry { Point, distance, millimetres }
 import ./helpers { rough_walls }
 import ./job { work_out }
+import ./locate { Fix, Tape }
 import ./parse { read_survey }
 
 type Tenths = Int where 1 <= it <= 99
@@ -160,4 +161,18 @@ test "two weakly checked readings are plural" {
     3 A=800 B=0
     """))
   expect verdict(job.rows[0], 30) == "ok, but A and B are weakly checked"
+}
+
+test "the verb agrees with any one or two weakly checked marks" {
+  (first, second) = (each(Mark.all), each(Mark.all))
+  tapes = Mark.all.map(mark => Tape { mark, from: Point { x: 0, y: 0 }, length: 1 })
+  fix = Fix { unchecked: if first == second { [first] } else { [first, second] } }
+  subject = if first == second {
+    "{first.letter} is"
+  } else {
+    "{first.letter} and {second.letter} are"
+  }
+
+  expect verdict(Row { number: 1, readings: [], tapes, fix, misfit: 0 }, 30)
+    == "ok, but {subject} weakly checked"
 }
