@@ -188,7 +188,8 @@ fn verdict(row: Row, tolerance: Length) -> Text {
   if not has_spare(row) { return "unchecked: no spare reading" }
   if not has_spare_tape(row) { return "ok, but checked only along its tie" }
   if row.fix.unchecked.is_empty() { return "ok" }
-  "ok, but {row.fix.unchecked.map(mark => mark.letter).join(" and ")} is weakly checked"
+  verb = if row.fix.unchecked.size == 1 { "is" } else { "are" }
+  "ok, but {row.fix.unchecked.map(mark => mark.letter).join(" and ")} {verb} weakly checked"
 }
 
 fn reason(row: Row, tolerance: Length) -> Text {
