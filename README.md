@@ -108,6 +108,11 @@ These start from the survey as it was read, and say nothing of a run that crashe
 - **The clearance and the slide.** The clearance is at least the survey's, and at least every "off
   by". It reaches 0.5 mm beyond any other place that was found for a point, by
   another pair of its tapes. The slide is square if the survey says so.
+- **The depth.** Beside every counter, either a tie checks the depth, or the notes for the report and
+  the plan have a line that asks for a measurement. That starts at a front point, has its length in
+  the check table, and would check the depth as a tie. The depths are those of the alcove that the
+  counter was fitted to. Which points it picks among those that would do, the line's words and
+  place, and that it goes once the tie is written in the survey, are only tested.
 - **Nothing to cut from while a point is flagged.** Then there's no counter, the exit code isn't 0,
   and only check.txt and survey.svg are saved. A run saves nothing until it has removed every file
   that a run could have left in that folder. With `--out`, it sets about that for every survey that

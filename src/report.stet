@@ -3,7 +3,7 @@ import unicode
 import ./checks { Row }
 import ./clearance { Drift, metre }
 import ./counter { Counter }
-import ./depth { Measurement, still_to_measure }
+import ./depth { Measurement, is_depth_tied, still_to_measure }
 import ./gaps { Gap }
 import ./geometry { Length, bounds_of, millimetres }
 import ./job { Job, greatest_need }
@@ -38,6 +38,13 @@ pub fn conclusion(job: Job) -> List<Text> {
   // Every gap has a line.
   claim if job.outcome is :ready(_, gaps) {
     every i, gap in gaps { result.has(describe_gap(i + 1, gap)) }
+  }
+
+  // Either a tie has checked the counter's depth, or there's a line that says what to measure.
+  claim if job.outcome is :ready(counter, _) {
+    is_depth_tied(job.survey, counter.alcove)
+      or (still_to_measure(job.survey, job.rows, counter.alcove) is some(needed)
+        and result.has(describe_measurement(needed, job.rows)))
   }
 
   match job.outcome {
@@ -90,6 +97,12 @@ fn describe(counter: Counter) -> List<Text> {
 }
 
 fn ask_for_depth(job: Job, counter: Counter) -> List<Text> {
+  proved require depth.is_set_back(counter.alcove, job.survey.settings.setback)
+  claim result.is_empty() == is_depth_tied(job.survey, counter.alcove)
+  claim if still_to_measure(job.survey, job.rows, counter.alcove) is some(needed) {
+    result.has(describe_measurement(needed, job.rows))
+  }
+
   needed = still_to_measure(job.survey, job.rows, counter.alcove) else return []
   [describe_measurement(needed, job.rows)]
 }
