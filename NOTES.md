@@ -1,24 +1,11 @@
 # Notes
 
 ## Open questions about the spec
-- **What is the tolerance?** The spec gives none. It's 3 mm unless the survey sets another.
-- **May the counter slide in at an angle?** The spec asks for a straight path from the front. In a
-  leaning alcove a slanted one saves a wedge of filler, so it may, unless the survey forbids it.
-- **Is a counter drawn while a point is flagged?** No. The crew has one chance, so they get the
-  check table and a map of the points, and nothing that they could cut from.
-- **May the marks be on the floor?** No. A survey has no heights, so every tape is taken to be
-  level. Two marks can't show a slope, so the report and the plan say so beside every counter.
-- **How much error should the counter allow for?** The spec says that it never overlaps a wall, but
-  no clearance covers every error. A gap can be filled and an overlap can't, so the clearance grows
-  where the marks fix a point loosely, even if the survey sets it. That can mean more filler.
-- **Should a point that nothing checks stop the counter?** It doesn't, since the spec allows two
-  marks. So a wrong or forgotten `near` or `far`, on such a point or on mark C, can give a counter
-  of the wrong depth. Asking for one tie from front to back would show most of those.
-- **Should a survey that can't be read clear the output folder?** It doesn't, so that a mistyped
-  name loses nothing. The earlier plan stays there, and may be out of date.
-- **Is there a smallest counter, or a shortest gap?** No. A counter 1 mm deep is drawn, and a
-  corner that's just over the filler setting is listed, even along 0.0 mm of wall.
-- **Which units?** Millimetres only.
+- **Should a long diagonal count as checking the depth?** It does, if its ends differ enough in
+  depth. But in an alcove of 3000 by 400, a depth that's 20 mm too great changes the diagonal by
+  under 3 mm, so it passes, and no measurement is asked for.
+- **What if the measurement that's asked for is over 100 m?** The line still gives it, but a survey
+  can't hold so long a tie, so rule 9 needs a shorter one over half of the depth.
 
 ## Rules that must always hold
 1. The counter never overlaps a wall, either in place or on its straight path in.
@@ -35,6 +22,15 @@
 9. If I take that measurement, it agrees, and I add it as a tie, the line goes away.
 
 ## Other rules
+- Lengths are in millimetres only. The tolerance is 3 mm unless the survey sets another.
+- The counter may slide in on a slant, unless the survey forbids it.
+- While a point is flagged there's no counter, only the check table and a map of the points.
+- Every tape is taken to be level. The report and the plan say so beside every counter.
+- The clearance grows where the marks fix a point loosely or its measurements disagree, even if the
+  survey sets it. That can mean more filler, and no clearance covers every error.
+- A survey that can't be read leaves the output folder alone, so an earlier plan stays there.
+- There's no smallest counter or shortest gap. A counter 1 mm deep is drawn, and a corner that's
+  just over the filler setting is listed, even along 0.0 mm of wall.
 - A point is placed by the two tapes that cross most squarely. "Off by" is the most that any reading
   differs from what another two predict, or that a tie is off. Exactly the tolerance passes.
 - Two tapes have to cross at 20° or more to place a point or to predict a third reading. A point

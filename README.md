@@ -46,7 +46,8 @@ such a tie you still get a counter, and the report and the plan say what to meas
     No tie checks the depth, so check that point 1 to point 5 is 823.5 before cutting.
 
 Add what you measure as a tie, and the line goes away. This measurement checks only its two points,
-so a forgotten `near` elsewhere can still pass.
+so a forgotten `near` elsewhere can still pass. A long diagonal counts too, but shows less: in an
+alcove of 3000 by 400, it can miss 20 mm of depth.
 
 Facing the alcove, put mark A on the left and B on the right, preferably in front of it. List the
 points from the front left, round the walls, to the front right. Their numbers can be in any order.
