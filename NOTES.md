@@ -1,11 +1,9 @@
 # Notes
 
 ## Open questions about the spec
-- **Should a long diagonal count as checking the depth?** It does, if its ends differ enough in
-  depth. But in an alcove of 3000 by 400, a depth that's 20 mm too great changes the diagonal by
-  under 3 mm, so it passes, and no measurement is asked for.
-- **What if the measurement that's asked for is over 100 m?** The line still gives it, but a survey
-  can't hold so long a tie, so rule 9 needs a shorter one over half of the depth.
+- **With joints, which side of a wall that divides the alcove is the counter on?** It takes the
+  largest part, as a whole counter does, and the joints divide that. So the pieces can't meet at a
+  joint in the smaller part, and one counter never runs on both sides of such a wall.
 
 ## Rules that must always hold
 1. The counter never overlaps a wall, either in place or on its straight path in.
@@ -19,7 +17,12 @@
    wrote `near`.
 8. Whenever I get a counter, either a tie has checked its depth, or the report and the plan tell me
    what to measure.
-9. If I take that measurement, it agrees, and I add it as a tie, the line goes away.
+9. If I take that measurement, it agrees, and I add it as a tie, the line goes away. If it's over
+   100 m, a shorter tie over half of the depth has to stand in for it.
+10. Fitted in the order given, no piece ever overlaps a wall or another piece, in place or on its
+    way in.
+11. Whenever I get a counter, its pieces meet at every joint, and each fits my slab.
+12. The templates show every edge of every piece that I have to cut, at full size.
 
 ## Other rules
 - Lengths are in millimetres only. The tolerance is 3 mm unless the survey sets another.
@@ -39,6 +42,7 @@
 - A tie to a point that couldn't be located checks nothing. That point's x and y are a guess.
 - A point's depth is to 0.1 mm, and ignores the setback. It's negative in front of the front points,
   and a tie from such a point counts like any other.
+- A long diagonal checks the depth like any other tie, if its ends differ enough in depth.
 - The measurement that's asked for runs to the deepest point from the left front point to the right
   one, or the first listed of equals. It starts at the nearer front point, or the left of equals.
   Its length is between their places in the check table.
@@ -61,11 +65,24 @@
   floor in front of the measured walls is taken to be clear.
 - If a wall reaches the front edge and divides the alcove, the counter takes the largest part, and
   the rest is shown as a gap.
-- Kinks of up to 0.2 mm are smoothed out of the edge.
-- Gaps are measured from the wall to the nearest part of the counter, every millimetre.
+- Kinks of up to 0.2 mm are smoothed out of the edge, before it's divided at the joints.
+- The two end pieces go in first, then the others from left to right. The left end leads, unless
+  leading with the right gains about 1 mm of width or more.
+- Each piece's slant is chosen as a whole counter's is, but never one that would run into an earlier
+  piece, or leave it over 1 mm shorter along a joint than sliding square would. That length is the
+  unbroken stretch from the front edge. No slant is chosen to suit the slab.
+- A piece is all in one part, and reaches the front edge. Space between its joints that's cut off
+  from that part is a gap.
+- Only one reason is given for no counter. Those for a whole counter come first, then the leftmost
+  joint that isn't reached from both sides at the front edge, then the leftmost piece that's too
+  large for the slab. A piece is never turned to fit the slab.
+- Gaps are measured from the wall to the nearest piece, every millimetre. One that runs past a joint
+  is still one gap.
 - A gap that's open to the front is drawn up to the counter's front corner.
 - A length is at most 100 m.
 - A run takes any template-N.svg in the folder for an old sheet, and removes it, if N has two digits
   or more and isn't 0.
+- Each piece's corners are named from c1, and the plan's tables are in the order of going in.
+- A template has a black line only round its own piece, and joins only to that piece's sheets.
 - If long point numbers make a note on the plan over 90 characters, the corner table moves below it.
 - Where points are too crowded, a drawing leaves out some labels. The tables leave out nothing.
