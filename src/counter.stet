@@ -5,17 +5,28 @@ import ./geometry { Point, Segment, segments }
 import ./survey { Clearance }
 import ./trim
 
+// A part of the counter that's cut by itself, and slides in on its own path.
+pub data Piece {
+  // The corners, from the front left round to the front right.
+  outline: List<Point>,
+  drift: Drift,
+}
+
 pub type Counter {
   pub readonly alcove: Alcove,
-  // The corners, from the front left round to the front right.
-  pub readonly outline: List<Point>,
-  pub readonly drift: Drift,
   pub readonly clearance: Clearance,
+  pub readonly pieces: List<Piece>,  // from the left
+  // The corners of all the pieces together, from the front left round to the front right.
+  pub readonly outline: List<Point>,
 }
-  // The counter never overlaps a wall, either in place or on its straight path in.
-  claim keeps_off_walls(@outline, @alcove, @drift, @clearance)
-  // An empty outline would keep off the walls too.
-  claim geometry.area(@outline) > 0.0
+  claim @pieces.size > 0
+  // No piece ever overlaps a wall, either in place or on its straight path in.
+  claim every piece in @pieces { piece.fits(@alcove, @clearance) }
+
+// An empty outline would keep off the walls too, so it needs an area.
+pub spec fn Piece.fits(self, alcove: Alcove, clearance: Int) -> Bool {
+  keeps_off_walls(@outline, alcove, @drift, clearance) and geometry.area(@outline) > 0.0
+}
 
 // Every edge, including the front one, stays clear of the wall between each point and the next.
 pub spec fn keeps_off_walls(outline: [Point], alcove: Alcove, drift: Int, clearance: Int) -> Bool {
@@ -31,28 +42,39 @@ pub spec fn keeps_off_walls(outline: [Point], alcove: Alcove, drift: Int, cleara
   }
 }
 
-// The edges that have to be cut to the walls, which is all but the front one.
+// The edges that have to be cut, which is all but the front one.
+pub fn Piece.edges(self) -> List<Segment> { segments(@outline) }
+
+// The edges that face the walls.
 pub fn Counter.edges(self) -> List<Segment> { segments(@outline) }
 
-// Returns none if there's no room for a counter.
+// Makes the counter in one piece. Returns none if there's no room for it.
 pub fn fit(alcove: Alcove, drift: Drift, clearance: Clearance) -> Counter? {
   claim if result is some(counter) {
-    counter.alcove == alcove and counter.drift == drift and counter.clearance == clearance
+    counter.alcove == alcove
+      and counter.clearance == clearance
+      and counter.pieces.size == 1
+      and counter.pieces[0].drift == drift
   }
 
   claim result is not none or not has_room(alcove, drift, clearance)
 
+  piece = fit_piece(alcove, drift, clearance) else {
+    if has_room(alcove, drift, clearance) { panic("trimming keeps any space that's this roomy") }
+    return none
+  }
+
+  Counter { alcove, clearance, pieces: [piece], outline: piece.outline }
+}
+
+fn fit_piece(alcove: Alcove, drift: Drift, clearance: Clearance) -> Piece? {
+  claim if result is some(piece) { piece.fits(alcove, clearance) and piece.drift == drift }
+
   // Rounding and simplifying can move an edge toward a wall. Trim a tenth more until that's made
   // up.
   for extra in 0..=trim.smallest_kink + 1 {
-    outline = trimmed(alcove, drift, clearance + extra) else {
-      if has_room(alcove, drift, clearance) { panic("trimming keeps any space that's this roomy") }
-      return none
-    }
-
-    if slides_in(outline, alcove, drift, clearance) {
-      return Counter { alcove, outline, drift, clearance }
-    }
+    outline = try trimmed(alcove, drift, clearance + extra)
+    if slides_in(outline, alcove, drift, clearance) { return Piece { outline, drift } }
   }
 
   panic("the last trim allows for all that rounding and simplifying can add")

@@ -54,7 +54,7 @@ spec fn is_fitted_to(fitted: Counter, survey: Survey, rows: [Row]) -> Bool {
       settings.setback,
     )
     and is_enough(fitted.clearance, rows, settings.clearance)
-    and (fitted.drift == 0 or not settings.slides_square)
+    and (not settings.slides_square or every piece in fitted.pieces { piece.drift == 0 })
 }
 
 // The clearance is at least what was asked for, and allows for how far each point may be out.

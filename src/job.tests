@@ -22,8 +22,8 @@ test "the clearance grows to the largest disagreement that was accepted" {
 
 test "a survey can rule out a slanted slide" {
   leaning = "mark B A=800\n1 A=0 B=800\n2 A=603 B=952.7\n3 A=1048.6 B=603\n4 A=800 B=0\n"
-  expect work_out(read_survey(leaning)).counter()?.drift == 100
-  expect work_out(read_survey(leaning + "slide square")).counter()?.drift == 0
+  expect work_out(read_survey(leaning)).counter()?.pieces.first()?.drift == 100
+  expect work_out(read_survey(leaning + "slide square")).counter()?.pieces.first()?.drift == 0
 }
 
 test "says why there's no counter" {
@@ -59,10 +59,7 @@ test "with readings to the nearest millimetre, the counter slides into the true 
   }
 
   :ready(fitted, _) = outcome_of(text) else panic("every reading is right")
-  for edge in fitted.edges() {
-    for wall in geometry.segments(truth) { expect clearance.is_clear(edge, wall, fitted.drift, 1) }
-  }
-
+  expect not touches(fitted, truth)
   expect geometry.area(fitted.outline) > 0.9 * geometry.area(truth)
 }
 
@@ -116,9 +113,9 @@ fn seen_from(origin: Vector, right: Vector, spot: Vector) -> Vector {
 }
 
 fn touches(fitted: Counter, walls: [Point]) -> Bool {
-  fitted.edges().any(edge => {
-    geometry.segments(walls).any(wall => not clearance.is_clear(edge, wall, fitted.drift, 1))
-  })
+  fitted.pieces.any(piece => piece.edges().any(edge => {
+    geometry.segments(walls).any(wall => not clearance.is_clear(edge, wall, piece.drift, 1))
+  }))
 }
 
 fn expect_small_errors_are_covered(seed: u32) {

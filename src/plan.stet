@@ -2,7 +2,7 @@
 import markup
 import vectors { vec2 }
 import ./clearance { metre }
-import ./counter { Counter }
+import ./counter { Counter, Piece }
 import ./gaps { Gap }
 import ./geometry { Bounds, Point, Vector, bounds_of, distance, millimetres }
 import ./scene
@@ -27,7 +27,7 @@ pub fn draw(job_name: Str, counter: Counter, gaps: [Gap], notes: [Text]) -> Text
     svg.text("note", vec2(15.0, 24.0), "Seen from above. Lengths are in mm. Not full size."),
     scene.draw(counter, gaps, view, bounds.grown((6.0 / view.scale).to_int_clamped())),
     overall_dimensions(counter, view, view.at(bounds.corners()[3])),
-    slide_arrow(counter, view, edit labels),
+    slide_arrow(counter.pieces[0], view, edit labels),
     edge_lengths(counter.outline, view, edit labels),
     names(counter, gaps, bounds, view, edit labels),
     svg.paragraph("note", vec2(15.0, tables_top), notes),
@@ -80,10 +80,10 @@ fn dimension(from: Vector, to: Vector, start: Vector, end: Vector, words: Str) -
   ])
 }
 
-fn slide_arrow(counter: Counter, view: View, edit labels: Labels) -> Html {
-  outline = view.all(counter.outline)
+fn slide_arrow(piece: Piece, view: View, edit labels: Labels) -> Html {
+  outline = view.all(piece.outline)
   middle = outline[0].mix(outline[outline.size - 1], 0.5)
-  way = vec2(F64(counter.drift), -F64(metre)).normalize_or_zero()
+  way = vec2(F64(piece.drift), -F64(metre)).normalize_or_zero()
   (tail, tip) = (middle + way.scale(-7.0), middle + way.scale(22.0))
   barb = way.perpendicular().scale(1.8)
   words = "slides in"

@@ -89,7 +89,7 @@ fn describe(counter: Counter) -> List<Text> {
   [
     "Counter: {millimetres(bounds.width())} wide and {millimetres(bounds.depth())} deep overall.",
     "It keeps {millimetres(counter.clearance)} clear of the walls, in place and on the way in.",
-    how_to_slide(counter.drift),
+    how_to_slide(counter.pieces[0].drift),
     "Its front left corner ends up {aside} to the right of point {post.number}, and {behind} behind it.",
     // With two marks, sloping tapes give readings that agree on the wrong alcove.
     "Cut it only if every tape was level, with the marks at the counter's height.",

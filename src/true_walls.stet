@@ -2,20 +2,21 @@
 // follows for the walls as they really are. No code runs here.
 import ./alcove { Alcove }
 import ./clearance { are_apart, between, metre, stays_clear }
-import ./counter { Counter, keeps_off_walls }
+import ./counter { Counter, Piece, keeps_off_walls }
 import ./geometry { Point, Segment, dot_is_at_most, squared_distance, triangle }
 
-// If the true walls are straight between the points, and no point is out by more than `error`, the
-// counter keeps the rest of its clearance from them, in place and on its way in.
-pub proof fn counter_clears(fitted: Counter, truth: Alcove, error: Int) {
+// If the true walls are straight between the points, and no point is out by more than `error`, each
+// piece keeps the rest of its clearance from them, in place and on its way in.
+pub proof fn counter_clears(fitted: Counter, piece: Piece, truth: Alcove, error: Int) {
+  require fitted.pieces.has(piece)
   require 0 <= error < fitted.clearance, truth.posts.size == fitted.alcove.posts.size
   require every i, post in truth.posts {
     squared_distance(post.place, fitted.alcove.posts[i].place) <= error * error
   }
 
-  claim keeps_off_walls(fitted.outline, truth, fitted.drift, fitted.clearance - error)
+  claim keeps_off_walls(piece.outline, truth, piece.drift, fitted.clearance - error)
 
-  (outline, drift, clearance) = (fitted.outline, fitted.drift, fitted.clearance)
+  (outline, drift, clearance) = (piece.outline, piece.drift, fitted.clearance)
   prove every i in 0..outline.size, j in 1..truth.posts.size {
     stays_clear(edge_at(outline, i), wall_at(truth, j), drift, clearance - error)
   } by {
