@@ -4,10 +4,16 @@ import ./checks { Row, all_agree }
 import ./counter { Counter }
 import ./gaps { Gap, find_gaps }
 import ./locate { Marks }
+import ./slab { Oversize, first_oversize, fits_slab }
 import ./slide
 import ./survey { Clearance, Front, Number, Survey, has_unique_numbers }
 
-pub type Outcome = remeasure | no_alcove(alcove.Problem) | no_room | ready(Counter, List<Gap>)
+pub type Outcome =
+  | remeasure
+  | no_alcove(alcove.Problem)
+  | no_room
+  | too_large(Oversize)
+  | ready(Counter, List<Gap>)
 
 pub type Job {
   pub readonly survey: Survey,
@@ -55,6 +61,9 @@ spec fn is_fitted_to(fitted: Counter, survey: Survey, rows: [Row]) -> Bool {
     )
     and is_enough(fitted.clearance, rows, settings.clearance)
     and (not settings.slides_square or every piece in fitted.pieces { piece.drift == 0 })
+    and if settings.slab is some(slab) {
+      every piece in fitted.pieces { fits_slab(piece, slab) }
+    }
 }
 
 // The clearance is at least what was asked for, and allows for how far each point may be out.
@@ -99,6 +108,8 @@ fn fit_counter(survey: Survey, rows: [Row]) -> Outcome {
     counter.fit returned none or clearance_for(rows, survey.settings.clearance) > 1_000_000
   }
 
+  claim if result is :too_large(found) { first_oversize returned some(found) }
+
   posts = rows.map(row => Post {
     number: row.number,
     place: row.place() else panic("a point that isn't flagged has a place"),
@@ -111,6 +122,10 @@ fn fit_counter(survey: Survey, rows: [Row]) -> Outcome {
   clearance = Clearance.of(clearance_for(rows, survey.settings.clearance)) else return :no_room
   drift = if survey.settings.slides_square { 0 } else { slide.best_drift(walls, clearance) }
   fitted = counter.fit(walls, drift, clearance) else return :no_room
+  if survey.settings.slab is some(slab) and first_oversize(fitted.pieces, slab) is some(found) {
+    return :too_large(found)
+  }
+
   :ready(fitted, find_gaps(fitted, survey.settings.filler))
 }
 

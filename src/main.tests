@@ -402,3 +402,23 @@ test "if no tie checks the depth, the report and the plan say what to measure" w
     expect plan.contains(">{line}</text>")
   })
 }
+
+const long =
+  "mark B A=3600\n1 A=600 B=3649.7\n2 A=1200 B=3794.7\n3 A=3794.7 B=1200\n4 A=3649.7 B=600\n"
+
+test "a slab that's large enough changes nothing, and a smaller one leaves nothing to cut from"
+    with scenarios {
+  with_tool(() => {
+    write_file("in", long)
+    unlimited = run_command("in --out whole --paper a1")
+    write_file("in", long + "slab 3594 597")
+    expect run_command("in --out o --paper a1") == unlimited and outputs("o") == outputs("whole")
+
+    write_file("in", long + "slab 3000 650")
+    run = run_command("in --out o --paper a1")
+    expect run.exit_code == 1 and read_file("o/plan.svg") is none and template_count("o") == 0
+    expect run.stdout.ends_with(
+      "reading\n\nNo counter: piece 1 is 3594.0 by 597.0, and the slab is 3000.0 by 650.0.\n"
+    )
+  })
+}

@@ -2,7 +2,7 @@
 import printf
 import ./geometry { Length }
 import ./survey {
-  Clearance, Front, Mark, MarkC, Number, Reading, Settings, Side, Survey, Tie, WallPoint,
+  Clearance, Front, Mark, MarkC, Number, Reading, Settings, Side, Slab, Survey, Tie, WallPoint,
   has_unique_numbers,
 }
 
@@ -74,6 +74,10 @@ fn Header.read(edit self, words: [Str], points: [WallPoint]) {
     ["slide", "square"] => @settings.slides_square = true
     ["front", left, right] => @settings.front = read_front(left, right, points)
     ["setback", length] => @settings.setback = read_length(length)
+    ["slab", width, depth] => @settings.slab = Slab {
+      width: read_length(width),
+      depth: read_length(depth),
+    }
     ["mark", "B", ..] => @baseline = read_baseline(words[2..])
     ["mark", "C", ..] => @mark_c = read_mark_c(words[2..])
     else => fail invalid("expected a point, a mark or a setting, but found `{words.join(" ")}`")

@@ -78,3 +78,11 @@ test "a length is read exactly if it has one decimal, and refused if it has more
     expect read_length(word) fails InvalidSurvey { .. }
   }
 }
+
+test "there's one slab, with a width and a depth" {
+  expect read_survey(two_marks).settings.slab is none
+  expect read_survey(two_marks + "slab 3000 650.5").settings.slab
+    == Slab { width: 30_000, depth: 6505 }
+  expect refusal(two_marks + "slab 3000 650\nslab 3000 650") == "line 6: `slab` is given twice"
+  expect refusal(two_marks + "slab 3000").starts_with("line 5: expected a point, a mark or")
+}

@@ -8,6 +8,7 @@ import ./gaps { Gap }
 import ./geometry { Length, bounds_of, millimetres }
 import ./job { Job, greatest_need }
 import ./locate { Doubt }
+import ./slab { Oversize }
 import ./survey { Mark }
 
 pub fn full_report(job: Job) -> Text {
@@ -55,6 +56,7 @@ pub fn conclusion(job: Job) -> List<Text> {
     :remeasure => ask_to_remeasure(job)
     :no_room =>
       ["No counter: the clearance and the setback leave no room for one."] + explain_clearance(job)
+    :too_large(found) => [describe_oversize(found)]
     :no_alcove(:no_opening) => ["No counter: the two front points are in the same place."]
     :no_alcove(:walls_cross(first, second)) => [
       "No counter: the wall after point {first} crosses the wall after point {second}.",
@@ -79,6 +81,12 @@ fn ask_to_remeasure(job: Job) -> List<Text> {
   }
 
   lines
+}
+
+fn describe_oversize(found: Oversize) -> Text {
+  piece = "{millimetres(found.width)} by {millimetres(found.depth)}"
+  slab = "{millimetres(found.slab.width)} by {millimetres(found.slab.depth)}"
+  "No counter: piece {found.piece + 1} is {piece}, and the slab is {slab}."
 }
 
 fn describe(counter: Counter) -> List<Text> {

@@ -26,6 +26,9 @@ pub data Front { left: Size, right: Size } where left < right
 // The room that's left between the counter and the walls.
 pub type Clearance = Length where it >= 1
 
+// The greatest overall size of any piece.
+pub data Slab { width: Length, depth: Length }
+
 pub data Settings {
   job: Text = "Countertop",
   tolerance: Length = 30,  // how far a point's readings may disagree
@@ -34,6 +37,7 @@ pub data Settings {
   slides_square: Bool = false,  // whether a slanted slide is ruled out
   front: Front? = none,
   setback: Length = 0,  // how far the front edge is behind the front points
+  slab: Slab? = none,
 }
 
 pub data Survey {
