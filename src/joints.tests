@@ -1,0 +1,56 @@
+import ./helpers { points }
+
+const box = points([(3, 0), (3, 597), (997, 597), (997, 0)])
+
+test "two joints make three pieces, with no clearance between them" {
+  (piece, left, right) = each((0, 3, 300), (1, 300, 700), (2, 700, 997))
+  expect strip_of(piece, [3000, 7000]).cut(box, 0)
+    == points([(left, 0), (left, 597), (right, 597), (right, 0)])
+}
+
+test "without joints, the outline stays whole" { expect strip_of(0, []).cut(box, 0) == box }
+
+test "a strip has no piece unless it has some of the front edge" {
+  leaning = points([(0, 0), (120, 600), (1120, 600), (1000, 0)])
+  expect Strip { left: each(10_000, 10_500, 20_000) }.cut(leaning, 200) is none
+  expect Strip { right: each(0, 30) }.cut(box, 0) is none
+}
+
+test "a joint in line with a step leaves no sliver on either piece" {
+  stepped = points([(0, 0), (0, 400), (500, 400), (500, 600), (900, 600), (900, 0)])
+  expect Strip { right: 5000 }.cut(stepped, 0) == points([(0, 0), (0, 400), (500, 400), (500, 0)])
+  expect Strip { left: 5000 }.cut(stepped, 0)
+    == points([(500, 0), (500, 600), (900, 600), (900, 0)])
+}
+
+test "a slanted notch across a joint bites into one piece, and cuts a corner off the other" {
+  notched = points([
+    (0, 0),
+    (300, 600),
+    (600, 600),
+    (400, 200),
+    (450, 200),
+    (650, 600),
+    (1300, 600),
+    (1000, 0),
+  ])
+  left = Strip { right: 5000 }.cut(notched, 500) else panic("it reaches the front")
+  expect left == points([
+    (0, 0),
+    (300, 600),
+    (500, 600),
+    (500, 400),
+    (400, 200),
+    (450, 200),
+    (500, 300),
+    (500, 0),
+  ])
+  right = Strip { left: 5000 }.cut(notched, 500) else panic("it reaches the front")
+  expect right == points([(500, 0), (500, 300), (650, 600), (1300, 600), (1000, 0)])
+  expect length_along(5000, left) == 3000 and length_along(5000, right) == 3000
+}
+
+test "a piece has no length along a joint that it misses at the front, or only touches there" {
+  expect length_along(5000, points([(0, 0), (300, 600), (500, 600), (500, 200), (400, 0)])) == 0
+  expect length_along(5000, points([(0, 0), (0, 600), (400, 600), (500, 0)])) == 0
+}
