@@ -110,6 +110,11 @@ pub data Bounds { left: Int, right: Int, front: Int, back: Int }
 
 pub fn bounds_of(points: [Point]) -> Bounds {
   require points.size > 0
+  claim every point in points { result.has(point) }
+  claim (any point in points { point.x == result.left })
+    and (any point in points { point.x == result.right })
+    and (any point in points { point.y == result.front })
+    and (any point in points { point.y == result.back })
 
   var bounds = Bounds {
     left: points[0].x,
