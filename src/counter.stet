@@ -1,7 +1,9 @@
 // A counter that's known to fit. Only this module can make one, and all the drawings need one.
 import ./alcove { Alcove }
 import ./clearance { Drift, is_clear, metre, stays_clear }
-import ./geometry { Point, Segment, segments }
+import ./geometry { Length, Point, Segment, segments }
+import ./joints { End, Strip, fitting_order, joined, meet_at, reach_joint, strip_of }
+import ./passing { gets_past, keeps_off_piece }
 import ./survey { Clearance }
 import ./trim
 
@@ -15,13 +17,35 @@ pub data Piece {
 pub type Counter {
   pub readonly alcove: Alcove,
   pub readonly clearance: Clearance,
-  pub readonly pieces: List<Piece>,  // from the left
+  pub readonly joints: List<Length>,  // from the left
+  pub readonly pieces: List<Piece>,   // from the left
+  pub readonly order: List<Size>,     // indexes into the pieces, in the order that they go in
   // The corners of all the pieces together, from the front left round to the front right.
   pub readonly outline: List<Point>,
 }
-  claim @pieces.size > 0
+  // The pieces meet at every joint.
+  claim all_meet(@pieces, @joints)
+  // Each piece goes in once.
+  claim @order.size == @pieces.size and every piece in 0..@pieces.size { @order.has(piece) }
   // No piece ever overlaps a wall, either in place or on its straight path in.
   claim every piece in @pieces { piece.fits(@alcove, @clearance) }
+  // Nor does it overlap a piece that went in before it.
+  claim keep_off_each_other(@pieces, @order)
+
+spec fn all_meet(pieces: [Piece], joints: [Length]) -> Bool {
+  pieces.size == joints.size + 1
+    and every i, joint in joints { meet_at(joint, pieces[i].outline, pieces[i + 1].outline) }
+}
+
+spec fn keep_off_each_other(pieces: [Piece], order: [Size]) -> Bool {
+  every turn in 0..order.size {
+    every before in 0..turn {
+      pieces.get(order[turn]) is some(moving)
+        and pieces.get(order[before]) is some(earlier)
+        and keeps_off_piece(moving.outline, moving.drift, earlier.outline)
+    }
+  }
+}
 
 // An empty outline would keep off the walls too, so it needs an area.
 pub spec fn Piece.fits(self, alcove: Alcove, clearance: Int) -> Bool {
@@ -53,35 +77,89 @@ pub fn fit(alcove: Alcove, drift: Drift, clearance: Clearance) -> Counter? {
   claim if result is some(counter) {
     counter.alcove == alcove
       and counter.clearance == clearance
+      and counter.joints.is_empty()
       and counter.pieces.size == 1
       and counter.pieces[0].drift == drift
   }
 
   claim result is not none or not has_room(alcove, drift, clearance)
 
-  piece = fit_piece(alcove, drift, clearance) else {
+  piece = fit_piece(alcove, Strip {}, drift, clearance) else {
     if has_room(alcove, drift, clearance) { panic("trimming keeps any space that's this roomy") }
     return none
   }
 
-  Counter { alcove, clearance, pieces: [piece], outline: piece.outline }
+  Counter { alcove, clearance, joints: [], pieces: [piece], order: [0], outline: piece.outline }
 }
 
-fn fit_piece(alcove: Alcove, drift: Drift, clearance: Clearance) -> Piece? {
+// Which end goes in first, and each piece's drift, from the left.
+pub data Slides { lead: End, drifts: List<Drift> }
+
+// The leftmost joint that isn't reached from both sides at the front edge.
+pub data OpenJoint { joint: Length }
+
+// Makes the counter in pieces. The slides mustn't take one through another.
+pub fn fit_in_pieces(
+  alcove: Alcove,
+  joints: [Length],
+  slides: Slides,
+  clearance: Clearance,
+) -> Counter {
+  require joints.size > 0, slides.drifts.size == joints.size + 1
+  claim if succeeds {
+    result.alcove == alcove
+      and result.clearance == clearance
+      and result.joints == joints
+      and every i, piece in result.pieces { piece.drift == slides.drifts[i] }
+  }
+
+  var pieces = List<Piece>()
+  for i, drift in slides.drifts {
+    joint = joints[max(i - 1, 0)]
+    piece = fit_piece(alcove, strip_of(i, joints), drift, clearance) else fail OpenJoint { joint }
+    if pieces.last() is some(left) and not reach_joint(joint, left.outline, piece.outline) {
+      fail OpenJoint { joint }
+    }
+
+    pieces.push(piece)
+  }
+
+  order = fitting_order(joints, slides.lead)
+  if not go_in_turn(pieces, order) { panic("each slant was chosen to miss the earlier pieces") }
+  outline = joined(pieces.map(piece => piece.outline))
+  Counter { alcove, clearance, joints, pieces, order, outline }
+}
+
+fn go_in_turn(pieces: [Piece], order: [Size]) -> Bool {
+  claim if result { keep_off_each_other(pieces, order) }
+
+  for turn, index in order {
+    moving = pieces[index]
+    for earlier in order[..turn] {
+      if not gets_past(moving.outline, moving.drift, pieces[earlier].outline) { return false }
+    }
+  }
+
+  true
+}
+
+// Returns none if there's no room at the front of this strip.
+pub fn fit_piece(alcove: Alcove, strip: Strip, drift: Drift, clearance: Clearance) -> Piece? {
   claim if result is some(piece) { piece.fits(alcove, clearance) and piece.drift == drift }
 
-  // Rounding and simplifying can move an edge toward a wall. Trim a tenth more until that's made
-  // up.
-  for extra in 0..=trim.smallest_kink + 1 {
-    outline = try trimmed(alcove, drift, clearance + extra)
+  // Rounding and simplifying can move an edge toward a wall, and so can rounding again at a joint.
+  // Trim a tenth more until that's made up.
+  for extra in 0..=trim.smallest_kink + 2 {
+    outline = try trimmed(alcove, strip, drift, clearance + extra)
     if slides_in(outline, alcove, drift, clearance) { return Piece { outline, drift } }
   }
 
   panic("the last trim allows for all that rounding and simplifying can add")
 }
 
-fn trimmed(alcove: Alcove, drift: Drift, margin: Int) -> List<Point>? {
-  outline = trim.simplified(try trim.largest_outline(alcove, drift, margin))
+fn trimmed(alcove: Alcove, strip: Strip, drift: Drift, margin: Int) -> List<Point>? {
+  whole = trim.simplified(try trim.largest_outline(alcove, drift, margin))
+  outline = try strip.cut(whole, drift)
   if geometry.area(outline) > 0.0 { outline } else { none }
 }
 

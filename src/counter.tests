@@ -88,3 +88,32 @@ test "any walls at all give a counter or none, and never a failed check" (
     expect counter.outline.first()?.y == 0 and counter.outline.last()?.y == 0
   }
 }
+
+const splayed = points([(0, 0), (-120, 600), (1920, 600), (1800, 0)])
+
+test "each piece is trimmed for its own slant" {
+  slides = Slides { lead: :right, drifts: [-200, 0, 200] }
+  counter = fit_in_pieces(alcove_of(splayed), [6000, 12_000], slides, 30)
+  expect counter.order == [2, 0, 1]
+  expect counter.pieces[1].outline == points([(600, 0), (600, 597), (1200, 597), (1200, 0)])
+  expect counter.outline.map(corner => corner.x) == [31, -1163, 6000, 12_000, 19_163, 17_969]
+}
+
+fn open_joint(walls: [Point], joints: [Length]) -> Length? {
+  slides = Slides { lead: :left, drifts: List.filled(joints.size + 1, 0) }
+  _ = fit_in_pieces(alcove_of(walls), joints, slides, 30) catch open { return open.joint }
+  none
+}
+
+test "the leftmost joint that isn't reached from both sides is named" {
+  expect open_joint(splayed, [31, 32, 17_969]) is none
+  expect open_joint(splayed, [30, 9000, 17_970]) == 30
+  expect open_joint(splayed, [9000, 17_970, 18_500]) == 17_970
+}
+
+test "beside a pier that reaches the front, the joints divide the larger side" {
+  walls = points([(0, 0), (0, 600), (200, 600), (250, 0), (300, 600), (1000, 600), (1000, 0)])
+  expect open_joint(walls, [3500]) is none
+  joint = each(1000, 2500)
+  expect open_joint(walls, [joint, 3500]) == joint
+}

@@ -10,6 +10,18 @@ pub fn strip_of(piece: Size, joints: [Length]) -> Strip {
   Strip { left: joints.get(piece - 1), right: joints.get(piece) }
 }
 
+pub type End = left | right
+
+// The two end pieces go in first, and then the others from left to right.
+pub fn fitting_order(joints: [Length], lead: End) -> List<Size> {
+  require joints.size > 0
+  claim result.size == joints.size + 1 and every piece in 0..=joints.size { result.has(piece) }
+  claim every piece in result { piece <= joints.size }
+
+  ends: List<Size> = if lead is :left { [0, joints.size] } else { [joints.size, 0] }
+  ends + List.filled_by(joints.size - 1, i => i + 1)
+}
+
 // Returns the part of the outline that's in this strip and reaches the front edge, if any does. The
 // outline has to have been trimmed for this drift.
 pub fn Strip.cut(self, take outline: List<Point>, drift: Drift) -> List<Point>? {
@@ -51,10 +63,40 @@ fn mirrored(outline: [Point]) -> List<Point> {
   outline.reversed().map(corner => Point { x: -corner.x, y: corner.y })
 }
 
-// How far a piece's outline runs along a joint from the front edge, without a break.
-pub fn length_along(joint: Length, outline: [Point]) -> Int {
-  front = Point { x: joint, y: 0 }
-  if outline is [first, next, ..] and first == front and next.x == joint { return next.y }
-  if outline is [.., previous, last] and last == front and previous.x == joint { return previous.y }
-  0
+// How far one end of a piece runs along a joint from the front edge, without a break.
+pub fn length_along(joint: Length, outline: [Point], end: End) -> Int {
+  require outline.size >= 2
+
+  (front, next) = match end {
+    :left => (outline[0], outline[1])
+    :right => (outline[outline.size - 1], outline[outline.size - 2])
+  }
+
+  if front.x == joint and front.y == 0 and next.x == joint { next.y } else { 0 }
+}
+
+// Both outlines run back along the joint from the front edge.
+pub spec fn meet_at(joint: Int, left: [Point], right: [Point]) -> Bool {
+  left is [.., left_back, left_front]
+    and right is [right_front, right_back, ..]
+    and (every front in [left_front, right_front] { front.x == joint and front.y == 0 })
+    and (every back in [left_back, right_back] { back.x == joint and back.y > 0 })
+}
+
+pub fn reach_joint(joint: Length, left: [Point], right: [Point]) -> Bool {
+  claim result == meet_at(joint, left, right)
+
+  length_along(joint, left, :right) > 0 and length_along(joint, right, :left) > 0
+}
+
+// The outline of pieces that meet. It steps along a joint where one of them is the deeper.
+pub fn joined(outlines: [List<Point>]) -> List<Point> {
+  var whole = copy outlines[0]
+  for outline in outlines[1..] {
+    _ = whole.pop()
+    if whole.last() == outline[1] { _ = whole.pop() }
+    whole.extend(outline[1..])
+  }
+
+  whole
 }

@@ -47,10 +47,28 @@ test "a slanted notch across a joint bites into one piece, and cuts a corner off
   ])
   right = Strip { left: 5000 }.cut(notched, 500) else panic("it reaches the front")
   expect right == points([(500, 0), (500, 300), (650, 600), (1300, 600), (1000, 0)])
-  expect length_along(5000, left) == 3000 and length_along(5000, right) == 3000
+  expect length_along(5000, left, :right) == 3000 and length_along(5000, right, :left) == 3000
 }
 
 test "a piece has no length along a joint that it misses at the front, or only touches there" {
-  expect length_along(5000, points([(0, 0), (300, 600), (500, 600), (500, 200), (400, 0)])) == 0
-  expect length_along(5000, points([(0, 0), (0, 600), (400, 600), (500, 0)])) == 0
+  outline = each(
+    points([(0, 0), (300, 600), (500, 600), (500, 200), (400, 0)]),
+    points([(0, 0), (0, 600), (400, 600), (500, 0)]),
+  )
+  expect length_along(5000, outline, :right) == 0
+}
+
+test "the ends go in first, and then the others from the left" {
+  expect fitting_order([10], :left) == [0, 1] and fitting_order([10], :right) == [1, 0]
+  expect fitting_order([10, 20, 30], :left) == [0, 3, 1, 2]
+  expect fitting_order([10, 20, 30], :right) == [3, 0, 1, 2]
+}
+
+test "joined pieces have one outline, with none of the edges that they share" {
+  pieces = [(0, 600), (100, 600), (200, 400)].map(((x, depth)) => {
+    points([(x, 0), (x, depth), (x + 100, depth), (x + 100, 0)])
+  })
+
+  expect joined(pieces)
+    == points([(0, 0), (0, 600), (100, 600), (200, 600), (200, 400), (300, 400), (300, 0)])
 }
