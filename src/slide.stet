@@ -1,48 +1,108 @@
-// Chooses the direction to slide the counter in. Any direction is safe, since the counter is
-// trimmed to suit it, but one that follows leaning walls leaves less to fill.
+// Chooses the direction to slide the counter in, or each of its pieces. Any direction is safe from
+// the walls, since the counter is trimmed to suit it, but one that follows them leaves less to
+// fill.
 import ./alcove { Alcove }
 import ./clearance { Drift, metre }
-import ./geometry { bounds_of }
+import ./counter { Piece, Slides, fit_piece }
+import ./geometry { Length, bounds_of }
+import ./joints { End, Strip, fitting_order, length_along, strip_of }
+import ./passing { gets_past }
 import ./survey { Clearance }
 import ./trim
 
 const coarse_step = 20
+const millimetre = 10
 
+// The slant for a counter in one piece.
 pub fn best_drift(alcove: Alcove, clearance: Clearance) -> Drift {
-  depth = F64(bounds_of(alcove.inner_posts().map(post => post.place)).depth())
-  coarse = best_near(0, coarse_step, 30, alcove, clearance, depth)
-  fine = best_near(coarse, 1, coarse_step, alcove, clearance, depth)
-
-  // Square is the easiest direction to hold, so a slant has to gain at least a millimetre of width.
-  gain = area_at(fine, alcove, clearance) - area_at(0, alcove, clearance)
-  if gain > 10.0 * depth { fine } else { 0 }
+  Space { alcove, clearance, strip: Strip {} }.best_drift(_ => true)
 }
 
-// Tries `count` steps to each side of `middle`.
-fn best_near(
+pub fn square_slides(joints: [Length]) -> Slides {
+  Slides { lead: :left, drifts: List.filled(joints.size + 1, 0) }
+}
+
+pub fn best_slides(alcove: Alcove, joints: [Length], clearance: Clearance) -> Slides {
+  (from_left, left_area) = slides_led_by(:left, alcove, joints, clearance)
+  (from_right, right_area) = slides_led_by(:right, alcove, joints, clearance)
+  if is_worth_it(right_area - left_area, alcove) { from_right } else { from_left }
+}
+
+// Each piece takes the best slant that the earlier ones leave it. Also returns their whole area.
+fn slides_led_by(
+  lead: End,
+  alcove: Alcove,
+  joints: [Length],
+  clearance: Clearance,
+) -> (Slides, F64) {
+  var drifts = square_slides(joints).drifts, placed = List<Piece>()
+  for index in fitting_order(joints, lead) {
+    strip = strip_of(index, joints)
+    square = fit_piece(alcove, strip, 0, clearance)
+    drifts[index] = Space { alcove, clearance, strip }.best_drift(drift => {
+      piece = fit_piece(alcove, strip, drift, clearance) else return false
+      if square is some(squared) and shortens_a_joint(piece, squared, strip) { return false }
+      placed.all(earlier => gets_past(piece.outline, drift, earlier.outline))
+    })
+
+    if fit_piece(alcove, strip, drifts[index], clearance) is some(piece) { placed.push(piece) }
+  }
+
+  (Slides { lead, drifts }, placed.sum(piece => geometry.area(piece.outline)))
+}
+
+fn shortens_a_joint(slanted: Piece, square: Piece, strip: Strip) -> Bool {
+  End.all.any(end => {
+    joint = (if end is :left { strip.left } else { strip.right }) else return false
+    length_along(joint, square.outline, end) - length_along(joint, slanted.outline, end)
+      > millimetre
+  })
+}
+
+// Whether this much more area comes to over a millimetre of width.
+fn is_worth_it(gain: F64, alcove: Alcove) -> Bool { gain > F64(millimetre) * depth_of(alcove) }
+
+fn depth_of(alcove: Alcove) -> F64 {
+  F64(bounds_of(alcove.inner_posts().map(post => post.place)).depth())
+}
+
+// What one piece has to fill.
+data Space { alcove: read Alcove, clearance: Clearance, strip: Strip }
+
+// Sliding square is always allowed.
+fn Space.best_drift(self, is_allowed: fn(Drift) -> Bool) -> Drift {
+  coarse = @best_near(0, coarse_step, 30, is_allowed)
+  fine = @best_near(coarse, 1, coarse_step, is_allowed)
+
+  // Square is the easiest direction to hold, so a slant has to gain something.
+  if is_worth_it(@area_at(fine) - @area_at(0), @alcove) { fine } else { 0 }
+}
+
+// Tries `count` steps to each side of `middle`, which is known to be allowed.
+fn Space.best_near(
+  self,
   middle: Drift,
   step: Int,
   count: Int,
-  alcove: Alcove,
-  clearance: Clearance,
-  depth: F64,
+  is_allowed: fn(Drift) -> Bool,
 ) -> Drift {
-  var best = middle, best_score = -F64.infinity()
+  depth = depth_of(@alcove)
+  var scores = List<(Drift, F64)>()
   for i in -count..=count {
     drift = Drift.of(middle + i * step) else continue
 
     // Charging a tenth of the wedge that a slant sweeps favours the squarest of equal directions.
     wedge = F64(drift.abs()) / F64(metre) * depth * depth / 2.0
-    score = area_at(drift, alcove, clearance) - wedge / 10.0
-    if score > best_score {
-      best = drift
-      best_score = score
-    }
+    scores.push((drift, @area_at(drift) - wedge / 10.0))
   }
 
-  best
+  // Asking takes much longer than scoring, so ask about the best first.
+  best_first = scores.sorted_by(((_, score)) => -score).map(((drift, _)) => drift)
+  best_first.first_where(drift => drift == middle or is_allowed(drift))
+    else panic("the middle was scored")
 }
 
-fn area_at(drift: Drift, alcove: Alcove, clearance: Clearance) -> F64 {
-  geometry.area(trim.largest_outline(alcove, drift, clearance) else return 0.0)
+fn Space.area_at(self, drift: Drift) -> F64 {
+  whole = trim.largest_outline(@alcove, drift, @clearance) else return 0.0
+  geometry.area(@strip.cut(whole, drift) else return 0.0)
 }

@@ -1,4 +1,6 @@
 import ./helpers { alcove_of, points }
+import ./geometry { Point }
+import ./survey { Front }
 
 fn drift_for(walls: [(Int, Int)]) -> Drift { best_drift(alcove_of(points(walls)), 30) }
 
@@ -15,4 +17,53 @@ test "the slide is square unless a slant gains something" {
 
 test "the slide slants no more than it has to" {
   expect drift_for([(0, 0), (200, 1000), (1530, 1000), (1500, 0)]) == 30
+}
+
+fn slides_for(walls: [(Int, Int)], joints: [Length]) -> Slides {
+  best_slides(alcove_of(points(walls)), joints, 30)
+}
+
+fn splayed(left: Int, right: Int) -> List<(Int, Int)> {
+  [(0, 0), (-left, 1000), (1800 + right, 1000), (1800, 0)]
+}
+
+test "each end piece follows its own wall, and the last piece goes in square" {
+  expect slides_for(splayed(200, 130), [6000, 12_000])
+    == Slides { lead: :left, drifts: [-200, 0, 130] }
+}
+
+test "of two pieces only the first can slant, and the right leads just if it gains more" {
+  expect slides_for(splayed(100, each(0, 100, 101)), [9000])
+    == Slides { lead: :left, drifts: [-100, 0] }
+  expect slides_for(splayed(100, 103), [9000]) == Slides { lead: :right, drifts: [0, 103] }
+}
+
+// The pieces are 997 deep, so the middle one's place leaves room for a slant of just 100.
+test "the second end slants only as far as it can without running into the first" {
+  expect slides_for(splayed(300, 200), [9000, 9997]).drifts == [-300, 0, 100]
+  expect slides_for(splayed(300, 200), [9000, 9996]).drifts == [-300, 0, 99]
+  expect slides_for(splayed(200, 300), [9000, 9997]).drifts == [-100, 0, 300]
+}
+
+// A steeper slant would gain area, but the right wall would take the back off the joint.
+test "a slant doesn't shorten a joint" {
+  expect slides_for(splayed(300, 0), [16_970]) == Slides { lead: :left, drifts: [-100, 0] }
+  expect slides_for(splayed(0, 300), [1030]) == Slides { lead: :right, drifts: [0, 100] }
+}
+
+test "a joint may be just 1 mm shorter" {
+  [square, within, over] = [6000, 5990, 5989].map(y => Piece {
+    outline: points([(0, 0), (0, 600)]) + [Point { x: 5000, y }] + points([(500, 0)]),
+    drift: 0,
+  }) else panic("there are three")
+
+  expect not shortens_a_joint(within, square, Strip { right: 5000 })
+  expect shortens_a_joint(over, square, Strip { right: 5000 })
+}
+
+test "an end piece reaches in behind a jamb" {
+  walls = points([(40, -200), (0, -200), (0, 0), (-60, 200), (-60, 600), (1500, 600), (1500, 0)])
+  alcove = Alcove { ..alcove_of(walls), front: Front { left: 2, right: 6 } }
+  fitted = counter.fit_in_pieces(alcove, [7000], best_slides(alcove, [7000], 30), 30)
+  expect fitted.outline[0].x < 35 and bounds_of(fitted.outline).left < -550
 }
