@@ -1,7 +1,8 @@
 import random
 import vectors { vec2 }
 import ./geometry { Vector }
-import ./helpers { alcove_of, is_inside, points, rough_alcove, rough_walls }
+import ./helpers { alcove_of, any_joints, in_pieces, is_inside, points, rough_alcove, rough_walls }
+import ./slide
 
 test "the check refuses an outline that's too deep, too wide or caught on the way in" {
   alcove = alcove_of(points([(0, 0), (-50, 600), (1000, 600), (1000, 0)]))
@@ -116,4 +117,52 @@ test "beside a pier that reaches the front, the joints divide the larger side" {
   expect open_joint(walls, [3500]) is none
   joint = each(1000, 2500)
   expect open_joint(walls, [joint, 3500]) == joint
+}
+
+test "pulled out in turn, no piece comes near a wall or inside a piece that's still there" (
+  seed: u16,
+  roughness: Roughness,
+) {
+  alcove = rough_alcove(seed, roughness)
+  counter = in_pieces(alcove, any_joints(seed, 2000, 14_000)) else panic("the joints are well in")
+  for turn, index in counter.order {
+    piece = counter.pieces[index]
+    for edge in piece.edges() {
+      spot = edge.from.vector().mix(edge.to.vector(), F64(seed % 11) / 10.0)
+      expect closest_on_way_out(spot, alcove.walls(), piece.drift) > 29.999
+      for earlier in counter.order[..turn] {
+        expect not enters_on_way_out(spot, piece.drift, counter.pieces[earlier].outline)
+      }
+    }
+  }
+}
+
+// Touching doesn't count.
+fn enters_on_way_out(spot: Vector, drift: Drift, outline: [Point]) -> Bool {
+  var at = spot
+  while at.y > 0.0 {
+    if [-0.001, 0.001].all(aside => is_inside(outline, at + vec2(aside, 0.0))) { return true }
+    at -= vec2(F64(drift), 1000.0).scale(0.02)
+  }
+
+  false
+}
+
+test "any walls and joints give pieces or an open joint, and never a failed check" (
+  places: List<(Place, Place)>,
+  scale: Scale,
+  clearance: Margin,
+  seed: u16,
+) {
+  between = places.map(((x, y)) => Point { x: (x + 50) * scale, y: (y + 50) * scale })
+  alcove = alcove_of(points([(0, 0)]) + between + [Point { x: 100 * scale, y: 0 }])
+  joints = any_joints(seed, 0, min(100 * scale, 1_000_000))
+  slides = slide.best_slides(alcove, joints, clearance)
+  counter = fit_in_pieces(alcove, joints, slides, clearance) catch open {
+    expect joints.has(open.joint)
+    return
+  }
+
+  together = counter.pieces.sum(piece => geometry.area(piece.outline))
+  expect geometry.area(counter.outline) == together
 }

@@ -2,7 +2,7 @@ import random
 import vectors { vec2 }
 import ./alcove { Alcove }
 import ./clearance { Drift }
-import ./helpers { alcove_of, is_inside, points, rough_alcove, rough_walls }
+import ./helpers { alcove_of, any_joints, in_pieces, is_inside, points, rough_alcove, rough_walls }
 import ./survey { Front }
 
 fn fitted(walls: [Point]) -> Counter { counter.fit(alcove_of(walls), 0, 30) else panic("it fits") }
@@ -59,7 +59,8 @@ test "wherever a wall is too far from the counter, the space by it is shown as a
 }
 
 fn width_at(spot: Vector, counter: Counter) -> F64 {
-  counter.edges().map(edge => edge.distance_to(spot)).min() else panic("it has edges")
+  edges = counter.pieces.flat_map(piece => piece.edges())
+  edges.map(edge => edge.distance_to(spot)).min() else panic("it has edges")
 }
 
 type Filler = Int where 0 <= it <= 300
@@ -106,19 +107,21 @@ test "with any slant, setback and jambs, the space that's too far from the count
 
 type Corners = Int where 1 <= it <= 12
 
-fn expect_bays_are_shown(seed: u16, corners: Corners, setback: Int, drift: Drift, filler: Filler) {
-  // The corners go round the middle of the opening at any distance, so the walls never cross.
+// The corners go round the middle of the opening at any distance, so the walls never cross.
+fn bay(seed: u16, corners: Corners, setback: Int) -> List<Point> {
   var rng = random.new(seed)
   turns = List.filled_by(corners, _ => 3.1 * rng.float() + 0.02).sorted()
   between = turns.map(
     turn => nearest_point(vec2(-turn.cos(), turn.sin()).scale(500.0 + 9000.0 * rng.float()))
   )
-  walls = (points([(-500, 0)]) + between + points([(500, 0)])).map(corner => Point {
+  (points([(-500, 0)]) + between + points([(500, 0)])).map(corner => Point {
     x: corner.x,
     y: corner.y - setback,
   })
+}
 
-  if counter.fit(alcove_of(walls), drift, 30) is some(fitted_counter) {
+fn expect_bays_are_shown(seed: u16, corners: Corners, setback: Int, drift: Drift, filler: Filler) {
+  if counter.fit(alcove_of(bay(seed, corners, setback)), drift, 30) is some(fitted_counter) {
     expect_gaps_are_shown(fitted_counter, filler, seed)
   }
 }
@@ -135,4 +138,37 @@ test "the space behind piers and in recesses is shown" (
 
 test "the space in front of a bay's slanted side is shown" {
   expect_bays_are_shown(2, 12, 510, 325, 0)
+}
+
+test "a gap that runs past a joint is still one gap" {
+  walls = points([(0, 0), (0, 600), (1000, 600), (1000, 0)])
+  jointed = in_pieces(alcove_of(walls), [3000, 7000]) else panic("it fits")
+  [gap] = find_gaps(jointed, 29) else panic("there's one gap, all the way round")
+  expect gap.first == 1 and gap.last == 4 and gap.length == 22_000 and gap.widest == 42
+}
+
+test "with joints, the space that's too far from every piece is shown" (
+  seed: u16,
+  roughness: Roughness,
+  filler: Filler,
+) {
+  jointed = in_pieces(rough_alcove(seed, roughness), any_joints(seed, 2000, 14_000))
+    else panic("the joints are well in")
+  expect_gaps_are_shown(jointed, filler, seed)
+}
+
+fn expect_jointed_bays_are_shown(seed: u16, corners: Corners, setback: Int, filler: Filler) {
+  walls = bay(seed, corners, setback).map(corner => Point { ..corner, x: corner.x + 5000 })
+  if in_pieces(alcove_of(walls), any_joints(seed, 500, 9500)) is some(jointed) {
+    expect_gaps_are_shown(jointed, filler, seed)
+  }
+}
+
+test "with joints, the space behind piers and in recesses is shown" (
+  seed: u16,
+  corners: Corners,
+  setback: Roughness,
+  filler: Filler,
+) {
+  expect_jointed_bays_are_shown(seed, corners, setback, filler)
 }

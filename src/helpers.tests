@@ -1,6 +1,8 @@
 import random
 import ./alcove { Alcove, Post }
-import ./geometry { Point, Vector }
+import ./counter { Counter }
+import ./geometry { Length, Point, Vector }
+import ./slide
 import ./survey { Front }
 
 // Turns millimetres into points.
@@ -66,4 +68,19 @@ pub fn rough_alcove(seed: Int, roughness: Int) -> Alcove {
   })
 
   Alcove { ..alcove_of(corners), front: Front { left: 2, right: corners.size - 3 } }
+}
+
+// From one to nine joints, anywhere from `low` to `high`.
+pub fn any_joints(seed: Int, low: Length, high: Length) -> List<Length> {
+  var rng = random.new(seed)
+  var joints: List<Length> = List.filled_by(1 + rng.below(9), _ => low + rng.below(high - low + 1))
+  joints.sort()
+  joints.dedup()
+  joints
+}
+
+// The counter with its best slides and 3 mm of clearance, or none if its pieces can't meet.
+pub fn in_pieces(alcove: Alcove, joints: [Length]) -> Counter? {
+  slides = slide.best_slides(alcove, joints, 30)
+  counter.fit_in_pieces(alcove, joints, slides, 30) catch counter.OpenJoint(_) { return none }
 }

@@ -1,4 +1,5 @@
 import vectors { vec2 }
+import ./geometry { Bounds, Vector }
 import ./helpers { is_inside, points }
 
 fn block(left: Int, right: Int, depth: Int = 600) -> List<Point> {
@@ -23,21 +24,41 @@ test "pieces that overlap in place don't get past each other" {
 type Place = Int where -900 <= it <= 900
 type Depth = Int where 10 <= it <= 900
 
+// Whether any of the corners gets inside the bounds, as it takes 900 of these steps.
+fn runs_into(corners: [Point], step: Vector, bounds: Bounds) -> Bool {
+  for corner in corners {
+    for count in 0..=900 {
+      spot = corner.vector() + step.scale(F64(count))
+      if [-0.001, 0.001].all(aside => is_inside(bounds.corners(), spot + vec2(aside, 0.0))) {
+        return true
+      }
+    }
+  }
+
+  false
+}
+
+fn expect_agreement(moving: [Point], drift: Drift, earlier: [Point]) {
+  passes = gets_past(moving, drift, earlier)
+  step = vec2(F64(drift) / 100.0, 10.0)
+
+  // The steps can miss a graze, so a refusal is checked against slightly larger pieces.
+  slack = if passes { 0 } else { 1 }
+  collides = runs_into(moving, step.scale(-1.0), bounds_of(earlier).grown(slack))
+    or runs_into(earlier, step, bounds_of(moving).grown(slack))
+  expect collides != passes
+}
+
 // The proof says that a pass is right. This also shows that a refusal is.
 test "agrees with pulling the piece out, a millimetre at a time" (
   left: Place,
   depths: (Depth, Depth),
   drift: Drift,
 ) {
-  (moving, earlier) = (block(left, left + 100, depths.0), block(-200, 200, depths.1))
-  var hits = false, grazes = false
-  for corner in moving {
-    for pulled in 0..=900 {
-      spot = corner.vector() - vec2(F64(drift) / 100.0, 10.0).scale(F64(pulled))
-      hits = hits or (spot.x.abs() < 1999.99 and is_inside(earlier, spot))
-      grazes = grazes or is_inside(bounds_of(earlier).grown(1).corners(), spot)
-    }
-  }
+  expect_agreement(block(left, left + 100, depths.0), drift, block(-200, 200, depths.1))
+}
 
-  expect if gets_past(moving, drift, earlier) { not hits } else { grazes }
+test "an edge can hit a shallow piece that every corner misses" {
+  expect not gets_past(block(201, 301, 899), 564, block(-200, 200, 10))
+  expect_agreement(block(201, 301, 899), 564, block(-200, 200, 10))
 }
