@@ -78,7 +78,7 @@ spec fn is_cleared(folder: Path) -> Bool {
 fn save_templates(job_name: Str, counter: Counter, gaps: [Gap], paper: Paper, folder: Path) {
   // Every sheet is saved, under its own number.
   claim if succeeds {
-    pages = sheets.lay_out(counter.edges(), paper)
+    pages = sheets.pages_for(counter.pieces, paper)
     every index in 0..pages.size {
       put(
         folder,
@@ -88,7 +88,7 @@ fn save_templates(job_name: Str, counter: Counter, gaps: [Gap], paper: Paper, fo
     }
   }
 
-  pages = sheets.lay_out(counter.edges(), paper)
+  pages = sheets.pages_for(counter.pieces, paper)
   for index in 0..pages.size {
     put(folder, sheet_name(index, pages.size), template.draw(job_name, counter, gaps, pages, index))
   }

@@ -25,7 +25,13 @@ pub fn draw(job_name: Str, counter: Counter, gaps: [Gap], notes: [Text]) -> Text
   body = [
     svg.text("title", vec2(15.0, 17.0), title),
     svg.text("note", vec2(15.0, 24.0), "Seen from above. Lengths are in mm. Not full size."),
-    scene.draw(counter, gaps, view, bounds.grown((6.0 / view.scale).to_int_clamped())),
+    scene.draw(
+      counter,
+      counter.pieces,
+      gaps,
+      view,
+      bounds.grown((6.0 / view.scale).to_int_clamped()),
+    ),
     overall_dimensions(counter, view, view.at(bounds.corners()[3])),
     slide_arrow(counter.pieces[0], view, edit labels),
     edge_lengths(counter.outline, view, edit labels),
@@ -124,6 +130,10 @@ fn names(counter: Counter, gaps: [Gap], shown: Bounds, view: View, edit labels: 
   }
 
   parts.push(scene.name_points(counter, shown, view, edit labels))
+  for piece in counter.pieces {
+    parts.push(scene.name_corners(piece, shown, view, edit labels))
+  }
+
   Html.join(parts)
 }
 

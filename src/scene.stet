@@ -1,19 +1,19 @@
 // Draws the walls, the gaps and the counter, for the plan and for the templates alike.
 import markup
-import ./counter { Counter }
+import ./counter { Counter, Piece }
 import ./gaps { Gap }
 import ./geometry { Bounds, Point }
 import ./svg { Labels, View }
 
-// Whatever lies outside `window` is cut off.
-pub fn draw(counter: Counter, gaps: [Gap], view: View, window: Bounds) -> Html {
+// Only these pieces of the counter are drawn, and whatever lies outside `window` is cut off.
+pub fn draw(counter: Counter, pieces: [Piece], gaps: [Gap], view: View, window: Bounds) -> Html {
   walls = counter.alcove.corners()
   reach = window.grown((10.0 / view.scale).to_int_clamped())  // Thick lines can spill over.
   inner_walls = counter.alcove.inner_posts().map(post => post.place)
   floor = svg.shape("floor", view.all(thinned(floor_within(walls, window), reach)))
   inner_floor = svg.shape("floor", view.all(thinned(floor_within(inner_walls, window), reach)))
   wall_line = view.all(thinned(walls, reach))
-  outline = view.all(thinned(counter.outline, reach))
+  outlines = pieces.map(piece => svg.shape("counter", view.all(thinned(piece.outline, reach))))
   fillers = gaps
     .filter(gap => not is_to_one_side(gap.shape, reach))
     .map(gap => svg.shape("filler", view.all(thinned(gap.shape, reach))))
@@ -26,7 +26,7 @@ pub fn draw(counter: Counter, gaps: [Gap], view: View, window: Bounds) -> Html {
     <g clip-path="url(#window)">
     {svg.line("masonry", wall_line)}{floor}{inner_floor}<g clip-path="url(#floor)">
     {fillers}</g>
-    {svg.line("wall", wall_line)}{svg.shape("counter", outline)}</g>
+    {svg.line("wall", wall_line)}{outlines}</g>
 
     """
 }
@@ -62,7 +62,7 @@ fn is_to_one_side(points: [Point], window: Bounds) -> Bool {
     or bounds.front > window.back
 }
 
-// Numbers the measured points outside the walls, and names the counter's corners inside them.
+// Numbers the measured points, outside the walls.
 pub fn name_points(counter: Counter, shown: Bounds, view: View, edit labels: Labels) -> Html {
   var parts = List<Html>()
   posts = view.all(counter.alcove.corners())
@@ -72,7 +72,13 @@ pub fn name_points(counter: Counter, shown: Bounds, view: View, edit labels: Lab
     parts.push(labels.add("post", posts[i], svg.outward(posts, i), "{post.number}"))
   }
 
-  outline = counter.outline
+  Html.join(parts)
+}
+
+// Names a piece's corners, inside it.
+pub fn name_corners(piece: Piece, shown: Bounds, view: View, edit labels: Labels) -> Html {
+  var parts = List<Html>()
+  outline = piece.outline
   ring = view.all(outline.last_items(1) + outline + outline.first_items(1))
   for i, corner in outline {
     if not shown.has(corner) { continue }

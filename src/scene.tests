@@ -33,7 +33,8 @@ fn expect_gap_is_orange(outside: [Point]) {
   front = Front { left: outside.size, right: corners.size - 1 }
   fitted = counter.fit(Alcove { ..alcove_of(corners), front }, 0, 30) else panic("it fits")
   view = View { origin: vec2(0.0, 0.0), scale: 1.0 }
-  drawing = draw(fitted, gaps.find_gaps(fitted, 60), view, geometry.bounds_of(corners)).xml()
+  drawing =
+    draw(fitted, fitted.pieces, gaps.find_gaps(fitted, 60), view, geometry.bounds_of(corners)).xml()
 
   spot = vec2(200.0, 1500.0)
   clip = polygons(drawing, "floor")[0]

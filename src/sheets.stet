@@ -1,5 +1,6 @@
 // Divides the edge that has to be cut among sheets of paper.
 import ./clearance { between }
+import ./counter { Piece }
 import ./geometry { Bounds, Coordinate, Point, Segment }
 
 // The sides are in tenths of a millimetre.
@@ -65,7 +66,36 @@ pub spec fn are_joined(edges: [Segment]) -> Bool {
   every i in 1..edges.size { edges[i].from == edges[i - 1].to }
 }
 
-pub fn lay_out(edges: [Segment], paper: Paper) -> List<Sheet> {
+// A sheet, and the index of the piece that it's for.
+pub data Page { piece: Size, sheet: Sheet }
+
+// Each piece has sheets of its own, and they run straight on from the leftmost piece's.
+pub fn pages_for(pieces: [Piece], paper: Paper) -> List<Page> {
+  claim every page in result { page.piece < pieces.size and page.sheet.fits_on(paper) }
+  claim every index, piece in pieces { is_shown(piece, index, result) }
+
+  var pages = List<Page>()
+  for index, piece in pieces {
+    invariant every done in 0..index { is_shown(pieces[done], done, pages) }
+
+    pages.append(lay_out(piece.edges(), paper).map(sheet => Page { piece: index, sheet }))
+  }
+
+  pages
+}
+
+// Every spot from one front corner round to the other is 19 mm inside one of the piece's own
+// sheets.
+spec fn is_shown(piece: Piece, index: Int, pages: [Page]) -> Bool {
+  every i in 1..piece.outline.size, share in 0..=whole {
+    edge = Segment { from: piece.outline[i - 1], to: piece.outline[i] }
+    any page in pages {
+      page.piece == index and holds(page.sheet.window, 190, edge, share)
+    }
+  }
+}
+
+fn lay_out(edges: [Segment], paper: Paper) -> List<Sheet> {
   proved require are_joined(edges)
   claim every sheet in result { sheet.fits_on(paper) }
 

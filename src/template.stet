@@ -1,11 +1,11 @@
 // Draws one full-size sheet of the edge template.
 import markup
 import vectors { vec2 }
-import ./counter { Counter }
+import ./counter { Counter, Piece }
 import ./gaps { Gap }
-import ./geometry { Bounds, Point, Vector, millimetres }
+import ./geometry { Bounds, Point, Segment, Vector, millimetres }
 import ./scene
-import ./sheets { Sheet, border, header }
+import ./sheets { Page, Sheet, border, header }
 import ./svg { Labels, View }
 
 // A page is in millimetres, and a plan in tenths of one.
@@ -15,40 +15,43 @@ const grid_step = 500
 // Nothing is named so near the sheet's side that its label would be cut off.
 const label_margin = 150
 
-pub fn draw(job_name: Str, counter: Counter, gaps: [Gap], sheets: [Sheet], index: Size) -> Text {
-  require index < sheets.size
+pub fn draw(job_name: Str, counter: Counter, gaps: [Gap], pages: [Page], index: Size) -> Text {
+  require index < pages.size, pages[index].piece < counter.pieces.size
 
-  // The page is the size of the sheet, and has this counter and its gaps, in the sheet's window.
+  // The page is the size of the sheet, and has its piece and the gaps, in the sheet's window.
   claim svg.page returned result
   claim before svg.page(size, _, body) {
-    is_in_millimetres(size.x, sheets[index].width)
-      and is_in_millimetres(size.y, sheets[index].height)
-      and any scene.draw(_, _, _, _) returned drawn { body.has(drawn) }
+    is_in_millimetres(size.x, pages[index].sheet.width)
+      and is_in_millimetres(size.y, pages[index].sheet.height)
+      and any scene.draw(_, _, _, _, _) returned drawn { body.has(drawn) }
   }
 
-  claim before scene.draw(drawn, fillers, view, window) {
+  claim before scene.draw(drawn, pieces, fillers, view, window) {
     drawn == counter
+      and pieces == [counter.pieces[pages[index].piece]]
       and fillers == gaps
-      and window == sheets[index].window
+      and window == pages[index].sheet.window
       and identical(view, view_of(window))
   }
 
-  sheet = sheets[index]
+  sheet = pages[index].sheet
+  piece = counter.pieces[pages[index].piece]
   size = vec2(on_paper(sheet.width), on_paper(sheet.height))
   view = view_of(sheet.window)
 
-  // The number comes first, since a long name runs off the paper.
-  title = "Sheet {index + 1} of {sheets.size}: {job_name}"
+  // The numbers come first, since a long name runs off the paper.
+  which = if counter.joints.is_empty() { "" } else { ", piece {pages[index].piece + 1}" }
+  title = "Sheet {index + 1} of {pages.size}{which}: {job_name}"
   key = "Cut on the black line. Grey is wall, and orange is filler. Overlap the joins and the grid."
   var labels = Labels.new()
   body = [
     page_setup(sheet),
     svg.text("name", vec2(10.0, 14.0), title),
     svg.text("note", vec2(10.0, 19.5), key),
-    scene.draw(counter, gaps, view, sheet.window),
-    grid(sheet.window, counter.outline[0], view),
-    joins(sheets, index, counter, view, edit labels),
-    names(counter, gaps, sheet.window.grown(-label_margin), view, edit labels),
+    scene.draw(counter, [piece], gaps, view, sheet.window),
+    grid(sheet.window, piece.outline[0], view),
+    joins(pages, index, piece, view, edit labels),
+    names(counter, piece, gaps, sheet.window.grown(-label_margin), view, edit labels),
     ruler(vec2(10.0, size.y - 12.0)),
   ]
 
@@ -116,38 +119,46 @@ fn grid_lines(low: Int, high: Int) -> List<Int> {
   List.filled_by(high.floor_div(grid_step) - first + 1, i => (first + i) * grid_step)
 }
 
-fn joins(sheets: [Sheet], index: Size, counter: Counter, view: View, edit labels: Labels) -> Html {
+fn joins(pages: [Page], index: Size, piece: Piece, view: View, edit labels: Labels) -> Html {
   var ends = List<(Point, Int)>(), parts = List<Html>()
-  if index > 0 { ends.push((sheets[index].start, index)) }
-  if index + 1 < sheets.size { ends.push((sheets[index].end, index + 2)) }
+  page = pages[index]
+  if pages.get(index - 1)?.piece == page.piece { ends.push((page.sheet.start, index)) }
+  if pages.get(index + 1)?.piece == page.piece { ends.push((page.sheet.end, index + 2)) }
   for (point, neighbour) in ends {
     at = view.at(point)
     parts.push(svg.circle("join", at, 2.5))
     parts.push(svg.cross("join", at, 4.0))
-    parts.push(labels.add("blue", at, inward(point, counter), "join to {neighbour}"))
+    parts.push(labels.add("blue", at, inward(point, piece.edges()), "join to {neighbour}"))
   }
 
   Html.join(parts)
 }
 
-// On a page, the direction into the counter across its nearest edge.
-fn inward(point: Point, counter: Counter) -> Vector {
-  edge = counter.edges().min_by(edge => edge.distance_to(point.vector()))
-    else panic("a counter has edges")
+// On a page, the direction into a shape across the nearest of its edges.
+fn inward(point: Point, edges: [Segment]) -> Vector {
+  edge = edges.min_by(edge => edge.distance_to(point.vector())) else panic("a shape has edges")
   along = (edge.to.vector() - edge.from.vector()).normalize_or_zero()
   vec2(along.y, along.x)
 }
 
-fn names(counter: Counter, gaps: [Gap], shown: Bounds, view: View, edit labels: Labels) -> Html {
+fn names(
+  counter: Counter,
+  piece: Piece,
+  gaps: [Gap],
+  shown: Bounds,
+  view: View,
+  edit labels: Labels,
+) -> Html {
   var parts = List<Html>()
   for i, gap in gaps {
     if not shown.has(gap.widest_at) { continue }
     at = view.at(gap.widest_at)
     words = "F{i + 1}: {millimetres(gap.widest)}"
-    parts.push(labels.add("orange", at, inward(gap.widest_at, counter).scale(-1.0), words))
+    parts.push(labels.add("orange", at, inward(gap.widest_at, counter.edges()).scale(-1.0), words))
   }
 
   parts.push(scene.name_points(counter, shown, view, edit labels))
+  parts.push(scene.name_corners(piece, shown, view, edit labels))
   Html.join(parts)
 }
 

@@ -1,9 +1,9 @@
-import ./helpers { alcove_of, points }
+import ./helpers { alcove_of, in_pieces, points }
 
 test "a sheet is full size, and shows the cut, the gap beside it and its joins" {
   walls = points([(0, 0), (-20, 600), (1000, 600), (1000, 0)])
   fitted = counter.fit(alcove_of(walls), 0, 30) else panic("it fits")
-  pages = sheets.lay_out(fitted.edges(), :a4)
+  pages = sheets.pages_for(fitted.pieces, :a4)
   drawing = draw("Till", fitted, gaps.find_gaps(fitted, 60), pages, 1)
   expect drawing.contains(`width="210mm" height="297mm" viewBox="0 0 210 297"`)
 
@@ -18,9 +18,11 @@ test "a sheet is full size, and shows the cut, the gap beside it and its joins" 
 test "every sheet asks the printer for its own size of paper" {
   fitted = counter.fit(alcove_of(points([(0, 0), (0, 900), (2000, 900), (2000, 0)])), 0, 30)
     else panic("it fits")
-  pages = sheets.lay_out(fitted.edges(), each(sheets.Paper.all))
+  pages = sheets.pages_for(fitted.pieces, each(sheets.Paper.all))
   for i, page in pages {
-    size = [page.width, page.height].map(side => "{svg.number(F64(side) / 10.0)}mm").join(" ")
+    size = [page.sheet.width, page.sheet.height]
+      .map(side => "{svg.number(F64(side) / 10.0)}mm")
+      .join(" ")
     expect draw("Till", fitted, [], pages, i).contains("size: {size}")
   }
 }
@@ -29,7 +31,7 @@ test "every sheet asks the printer for its own size of paper" {
 fn expect_number_is_on_the_paper(job_name: Str) {
   fitted = counter.fit(alcove_of(points([(0, 0), (0, 600), (1000, 600), (1000, 0)])), 0, 30)
     else panic("it fits")
-  drawing = draw(job_name, fitted, [], sheets.lay_out(fitted.edges(), :a4), 1)
+  drawing = draw(job_name, fitted, [], sheets.pages_for(fitted.pieces, :a4), 1)
   heading = drawing.cut_text("<text class='name'").1?.cut('>').1 else panic("it has a heading")
   expect heading.first_bytes(40).contains("2 of 9")
 }
@@ -42,4 +44,24 @@ test "a long job name doesn't push the sheet's number off the paper" {
 
 test "no job name hides the sheet's number" (name: Text, times: u8) {
   expect_number_is_on_the_paper(name.repeat(times))
+}
+
+test "each piece has its own sheets, which name it, and start a new grid and a new run of joins" {
+  fitted = in_pieces(alcove_of(points([(0, 0), (0, 600), (1000, 600), (1000, 0)])), [4250])
+    else panic("it fits")
+  pages = sheets.pages_for(fitted.pieces, :a4)
+  expect pages.map(page => page.piece) == List.filled(7, 0) + List.filled(8, 1)
+
+  (last, first) = (draw("Till", fitted, [], pages, 6), draw("Till", fitted, [], pages, 7))
+  for words in ["Sheet 7 of 15, piece 1: Till", "join to 6", "x 400", "c4"] {
+    expect last.contains(">{words}</text>")
+  }
+
+  for words in ["Sheet 8 of 15, piece 2: Till", "join to 9", "x 0", "c1"] {
+    expect first.contains(">{words}</text>")
+  }
+
+  for drawing in [last, first] {
+    expect drawing.count(">join to") == 1 and drawing.count("<polygon class='counter'") == 1
+  }
 }
