@@ -21,6 +21,7 @@ pub fn draw(job_name: Str, counter: Counter, gaps: [Gap], notes: [Text]) -> Text
 
   // Long point numbers can make a note too wide, and then the corner table goes below the notes.
   skipped = if notes.any(note => note.char_count() > note_room) { notes.size + 1 } else { 0 }
+  (tables, table_end) = corner_tables(counter, skipped)
   var labels = Labels.new()
   body = [
     svg.text("title", vec2(15.0, 17.0), title),
@@ -33,14 +34,14 @@ pub fn draw(job_name: Str, counter: Counter, gaps: [Gap], notes: [Text]) -> Text
       bounds.grown((6.0 / view.scale).to_int_clamped()),
     ),
     overall_dimensions(counter, view, view.at(bounds.corners()[3])),
-    slide_arrow(counter.pieces[0], view, edit labels),
-    edge_lengths(counter.outline, view, edit labels),
+    slide_arrows(counter, view, edit labels),
+    edge_lengths(counter.pieces, view, edit labels),
     names(counter, gaps, bounds, view, edit labels),
     svg.paragraph("note", vec2(15.0, tables_top), notes),
-    corner_table(counter.outline, tables_top + svg.line_height * F64(skipped)),
+    tables,
   ]
 
-  lines = max(notes.size, skipped + table_rows(counter.outline) + 2)
+  lines = max(notes.size, table_end)
   height = max(297.0, tables_top + svg.line_height * F64(lines) + 10.0)
   svg.page(vec2(page_width, height), title, body)
 }
@@ -86,26 +87,38 @@ fn dimension(from: Vector, to: Vector, start: Vector, end: Vector, words: Str) -
   ])
 }
 
-fn slide_arrow(piece: Piece, view: View, edit labels: Labels) -> Html {
-  outline = view.all(piece.outline)
-  middle = outline[0].mix(outline[outline.size - 1], 0.5)
-  way = vec2(F64(piece.drift), -F64(metre)).normalize_or_zero()
-  (tail, tip) = (middle + way.scale(-7.0), middle + way.scale(22.0))
-  barb = way.perpendicular().scale(1.8)
-  words = "slides in"
-  at = middle.mix(tip, 0.5) + vec2(14.0, 0.0)
-  _ = labels.reserve(at, svg.size_of(words))
-  Html.join([
-    svg.line("mark", [tail, tip]),
-    svg.shape("blue", [tip + way, tip - way.scale(4.0) + barb, tip - way.scale(4.0) - barb]),
-    svg.text("label blue", at, words),
-  ])
+fn slide_arrows(counter: Counter, view: View, edit labels: Labels) -> Html {
+  var parts = List<Html>()
+  for index, piece in counter.pieces {
+    outline = view.all(piece.outline)
+    middle = outline[0].mix(outline[outline.size - 1], 0.5)
+    way = vec2(F64(piece.drift), -F64(metre)).normalize_or_zero()
+    (tail, tip) = (middle + way.scale(-7.0), middle + way.scale(22.0))
+    barb = way.perpendicular().scale(1.8)
+    head = [tip + way, tip - way.scale(4.0) + barb, tip - way.scale(4.0) - barb]
+    label = if counter.joints.is_empty() {
+      arrow_label("slides in", middle.mix(tip, 0.5) + vec2(14.0, 0.0), way, edit labels)
+    } else {
+      arrow_label("Piece {index + 1}", tip + way.scale(5.0), way, edit labels)
+    }
+
+    parts.append([svg.line("mark", [tail, tip]), svg.shape("blue", head), label])
+  }
+
+  Html.join(parts)
+}
+
+// This label is never left out. Where pieces are narrow, it moves along its arrow until it's clear.
+fn arrow_label(words: Str, start: Vector, way: Vector, edit labels: Labels) -> Html {
+  var at = start
+  while not labels.reserve(at, svg.size_of(words)) { at += way }
+  svg.text("label blue", at, words)
 }
 
 // Writes each edge's length beside it, where there's room. The corner table has them all.
-fn edge_lengths(outline: [Point], view: View, edit labels: Labels) -> Html {
+fn edge_lengths(pieces: [Piece], view: View, edit labels: Labels) -> Html {
   var parts = List<Html>()
-  for edge in geometry.segments(outline) {
+  for edge in pieces.flat_map(piece => piece.edges()) {
     (from, to) = (view.at(edge.from), view.at(edge.to))
     words = millimetres(distance(edge.from, edge.to))
     size = svg.size_of(words)
@@ -142,9 +155,23 @@ const table_count = 3
 
 fn table_rows(outline: [Point]) -> Int { max(outline.size.ceil_div(table_count), 10) }
 
-fn corner_table(outline: [Point], top: F64) -> Html {
+// Each piece's table goes below the last one's. Also returns the line at which they end.
+fn corner_tables(counter: Counter, first_line: Int) -> (Html, Int) {
+  var tables = List<Html>(), line = first_line, end = first_line
+  for index in counter.order {
+    outline = counter.pieces[index].outline
+    name = if counter.joints.is_empty() { "the counter" } else { "piece {index + 1}" }
+    tables.push(corner_table(name, outline, tables_top + svg.line_height * F64(line)))
+    end = line + table_rows(outline) + 2
+    line += min(outline.size, table_rows(outline)) + 3
+  }
+
+  (Html.join(tables), end)
+}
+
+fn corner_table(name: Str, outline: [Point], top: F64) -> Html {
   left = 190.0
-  intro = "Corners of the counter: x runs along the front edge from c1, and y is square to it."
+  intro = "Corners of {name}: x runs along the front edge from c1, and y is square to it."
   var parts: List<Html> = [svg.text("note", vec2(left, top), intro)]
   rows = table_rows(outline)
   for i, corner in outline {

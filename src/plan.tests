@@ -1,5 +1,5 @@
 import ./clearance { Drift }
-import ./helpers { alcove_of, points, rough_alcove }
+import ./helpers { alcove_of, any_joints, in_pieces, points, rough_alcove }
 import ./job
 import ./parse
 import ./report
@@ -66,6 +66,51 @@ test "the line about the depth is on the page and clear of the corner table, wit
     }
   }
 
-  height = drawing.cut_text(`height="`).1?.cut('m').0.to_float() else panic("a page has a height")
-  expect texts.all(text => attribute(text, "y") < height)
+  expect texts.all(text => attribute(text, "y") < height_of(drawing))
+}
+
+fn height_of(drawing: Str) -> F64 {
+  drawing.cut_text(`height="`).1?.cut('m').0.to_float() else panic("a page has a height")
+}
+
+fn words_in(drawing: Str, class: Str) -> List<Text> {
+  drawing.lines().filter_map(line => {
+    copy (try line.strip_prefix("<text class='{class}'")?.cut('>').1?.strip_suffix("</text>"))
+  })
+}
+
+test "each piece's corners are measured from its own, in the order of going in" {
+  walls = points([(0, 0), (0, 600), (1920, 600), (1800, 0)])
+  drawing = draw("Till", in_pieces(alcove_of(walls), [10_000]) else panic("it fits"), [], [])
+  expect words_in(drawing, "note")[1..].map(note => note.cut(':').0)
+    == ["Corners of piece 2", "Corners of piece 1"]
+  expect words_in(drawing, "cell").chunks(4).map(row => row.join(" ")) == [
+    "c1 0.0 0.0 597.0",
+    "c2 0.0 597.0 916.3",
+    "c3 916.3 597.0 608.8",
+    "c4 796.9 0.0 796.9",
+    "c1 0.0 0.0 597.0",
+    "c2 0.0 597.0 997.0",
+    "c3 997.0 597.0 597.0",
+    "c4 997.0 0.0 997.0",
+  ]
+}
+
+test "every piece has its shape, its number, its arrow and a table that's on the page" (
+  seed: u16,
+  roughness: Roughness,
+) {
+  fitted = in_pieces(rough_alcove(seed, roughness), any_joints(seed, 7000, 8000))
+    else panic("the joints are well in")
+  drawing = draw("Till", fitted, [], [])
+  for shape in ["<polygon class='counter'", "<polyline class='mark'"] {
+    expect drawing.count(shape) == fitted.pieces.size
+  }
+
+  for number in 1..=fitted.pieces.size { expect drawing.count(">Piece {number}</text>") == 1 }
+
+  cells = drawing.lines().filter(line => line.starts_with("<text class='cell'"))
+  places = Set.of(cells.map(cell => "{attribute(cell, "x")} {attribute(cell, "y")}"))
+  expect places.size == 4 * fitted.pieces.sum(piece => piece.outline.size)
+  expect cells.all(cell => attribute(cell, "y") < height_of(drawing))
 }
