@@ -3,6 +3,7 @@ import ./alcove { Post, is_built_from }
 import ./checks { Row, all_agree }
 import ./counter { Counter }
 import ./gaps { Gap, find_gaps }
+import ./geometry { Length }
 import ./locate { Marks }
 import ./slab { Oversize, first_oversize, fits_slab }
 import ./slide
@@ -12,6 +13,7 @@ pub type Outcome =
   | remeasure
   | no_alcove(alcove.Problem)
   | no_room
+  | open_joint(Length)
   | too_large(Oversize)
   | ready(Counter, List<Gap>)
 
@@ -59,6 +61,7 @@ spec fn is_fitted_to(fitted: Counter, survey: Survey, rows: [Row]) -> Bool {
       settings.front else Front { left: 0, right: rows.size - 1 },
       settings.setback,
     )
+    and fitted.joints == settings.joints
     and is_enough(fitted.clearance, rows, settings.clearance)
     and (not settings.slides_square or every piece in fitted.pieces { piece.drift == 0 })
     and if settings.slab is some(slab) {
@@ -108,6 +111,7 @@ fn fit_counter(survey: Survey, rows: [Row]) -> Outcome {
     counter.fit returned none or clearance_for(rows, survey.settings.clearance) > 1_000_000
   }
 
+  claim if result is :open_joint(_) { counter.fit_in_pieces failed _ }
   claim if result is :too_large(found) { first_oversize returned some(found) }
 
   posts = rows.map(row => Post {
@@ -120,8 +124,23 @@ fn fit_counter(survey: Survey, rows: [Row]) -> Outcome {
   }
 
   clearance = Clearance.of(clearance_for(rows, survey.settings.clearance)) else return :no_room
-  drift = if survey.settings.slides_square { 0 } else { slide.best_drift(walls, clearance) }
-  fitted = counter.fit(walls, drift, clearance) else return :no_room
+  (joints, is_square) = (survey.settings.joints, survey.settings.slides_square)
+  drift = if is_square { 0 } else { slide.best_drift(walls, clearance) }
+
+  // If there's no room for a whole counter, that's the reason to give, whatever the joints are.
+  var fitted = counter.fit(walls, drift, clearance) else return :no_room
+  if joints.size > 0 {
+    slides = if is_square {
+      slide.square_slides(joints)
+    } else {
+      slide.best_slides(walls, joints, clearance)
+    }
+
+    fitted = counter.fit_in_pieces(walls, joints, slides, clearance) catch open {
+      return :open_joint(open.joint)
+    }
+  }
+
   if survey.settings.slab is some(slab) and first_oversize(fitted.pieces, slab) is some(found) {
     return :too_large(found)
   }

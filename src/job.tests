@@ -241,3 +241,11 @@ test "points that really are in front of A and B pass once they say near" {
   unsaid = work_out(read_survey(text.replace("1140.2 near", "1140.2")))
   expect unsaid.flagged().map(row => row.number) == [1, 5]
 }
+
+test "a whole counter's reasons come first, then the joints, and then the slab" {
+  text = box + "slab 300 600\njoint 400\n"
+  expect outcome_of(text + "joint 799\ntie 2 3 810") is :remeasure
+  expect outcome_of(text + "joint 799\nsetback 600") is :no_room
+  expect outcome_of(text + "joint 900\njoint 799") is :open_joint(7990)
+  expect outcome_of(text + "joint 200") is :too_large(Oversize { piece: 2, .. })
+}

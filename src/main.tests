@@ -422,3 +422,181 @@ test "a slab that's large enough changes nothing, and a smaller one leaves nothi
     )
   })
 }
+
+// `conclusion` is all that's printed after the check table.
+fn expect_conclusion(survey: Str, exit_code: u8, conclusion: Str) {
+  write_file("in", survey)
+  run = run_command("in --out o --paper a1")
+  expect run.exit_code == exit_code and run.stdout.ends_with("\n\n{conclusion}\n")
+  plan = read_file("o/plan.svg") else {
+    expect exit_code == 1 and template_count("o") == 0
+    return
+  }
+
+  notes = conclusion.replace("'", "&#39;")
+  expect exit_code == 0 and notes.lines().all(line => plan.contains(">{line}</text>"))
+}
+
+const splayed = "mark B A=2000\n1 A=608.3 B=1992.5\n2 A=1200.2 B=2349.6\n3 A=2349.6 B=1200.2\n4 A=1992.5 B=608.3\n"
+
+test "each end piece reaches out to its splayed wall" with scenarios {
+  with_tool(() => expect_conclusion(splayed + "joint 1200\njoint 600", 0, """
+    Counter: 2032.6 wide and 597.0 deep overall, in 3 pieces.
+    It keeps 3.0 clear of the walls, in place and on the way in.
+    Fit the pieces in this order:
+    Piece 1: 716.3 wide and 597.0 deep overall.
+      Slide it in 11.3° to the left of square, which is 200 sideways in each 1000.
+      Its front left corner ends up 3.1 to the right of point 1, and 0.0 behind it.
+    Piece 3: 716.3 wide and 597.0 deep overall.
+      Slide it in 11.3° to the right of square, which is 200 sideways in each 1000.
+      Its front left corner ends up 1200.0 to the right of point 1, and 0.0 behind it.
+    Piece 2: 600.0 wide and 597.0 deep overall.
+      Slide it in square to the front edge.
+      Its front left corner ends up 600.0 to the right of point 1, and 0.0 behind it.
+    Cut it only if every tape was level, with the marks at the counter's height.
+    No tie checks the depth, so check that point 1 to point 2 is 611.9 before cutting.
+    No gap is over 6.0, so none needs filler.
+    """))
+}
+
+test "the right end leads where that gains width" with scenarios {
+  with_tool(
+    () => expect_conclusion(
+      """
+        mark B A=2000
+        1 A=608.3 B=1992.5
+        2 A=1202 B=2272.6
+        3 A=2349.6 B=1200.2
+        4 A=1992.5 B=608.3
+        tie 1 2 600.7
+        joint 1000
+        """,
+      0,
+      """
+        Counter: 1913.3 wide and 597.0 deep overall, in 2 pieces.
+        It keeps 3.0 clear of the walls, in place and on the way in.
+        Fit the pieces in this order:
+        Piece 2: 916.3 wide and 597.0 deep overall.
+          Slide it in 11.3° to the right of square, which is 200 sideways in each 1000.
+          Its front left corner ends up 1000.0 to the right of point 1, and 0.0 behind it.
+        Piece 1: 997.0 wide and 597.0 deep overall.
+          Slide it in square to the front edge.
+          Its front left corner ends up 3.0 to the right of point 1, and 0.0 behind it.
+        Cut it only if every tape was level, with the marks at the counter's height.
+        Gaps over 6.0, which need filler:
+          F1, between points 1 and 3: up to 33.1 wide, along 565.8 of wall
+        """,
+    )
+  )
+}
+
+test "the second end just gets past the first" with scenarios {
+  with_tool(
+    () => expect_conclusion(
+      """
+        mark B A=2400
+        1 A=670.8 B=2184
+        2 A=1200 B=2683.3
+        3 A=2576.5 B=1206
+        4 A=2184 B=670.8
+        joint 840
+        joint 959.5
+        """,
+      0,
+      """
+        Counter: 2211.4 wide and 597.0 deep overall, in 3 pieces.
+        It keeps 3.0 clear of the walls, in place and on the way in.
+        Fit the pieces in this order:
+        Piece 1: 1135.1 wide and 597.0 deep overall.
+          Slide it in 26.6° to the left of square, which is 500 sideways in each 1000.
+          Its front left corner ends up 3.4 to the right of point 1, and 0.0 behind it.
+        Piece 3: 956.8 wide and 597.0 deep overall.
+          Slide it in 11.3° to the right of square, which is 200 sideways in each 1000.
+          Its front left corner ends up 959.5 to the right of point 1, and 0.0 behind it.
+        Piece 2: 119.5 wide and 597.0 deep overall.
+          Slide it in square to the front edge.
+          Its front left corner ends up 840.0 to the right of point 1, and 0.0 behind it.
+        Cut it only if every tape was level, with the marks at the counter's height.
+        No tie checks the depth, so check that point 1 to point 2 is 670.8 before cutting.
+        Gaps over 6.0, which need filler:
+          F1, between points 2 and 4: up to 63.8 wide, along 651.4 of wall
+        """,
+    )
+  )
+}
+
+test "the slide, the clearance and the setback apply to every piece" with scenarios {
+  with_tool(
+    () => expect_conclusion(
+      splayed + "slide square\nclearance 8\nsetback 20\njoint 450\njoint 900\njoint 1350",
+      0,
+      """
+        Counter: 1784.0 wide and 572.0 deep overall, in 4 pieces.
+        It keeps 8.0 clear of the walls, in place and on the way in.
+        Fit the pieces in this order:
+        Piece 1: 442.0 wide and 572.0 deep overall.
+          Slide it in square to the front edge.
+          Its front left corner ends up 8.0 to the right of point 1, and 20.0 behind it.
+        Piece 4: 442.0 wide and 572.0 deep overall.
+          Slide it in square to the front edge.
+          Its front left corner ends up 1350.0 to the right of point 1, and 20.0 behind it.
+        Piece 2: 450.0 wide and 572.0 deep overall.
+          Slide it in square to the front edge.
+          Its front left corner ends up 450.0 to the right of point 1, and 20.0 behind it.
+        Piece 3: 450.0 wide and 572.0 deep overall.
+          Slide it in square to the front edge.
+          Its front left corner ends up 900.0 to the right of point 1, and 20.0 behind it.
+        Cut it only if every tape was level, with the marks at the counter's height.
+        No tie checks the depth, so check that point 1 to point 2 is 611.9 before cutting.
+        Gaps over 6.0, which need filler:
+          F1, between points 1 and 4: up to 128.2 wide, along 3221.8 of wall
+        """,
+    )
+  )
+}
+
+test "a joint brings a long counter down to exactly the slab's size" with scenarios {
+  with_tool(() => expect_conclusion(long + "slab 2097 597\njoint 1500", 0, """
+    Counter: 3594.0 wide and 597.0 deep overall, in 2 pieces.
+    It keeps 3.0 clear of the walls, in place and on the way in.
+    Fit the pieces in this order:
+    Piece 1: 1497.0 wide and 597.0 deep overall.
+      Slide it in square to the front edge.
+      Its front left corner ends up 3.0 to the right of point 1, and 0.0 behind it.
+    Piece 2: 2097.0 wide and 597.0 deep overall.
+      Slide it in square to the front edge.
+      Its front left corner ends up 1500.0 to the right of point 1, and 0.0 behind it.
+    Cut it only if every tape was level, with the marks at the counter's height.
+    No tie checks the depth, so check that point 1 to point 2 is 600.0 before cutting.
+    No gap is over 6.0, so none needs filler.
+    """))
+}
+
+test "a joint that the pieces can't reach is the only reason given" with scenarios {
+  with_tool(
+    () => expect_conclusion(
+      """
+        mark B A=1800
+        1 A=600 B=1897.4
+        2 A=1200 B=2163.3
+        3 A=2163.3 B=1200
+        4 A=1897.4 B=600
+        joint 900
+        joint 1799
+        slab 800 650
+        """,
+      1,
+      """
+        No counter: the pieces can't meet at joint 1799.0.
+        """,
+    )
+  )
+}
+
+test "the same joint twice makes the survey unreadable" with scenarios {
+  with_tool(() => {
+    write_file("in", splayed + "joint 900\njoint 900.0")
+    expect run_command("in")
+      == CommandResult { exit_code: 2, stderr: "countertop: line 7: joint 900.0 is given twice\n" }
+  })
+}

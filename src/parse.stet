@@ -1,6 +1,6 @@
 // Reads a survey file. README.md describes the format.
 import printf
-import ./geometry { Length }
+import ./geometry { Length, millimetres }
 import ./survey {
   Clearance, Front, Mark, MarkC, Number, Reading, Settings, Side, Slab, Survey, Tie, WallPoint,
   has_unique_numbers,
@@ -66,6 +66,10 @@ fn Header.read(edit self, words: [Str], points: [WallPoint]) {
       @ties.push(tie)
       return
     }
+    ["joint", length] => {
+      add_joint(edit @settings.joints, read_length(length))
+      return
+    }
     ["job", _, ..] => @settings.job = printf.replace_control_chars(words[1..].join(" "))
     ["tolerance", length] => @settings.tolerance = read_length(length)
     ["clearance", length] => @settings.clearance =
@@ -86,6 +90,15 @@ fn Header.read(edit self, words: [Str], points: [WallPoint]) {
   key = words.first_items(if words[0] == "mark" { 2 } else { 1 }).join(" ")
   if @keys.has(key) { fail invalid("`{key}` is given twice") }
   @keys.add(key)
+}
+
+const max_joints = 9
+
+fn add_joint(edit joints: List<Length>, joint: Length) {
+  if joints.has(joint) { fail invalid("joint {millimetres(joint)} is given twice") }
+  if joints.size == max_joints { fail invalid("there can be at most {max_joints} joints") }
+  joints.push(joint)
+  joints.sort()
 }
 
 fn find(word: Str, points: [WallPoint]) -> Size {

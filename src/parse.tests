@@ -86,3 +86,11 @@ test "there's one slab, with a width and a depth" {
   expect refusal(two_marks + "slab 3000 650\nslab 3000 650") == "line 6: `slab` is given twice"
   expect refusal(two_marks + "slab 3000").starts_with("line 5: expected a point, a mark or")
 }
+
+test "there can be nine joints, in any order, and none twice" {
+  nine = two_marks + [5, 9, 1, 3, 8, 2, 7, 4, 6].map(place => "joint {place}00\n").join("")
+  expect read_survey(nine).settings.joints == [1000, 2000, 3000, 4000, 5000, 6000, 7000, 8000, 9000]
+  expect refusal(nine + "joint 50") == "line 14: there can be at most 9 joints"
+  expect refusal(two_marks + "joint 900\njoint 900.0") == "line 6: joint 900.0 is given twice"
+  expect refusal(two_marks + "joint -5").starts_with("line 5: `-5` isn't a length")
+}

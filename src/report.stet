@@ -2,10 +2,10 @@
 import unicode
 import ./checks { Row }
 import ./clearance { Drift, metre }
-import ./counter { Counter }
+import ./counter { Counter, Piece }
 import ./depth { Measurement, is_depth_tied, still_to_measure }
 import ./gaps { Gap }
-import ./geometry { Length, bounds_of, millimetres }
+import ./geometry { Length, Point, bounds_of, millimetres }
 import ./job { Job, greatest_need }
 import ./locate { Doubt }
 import ./slab { Oversize }
@@ -56,6 +56,7 @@ pub fn conclusion(job: Job) -> List<Text> {
     :remeasure => ask_to_remeasure(job)
     :no_room =>
       ["No counter: the clearance and the setback leave no room for one."] + explain_clearance(job)
+    :open_joint(joint) => ["No counter: the pieces can't meet at joint {millimetres(joint)}."]
     :too_large(found) => [describe_oversize(found)]
     :no_alcove(:no_opening) => ["No counter: the two front points are in the same place."]
     :no_alcove(:walls_cross(first, second)) => [
@@ -90,17 +91,42 @@ fn describe_oversize(found: Oversize) -> Text {
 }
 
 fn describe(counter: Counter) -> List<Text> {
-  bounds = bounds_of(counter.outline)
-  post = counter.alcove.inner_posts()[0]
-  aside = millimetres(counter.outline[0].x - post.place.x)
-  behind = millimetres(counter.outline[0].y - post.place.y)
-  [
-    "Counter: {millimetres(bounds.width())} wide and {millimetres(bounds.depth())} deep overall.",
+  is_whole = counter.joints.is_empty()
+  count = if is_whole { "" } else { ", in {counter.pieces.size} pieces" }
+  var lines: List<Text> = [
+    "Counter: {overall_size(counter.outline)}{count}.",
     "It keeps {millimetres(counter.clearance)} clear of the walls, in place and on the way in.",
-    how_to_slide(counter.pieces[0].drift),
+  ]
+  lines.append(if is_whole { how_to_fit(counter.pieces[0], counter) } else { list_pieces(counter) })
+
+  // With two marks, sloping tapes give readings that agree on the wrong alcove.
+  lines.push("Cut it only if every tape was level, with the marks at the counter's height.")
+  lines
+}
+
+fn list_pieces(counter: Counter) -> List<Text> {
+  var lines: List<Text> = ["Fit the pieces in this order:"]
+  for index in counter.order {
+    piece = counter.pieces[index]
+    lines.push("Piece {index + 1}: {overall_size(piece.outline)}.")
+    for line in how_to_fit(piece, counter) { lines.push("  {line}") }
+  }
+
+  lines
+}
+
+fn overall_size(outline: [Point]) -> Text {
+  bounds = bounds_of(outline)
+  "{millimetres(bounds.width())} wide and {millimetres(bounds.depth())} deep overall"
+}
+
+fn how_to_fit(piece: Piece, counter: Counter) -> List<Text> {
+  post = counter.alcove.inner_posts()[0]
+  aside = millimetres(piece.outline[0].x - post.place.x)
+  behind = millimetres(piece.outline[0].y - post.place.y)
+  [
+    how_to_slide(piece.drift),
     "Its front left corner ends up {aside} to the right of point {post.number}, and {behind} behind it.",
-    // With two marks, sloping tapes give readings that agree on the wrong alcove.
-    "Cut it only if every tape was level, with the marks at the counter's height.",
   ]
 }
 

@@ -36,7 +36,8 @@ pub data Settings {
   filler: Length = 60,          // a wider gap than this needs filler
   slides_square: Bool = false,  // whether a slanted slide is ruled out
   front: Front? = none,
-  setback: Length = 0,  // how far the front edge is behind the front points
+  setback: Length = 0,        // how far the front edge is behind the front points
+  joints: List<Length> = [],  // each from the left front point, with the leftmost first
   slab: Slab? = none,
 }
 
