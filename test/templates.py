@@ -34,8 +34,13 @@ def points(element):
     return [tuple(map(float, pair.split(","))) for pair in element.get("points").split()]
 
 
-def corner_table(folder):
-    cells = [cell.text for cell in of_class(xml.parse(f"{folder}/plan.svg").getroot(), "cell")]
+def corner_table(folder, name="the counter"):
+    cells, is_wanted = [], False
+    for element in xml.parse(f"{folder}/plan.svg").getroot():
+        if (element.text or "").startswith("Corners of"):
+            is_wanted = element.text.startswith(f"Corners of {name}:")
+        if is_wanted and element.get("class") == "cell":
+            cells.append(element.text)
     return [(float(x), float(y)) for x, y in zip(cells[1::4], cells[2::4])]
 
 
@@ -51,11 +56,14 @@ def set_out(path):
     [dy] = {round(int(value) + at[1], 3) for (axis, value), at in named if axis == "y"}
     place = lambda spots: [(x + dx, dy - y) for x, y in spots]
     shapes = lambda name: [place(points(shape)) for shape in of_class(root, name)]
-    return place(frame), shapes("counter")[0], shapes("floor")[0], shapes("filler")
+    [cut] = shapes("counter")
+    return place(frame), cut, shapes("floor")[0], shapes("filler")
 
 
-def sheets_in(folder):
-    return [set_out(path) for path in glob.glob(f"{folder}/template-*.svg")]
+def sheets_in(folder, named=""):
+    heading = lambda path: of_class(xml.parse(path).getroot(), "name")[0].text
+    paths = glob.glob(f"{folder}/template-*.svg")
+    return [set_out(path) for path in paths if f"{named}:" in heading(path)]
 
 
 def is_inside(spot, corners):
@@ -85,8 +93,7 @@ def along(corners, step):
             yield tuple(p + (q - p) * i / count for p, q in zip(a, b))
 
 
-def check_sheets(folder, outline):
-    sheets = sheets_in(folder)
+def check_sheets(sheets, outline):
     for spot in along(outline, 10):
         cuts = [
             cut
@@ -119,8 +126,8 @@ def check_fillers(folder, report, outline, walls):
     assert checked > 100, "the alcove has gaps"
 
 
-def check_slide(report, outline, walls):
-    """Puts the counter where the report says, and pulls it out."""
+def check_slide(report, outline, walls, earlier=()):
+    """Puts the counter or a piece where the report says, and pulls it out."""
     slant = re.search(r"to the (left|right) of square, which is (\d+)", report)
     drift = 0 if not slant else int(slant[2]) / (1000 if slant[1] == "right" else -1000)
     aside, behind = corner_place(report)
@@ -128,6 +135,24 @@ def check_slide(report, outline, walls):
         for pulled in range(0, int(y) + 200, 4):
             spot = (x + aside - drift * pulled, y + behind - pulled)
             assert distance(spot, walls) > 2.5, (x, y, pulled)
+            for other in earlier:
+                assert not is_inside(spot, other) or distance(spot, other + other[:1]) < 0.001, spot
+
+
+def check_pieces(folder, report, walls):
+    """Cuts each piece from its own sheets, and fits them in turn. Returns their numbers."""
+    pieces = re.findall(r"^Piece (\d+): (.*\n.*\n.*)", report, re.M)
+    placed = []
+    for number, lines in pieces:
+        outline = corner_table(folder, f"piece {number}")
+        check_sheets(sheets_in(folder, f"piece {number}"), outline)
+        check_slide(lines, outline, walls, placed)
+        aside, behind = corner_place(lines)
+        placed.append([(x + aside, y + behind) for x, y in outline])
+    for left, right in edges(sorted(placed)):
+        assert math.dist(left[-1], right[0]) < 0.001, "they meet at the front"
+        assert math.dist(left[-2], right[1]) < 1.001, "and at the back"
+    return [int(number) for number, _ in pieces]
 
 
 marks = [(200, -500), (1450, -470), (800, -1100)]
@@ -137,13 +162,25 @@ jambs += [(1620, 590), (1600, 0), (1600, -90), (1570, -90)]
 for walls, settings, paper in [(leaning, ["setback 40"], "a4"), (jambs, ["front 3 10"], "letter")]:
     report = run(walls, marks, settings, paper, paper)
     outline = corner_table(paper)
-    check_sheets(paper, outline)
+    check_sheets(sheets_in(paper), outline)
     check_fillers(paper, report, outline, walls)
     check_slide(report, outline, walls)
     xml.parse(f"{paper}/survey.svg")
 
+splayed = [(0, 0), (-70, 610), (600, 630), (1200, 590), (1790, 600), (1600, 0)]
+for walls, settings, order in [
+    (splayed, ["joint 800", "joint 760"], [3, 1, 2]),
+    (jambs, ["front 3 10", "setback 20", "joint 400", "joint 800", "joint 1250"], [1, 4, 2, 3]),
+]:
+    report = run(walls, marks, settings, "pieces", "a4")
+    assert "left of square" in report and "right of square" in report
+    assert check_pieces("pieces", report, walls) == order
+
 # Tapes of almost 100 m, the longest allowed, to 3,000 points on a wavy wall.
 big = [(20 * i, 40_000 + 300 * math.sin(i / 7)) for i in range(2998)]
 big = [(0, 0)] + big + [(big[-1][0], 0)]
-run(big, [(0, -30_000), (60_000, -30_000), (30_000, -52_000)], [], "big", "a4")
+far_marks = [(0, -30_000), (60_000, -30_000), (30_000, -52_000)]
+run(big, far_marks, [], "big", "a4")
 assert len(corner_table("big")) > 2000
+report = run(big, far_marks, [f"joint {6000 * i}" for i in range(1, 10)], "big-pieces", "a1")
+assert "in 10 pieces" in report and len(corner_table("big-pieces", "piece 10")) > 200
