@@ -67,3 +67,20 @@ test "an end piece reaches in behind a jamb" {
   fitted = counter.fit_in_pieces(alcove, [7000], best_slides(alcove, [7000], 30), 30)
   expect fitted.outline[0].x < 35 and bounds_of(fitted.outline).left < -550
 }
+
+// The casing's right side leans to the left by 200 in 1000.
+test "a middle piece can slant across a later piece's place, but the last has none to cross" {
+  walls = [
+    (0, 0),
+    (0, 1000),
+    (300, 1000),
+    (300, 500),
+    (600, 500),
+    (500, 1000),
+    (1800, 1000),
+    (1800, 0),
+  ]
+  expect slides_for(walls, [4000, 9000, 14_000]).drifts == [0, -200, 0, 0]
+  expect slides_for(walls, [4000, 9000, 9997]).drifts == [0, -100, 0, 0]
+  expect slides_for(walls, [4000, 9000]).drifts == [0, 0, 0]
+}
