@@ -67,10 +67,12 @@
   the rest is shown as a gap.
 - Kinks of up to 0.2 mm are smoothed out of the edge, before it's divided at the joints.
 - The two end pieces go in first, then the others from left to right. The left end leads, unless
-  leading with the right gains about 1 mm of width or more.
+  leading with the right gains about 1 mm of width or more. As for a slant, that's the area gained
+  over the alcove's depth.
 - Each piece's slant is chosen as a whole counter's is, but never one that would run into an earlier
   piece, or leave it over 1 mm shorter along a joint than sliding square would. That length is the
-  unbroken stretch from the front edge. No slant is chosen to suit the slab.
+  unbroken stretch from the front edge. No slant is chosen to suit the slab, or to reach a joint
+  that sliding square would miss.
 - A piece is all in one part, and reaches the front edge. Space between its joints that's cut off
   from that part is a gap.
 - Only one reason is given for no counter. Those for a whole counter come first, then the leftmost
@@ -82,6 +84,7 @@
 - A length is at most 100 m.
 - A run takes any template-N.svg in the folder for an old sheet, and removes it, if N has two digits
   or more and isn't 0.
+- With joints, each arrow on the plan is labelled with its piece, in place of "slides in".
 - Each piece's corners are named from c1, and the plan's tables are in the order of going in.
 - A template has a black line only round its own piece, and joins only to that piece's sheets.
 - If long point numbers make a note on the plan over 90 characters, the corner table moves below it.

@@ -1,7 +1,7 @@
 # Countertop from tape measurements
 
 Rebuilds a crooked alcove from distances to two or three fixed marks, and draws a countertop that
-fits it and can be slid into place.
+fits it and can be slid into place, whole or in pieces.
 
     stet build -o tmp/countertop
     tmp/countertop examples/shop.txt                    # prints the check table
@@ -11,12 +11,12 @@ fits it and can be slid into place.
 |-|-|
 | check.txt | The check table, the counter's size, how to slide it in, and the gaps to fill |
 | survey.svg | The marks and points, with any to remeasure in red |
-| plan.svg | The dimensioned plan, with a table of corners and the filler in orange |
-| template-01.svg, … | The cut edge at full size. `--paper` takes `a4` (the default), `a3`, `a1` or `letter` |
+| plan.svg | The dimensioned plan, with a table of corners for each piece, and the filler in orange |
+| template-01.svg, … | The cut edges at full size, joints included. `--paper` takes `a4` (the default), `a3`, `a1` or `letter` |
 
 Each run first removes files with those names from the folder. Print the templates at 100%, and
-check the ruler on each. Their grid is measured from the counter's front left corner, so set them
-out on the slab by that as well as by their joins.
+check the ruler on each. Each piece has its own sheets, whose grid is measured from its own front
+left corner, so set them out on the slab by that as well as by their joins.
 
 It exits with 0 if there's a counter, 1 if the survey needs more work, 2 if it can't be read, and 3
 if the output couldn't be written.
@@ -64,18 +64,32 @@ third reading, or say which of the two it is: `near` the room, or `far` from it.
 | `filler 8` | 6 | A wider gap than this needs filler |
 | `front 2 11` | first and last | The points, listed above, that the front edge lines up with. Walls beyond them, such as door jambs, still limit what can slide in |
 | `setback 20` | 0 | How far the front edge is behind those points |
-| `slide square` | the best slant | Rules out sliding in at an angle |
+| `slide square` | the best slant | Rules out sliding in at an angle, for every piece |
+| `joint 900` | one piece | Divides the counter square to its front edge, this far to the right of the left front point. There can be nine, in any order |
+| `slab 3000 650` | any size | The greatest overall width and depth of any piece |
 
 Walls are taken to be straight between points, so measure every bump, at the counter's height. The
 clearance is the only allowance for errors that no spare measurement shows. Tapes that cross at a
 narrow angle magnify those errors, so for a close fit, set the marks well apart, and back from the
 front.
 
+## Pieces
+One piece has to pass through the opening, so splayed walls and jambs leave gaps beside it. With
+joints, each piece slides in on its own slant, and the end pieces can reach out to the walls. Pieces
+are numbered from the left, and butt together with no clearance.
+
+**Fit them in the order that the report gives:** the two ends, and then the others from left to
+right. A piece may cross a later piece's place, but not an earlier one's. So for both ends to slant
+outward it takes three pieces, with a middle one that's wide enough for the second end to cross.
+
+There's no counter if a joint isn't reached from both sides at the front edge, or if a piece is too
+large for the slab. The report names the joint or the piece.
+
 ## What's proved, and what's tested
 ### Where the proof stops
 **The fit is proved against the walls as they were located, and not against the real ones.** It
 carries over to the real walls, and that's proved too, if they're straight between the points, every
-point was located to within less than the clearance, and the counter follows the planned path. No
+point was located to within less than the clearance, and each piece follows its planned path. No
 proof can say that those are so:
 - **Small errors in the tapes move the points,** even when every reading agrees. In a test of about
   700 made-up alcoves, 0.6 to 3 m wide, with errors of 0.5 mm (one standard deviation) and the
@@ -87,8 +101,13 @@ proof can say that those are so:
 
 ### Checked on every run
 If one of these checks fails, the program stops, and gives no counter.
-- No point of the counter's outline comes within the clearance of a located wall, in place or
+- No point of any piece's outline comes within the clearance of a located wall, in place or
   anywhere on its straight path in. The check is proved never to pass an outline that does.
+- In the order given, no piece overlaps an earlier one, in place or on its way in. That check is
+  proved never to pass one that does. Pieces may touch, so this allows nothing for errors in cutting.
+- The pieces meet at each of the survey's joints: both run back along it from the front edge. If
+  not, the report names the joint. How far back they meet, and that a joint is refused only when it
+  can't be reached, are only tested.
 - Trimming finds "no room" only if that same check also refuses a 50 mm square block, with three
   times the clearance and 2 mm to spare. The block is tried every 50 mm across the opening, on the
   same slant. That the check's refusals are right is only tested.
@@ -108,7 +127,9 @@ These start from the survey as it was read, and say nothing of a run that crashe
   setback are the survey's.
 - **The clearance and the slide.** The clearance is at least the survey's, and at least every "off
   by". It reaches 0.5 mm beyond any other place that was found for a point, by
-  another pair of its tapes. The slide is square if the survey says so.
+  another pair of its tapes. Every slide is square if the survey says so.
+- **The slab.** Each piece of a counter fits the slab. A piece that's refused is too large, and is
+  the leftmost that is.
 - **The depth.** Beside every counter, either a tie checks the depth, or the notes for the report and
   the plan have a line that asks for a measurement. That starts at a front point, has its length in
   the check table, and would check the depth as a tie. The depths are those of the alcove that the
@@ -118,18 +139,21 @@ These start from the survey as it was read, and say nothing of a run that crashe
   and only check.txt and survey.svg are saved. A run saves nothing until it has removed every file
   that a run could have left in that folder. With `--out`, it sets about that for every survey that
   it can read. A run that exits with 2 or 3, or has no `--out`, may leave an earlier run's files.
-- **The templates.** Every spot on the cut edge is at least 19 mm inside some sheet's window. Each
-  window fits on the paper and is placed there at full size, and a run with `--out` that exits with
-  0 has saved every sheet. Turning the shapes into SVG is only tested.
+- **The templates.** Every spot on every edge of a piece, but for its front, is at least 19 mm
+  inside the window of one of that piece's sheets. Each window fits on the paper and is placed there
+  at full size, and a run with `--out` that exits with 0 has saved every sheet. Turning the shapes
+  into SVG, and each sheet's heading and grid, are only tested.
 - **The gaps.** Each spot that was measured on a wall beside the counter, and found further from it
   than the filler setting, is in a gap that has a line in the report and is at least that wide.
-  Measuring the spots, and each gap's length and orange shape, are only tested.
+  Joining the pieces into one outline, measuring the spots from it, and each gap's length and orange
+  shape, are only tested.
 
 ### Only tested
 Besides those named above: reading the survey, placing the marks, how loosely they fix each point,
 refusing walls that cross or run backward, that the counter lies inside the alcove and is as large as
-it can be, the choice of slant, putting the rows and lines together into the report, the plan and
-the map, and that other people's files are left alone.
+it can be, the choice of slants and of the order, putting the rows and lines together into the
+report, the plan and the map, that these list the pieces in the order that was checked, and that
+other people's files are left alone.
 
 Tests also cut a run short at each file operation, run two at once, and piece the saved templates
 together to compare them with the plan and with the true walls. Nothing has been printed on paper,
