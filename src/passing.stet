@@ -91,6 +91,8 @@ proof fn has_room_to_drift(
   if slant > 0 {
     mul_monotonic(b * slant, a * metre, whole - part)
     mul_monotonic(d * slant, c * metre, part)
+
+    // Until the spot is out, it has drifted less than it will have at the front edge.
     mul_monotonic(pulled * metre, between(b, d, part, whole), slant)
   }
 }
