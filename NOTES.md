@@ -1,9 +1,12 @@
 # Notes
 
 ## Open questions about the spec
-- **With joints, which side of a wall that divides the alcove is the counter on?** It takes the
-  largest part, as a whole counter does, and the joints divide that. So the pieces can't meet at a
-  joint in the smaller part, and one counter never runs on both sides of such a wall.
+- **What should give way where an overhang would hit a wall?** On a slanted slide, an end that runs
+  on square can meet a jamb or any other wall in front of the front points, which rules 1 and 10
+  forbid. That whole end is then trimmed until it keeps the clearance, so the counter is narrower
+  than it would be with no overhang. Giving up the slant instead could leave far more to fill.
+- **Does the space beside an overhang need filler?** It's taken not to, even next to a jamb. Gaps
+  stop at the line through the front points.
 
 ## Rules that must always hold
 1. The counter never overlaps a wall, either in place or on its straight path in.
@@ -23,6 +26,10 @@
     way in.
 11. Whenever I get a counter, its pieces meet at every joint, and each fits my slab.
 12. The templates show every edge of every piece that I have to cut, at full size.
+13. Whenever I get a counter with an overhang, its front edge is one straight line across all of its
+    pieces, exactly that far in front of the front points.
+14. A survey with no overhang gives just what it did before there were overhangs, and `overhang 0`
+    gives the same counter.
 
 ## Other rules
 - Lengths are in millimetres only. The tolerance is 3 mm unless the survey sets another.
@@ -40,8 +47,8 @@
   with no such pair is flagged, and a reading that can't be predicted is "weakly checked".
 - A point with no spare measurement is "unchecked", and doesn't stop the counter.
 - A tie to a point that couldn't be located checks nothing. That point's x and y are a guess.
-- A point's depth is to 0.1 mm, and ignores the setback. It's negative in front of the front points,
-  and a tie from such a point counts like any other.
+- A point's depth is to 0.1 mm, and ignores the setback and the overhang. It's negative in front of
+  the front points, and a tie from such a point counts like any other.
 - A long diagonal checks the depth like any other tie, if its ends differ enough in depth.
 - The measurement that's asked for runs to the deepest point from the left front point to the right
   one, or the first listed of equals. It starts at the nearer front point, or the left of equals.
@@ -64,7 +71,8 @@
 - The slide slants by at most 600 in 1000, and only if that gains about 1 mm of width or more. The
   floor in front of the measured walls is taken to be clear.
 - If a wall reaches the front edge and divides the alcove, the counter takes the largest part, and
-  the rest is shown as a gap.
+  the rest is shown as a gap. The joints divide that part, so the pieces can't meet at a joint in a
+  smaller one.
 - Kinks of up to 0.2 mm are smoothed out of the edge, before it's divided at the joints.
 - The two end pieces go in first, then the others from left to right. The left end leads, unless
   leading with the right gains about 1 mm of width or more. As for a slant, that's the area gained
@@ -73,6 +81,11 @@
   piece, or leave it over 1 mm shorter along a joint than sliding square would. That length is the
   unbroken stretch from the front edge. No slant is chosen to suit the slab, or to reach a joint
   that sliding square would miss.
+- An overhang is part of its piece, so a later piece has to get past that too. That can mean less
+  slant, or the other end leading, than with no overhang.
+- An overhang is added only to a counter that has room, and whose pieces meet, behind the line
+  through the front points.
+- An end that's out of square at all, even by 0.1 mm, keeps its corner on that line.
 - A piece is all in one part, and reaches the front edge. Space between its joints that's cut off
   from that part is a gap.
 - Only one reason is given for no counter. Those for a whole counter come first, then the leftmost
@@ -80,12 +93,13 @@
   large for the slab. A piece is never turned to fit the slab.
 - Gaps are measured from the wall to the nearest piece, every millimetre. One that runs past a joint
   is still one gap.
-- A gap that's open to the front is drawn up to the counter's front corner.
+- A gap that's open to the front is drawn up to the counter's front corner, or to where its overhang
+  starts.
 - A length is at most 100 m.
 - A run takes any template-N.svg in the folder for an old sheet, and removes it, if N has two digits
   or more and isn't 0.
 - With joints, each arrow on the plan is labelled with its piece, in place of "slides in".
 - Each piece's corners are named from c1, and the plan's tables are in the order of going in.
 - A template has a black line only round its own piece, and joins only to that piece's sheets.
-- If long point numbers make a note on the plan over 90 characters, the corner table moves below it.
+- If long numbers make a note on the plan over 90 characters, the corner table moves below it.
 - Where points are too crowded, a drawing leaves out some labels. The tables leave out nothing.
