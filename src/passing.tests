@@ -2,8 +2,8 @@ import vectors { vec2 }
 import ./geometry { Bounds, Vector }
 import ./helpers { is_inside, points }
 
-fn block(left: Int, right: Int, depth: Int = 600) -> List<Point> {
-  points([(left, 0), (left, depth), (right, depth), (right, 0)])
+fn block(left: Int, right: Int, depth: Int = 600, front: Int = 0) -> List<Point> {
+  points([(left, front), (left, depth), (right, depth), (right, front)])
 }
 
 test "a piece can slide along its neighbour or close up to it, but can't come through it" {
@@ -15,6 +15,12 @@ test "a piece can slide along its neighbour or close up to it, but can't come th
 test "a piece can cross an empty place, and just touch the piece beyond it" {
   expect gets_past(block(620, 900), 200, block(0, 500))
   expect not gets_past(block(620, 900), 201, block(0, 500))
+}
+
+test "a piece has further to go to get past one that overhangs" {
+  earlier = block(0, 500, front: -40)
+  expect gets_past(block(628, 900, front: -40), 200, earlier)
+  expect not gets_past(block(627, 900, front: -40), 200, earlier)
 }
 
 test "pieces that overlap in place don't get past each other" {
@@ -56,6 +62,16 @@ test "agrees with pulling the piece out, a millimetre at a time" (
   drift: Drift,
 ) {
   expect_agreement(block(left, left + 100, depths.0), drift, block(-200, 200, depths.1))
+}
+
+test "agrees with pulling the piece out, wherever the front edge is" (
+  left: Place,
+  front: Place,
+  depths: (Depth, Depth),
+  drift: Drift,
+) {
+  moving = block(left, left + 100, front + depths.0, front)
+  expect_agreement(moving, drift, block(-200, 200, front + depths.1, front))
 }
 
 test "an edge can hit a shallow piece that every corner misses" {
