@@ -1,4 +1,5 @@
-// Joins the located points into walls, and turns them so that the counter's front edge is y = 0.
+// Joins the located points into walls, and turns them so that the counter's front edge is y = 0,
+// before any overhang is added.
 import ./frame { is_square_to, square_to }
 import ./geometry { Length, Point, Segment, distance, segments }
 import ./survey { Front, Number }
@@ -9,6 +10,7 @@ pub data Alcove {
   posts: List<Post>,
   // The counter goes in between these two posts. Any walls beyond them can still be in its way.
   front: Front,
+  overhang: Length = 0,  // how far the counter stands out in front of y = 0
 }
 
 pub type Problem = no_opening | inside_out | walls_cross(Number, Number)
