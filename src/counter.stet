@@ -3,6 +3,7 @@ import ./alcove { Alcove }
 import ./clearance { Drift, is_clear, metre, stays_clear }
 import ./geometry { Length, Point, Segment, segments }
 import ./joints { End, Strip, fitting_order, joined, meet_at, reach_joint, strip_of }
+import ./overhang { end_is_clear, run_on, stands_out }
 import ./passing { gets_past, keeps_off_piece }
 import ./survey { Clearance }
 import ./trim
@@ -25,6 +26,8 @@ pub type Counter {
 }
   // The pieces meet at every joint.
   claim all_meet(@pieces, @joints)
+  // Their front edges are all on one line, which is the overhang in front of y = 0.
+  claim every piece in @pieces { stands_out(piece.outline, @alcove.overhang) }
   // Each piece goes in once.
   claim @order.size == @pieces.size and every piece in 0..@pieces.size { @order.has(piece) }
   // No piece ever overlaps a wall, either in place or on its straight path in.
@@ -146,6 +149,7 @@ fn go_in_turn(pieces: [Piece], order: [Size]) -> Bool {
 // Returns none if there's no room at the front of this strip.
 pub fn fit_piece(alcove: Alcove, strip: Strip, drift: Drift, clearance: Clearance) -> Piece? {
   claim if result is some(piece) { piece.fits(alcove, clearance) and piece.drift == drift }
+  claim if result is some(piece) { stands_out(piece.outline, alcove.overhang) }
 
   // Rounding and simplifying can move an edge toward a wall, and so can rounding again at a joint.
   // Trim a tenth more until that's made up.
@@ -160,13 +164,13 @@ pub fn fit_piece(alcove: Alcove, strip: Strip, drift: Drift, clearance: Clearanc
 fn trimmed(alcove: Alcove, strip: Strip, drift: Drift, margin: Int) -> List<Point>? {
   whole = trim.simplified(try trim.largest_outline(alcove, drift, margin))
   outline = try strip.cut(whole, drift)
-  if geometry.area(outline) > 0.0 { outline } else { none }
+  if geometry.area(outline) > 0.0 { run_on(outline, alcove.overhang) } else { none }
 }
 
 const block = 500
 
 // Whether a block of 50 by 50 mm slides in between the front points, with three times the clearance
-// and 2 mm to spare. It's tried every 50 mm across the opening.
+// and 2 mm to spare. It has the overhang too, and is tried every 50 mm across the opening.
 pub fn has_room(alcove: Alcove, drift: Drift, clearance: Clearance) -> Bool {
   roomy = Clearance.of(3 * clearance + 20) else return false
   walls = alcove.walls()
@@ -179,7 +183,11 @@ pub fn has_room(alcove: Alcove, drift: Drift, clearance: Clearance) -> Bool {
 
   for x in left..right - block by block {
     back = Segment { from: Point { x, y: block }, to: Point { x: x + block, y: block } }
-    if walls.all(wall => is_clear(back, wall, drift, roomy)) { return true }
+    front = x - block * drift / metre
+    if walls.all(wall => is_clear(back, wall, drift, roomy))
+        and [front, front + block].all(end => end_is_clear(end, alcove, drift, roomy)) {
+      return true
+    }
   }
 
   false

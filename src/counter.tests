@@ -3,6 +3,7 @@ import vectors { vec2 }
 import ./geometry { Vector }
 import ./helpers { alcove_of, any_joints, in_pieces, is_inside, points, rough_alcove, rough_walls }
 import ./slide
+import ./survey { Front }
 
 test "the check refuses an outline that's too deep, too wide or caught on the way in" {
   alcove = alcove_of(points([(0, 0), (-50, 600), (1000, 600), (1000, 0)]))
@@ -123,7 +124,20 @@ test "pulled out in turn, no piece comes near a wall or inside a piece that's st
   seed: u16,
   roughness: Roughness,
 ) {
-  alcove = rough_alcove(seed, roughness)
+  expect_pieces_come_out(rough_alcove(seed, roughness), seed)
+}
+
+type Overhang = Int where 0 <= it <= 1500
+
+test "pieces that overhang can be pulled out in turn too" (
+  seed: u16,
+  roughness: Roughness,
+  overhang: Overhang,
+) {
+  expect_pieces_come_out(Alcove { ..rough_alcove(seed, roughness), overhang }, seed)
+}
+
+fn expect_pieces_come_out(alcove: Alcove, seed: u16) {
   counter = in_pieces(alcove, any_joints(seed, 2000, 14_000)) else panic("the joints are well in")
   for turn, index in counter.order {
     piece = counter.pieces[index]
@@ -140,7 +154,7 @@ test "pulled out in turn, no piece comes near a wall or inside a piece that's st
 // Touching doesn't count.
 fn enters_on_way_out(spot: Vector, drift: Drift, outline: [Point]) -> Bool {
   var at = spot
-  while at.y > 0.0 {
+  while at.y > F64(outline[0].y) {
     if [-0.001, 0.001].all(aside => is_inside(outline, at + vec2(aside, 0.0))) { return true }
     at -= vec2(F64(drift), 1000.0).scale(0.02)
   }
@@ -165,4 +179,63 @@ test "any walls and joints give pieces or an open joint, and never a failed chec
 
   together = counter.pieces.sum(piece => geometry.area(piece.outline))
   expect geometry.area(counter.outline) == together
+}
+
+test "pieces that would meet only along their overhang don't meet" {
+  alcove = Alcove { ..alcove_of(splayed), overhang: 300 }
+  slides = Slides { lead: :left, drifts: [-200, 200] }
+  expect fit_in_pieces(alcove, [17_969], slides, 30) fails OpenJoint { joint: 17_969 }
+}
+
+// Any walls between the front points, and one more beyond each of them, which may be in front.
+fn any_alcove(places: [(Place, Place)], scale: Scale, overhang: Length, seed: u16) -> Alcove {
+  var rng = random.new(seed)
+  walls = [(rng.below(41) - 20, 10 - rng.below(70)), (0, 0)][..]
+    + places.map(((x, y)) => (x + 50, y + 50))
+    + [(100, 0), (80 + rng.below(41), 10 - rng.below(70))]
+  Alcove {
+    ..alcove_of(walls.map(((x, y)) => Point { x: x * scale, y: y * scale })),
+    front: Front { left: 1, right: walls.size - 2 },
+    overhang,
+  }
+}
+
+test "any walls and overhang give a counter or none, and never a failed check" (
+  places: List<(Place, Place)>,
+  scale: Scale,
+  overhang: Length,
+  drift: Drift,
+  clearance: Margin,
+  seed: u16,
+) {
+  alcove = any_alcove(places, scale, overhang, seed)
+  _ = fit(alcove, drift, clearance)
+  joints = any_joints(seed, 0, min(100 * scale, 1_000_000))
+  slides = slide.best_slides(alcove, joints, clearance)
+  counter = fit_in_pieces(alcove, joints, slides, clearance) catch open {
+    expect joints.has(open.joint)
+    return
+  }
+
+  expect counter.outline.filter(corner => corner.y < 0).size == if overhang > 0 { 2 } else { 0 }
+  together = counter.pieces.sum(piece => geometry.area(piece.outline))
+  expect geometry.area(counter.outline) == together
+}
+
+test "sliding square, an overhang adds its strip and changes nothing else" (
+  places: List<(Place, Place)>,
+  scale: Scale,
+  overhang: Length,
+  clearance: Margin,
+  seed: u16,
+) {
+  alcove = any_alcove(places, scale, overhang, seed)
+  level = fit(Alcove { ..alcove, overhang: 0 }, 0, clearance)
+  expect fit(alcove, 0, clearance)?.outline == level.map(fitted => run_on(fitted.outline, overhang))
+}
+
+test "there's no room on a slant if only the overhang is caught" {
+  walls = points([(-400, -800), (0, 0), (300, 600), (500, 600), (200, 0), (-200, -800)])
+  alcove = Alcove { ..alcove_of(walls), front: Front { left: 1, right: 4 } }
+  expect has_room(alcove, 500, 30) and fit(Alcove { ..alcove, overhang: 5000 }, 500, 30) is none
 }

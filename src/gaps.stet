@@ -48,7 +48,7 @@ pub fn find_gaps(counter: Counter, filler: Length) -> List<Gap> {
     invariant every i in from..at { samples[i].width > filler }
     invariant every i in 0..from { is_listed(samples[i], gaps, posts, filler) }
 
-    // A wall in front of the counter has nothing beside it to fill.
+    // A wall in front of the counter has nothing beside it to fill, and an overhang stands free.
     if sample.at.y >= 0.0 and sample.width > filler { continue }
     if from < at { gaps.push(gap_along(samples[from..at], posts, counter)) }
     from = at + 1
@@ -138,14 +138,14 @@ fn gap_along(run: [Sample], posts: [Post], counter: Counter) -> Gap {
 }
 
 // Where one end of a gap meets the counter, and on which edge. A gap that's open to the front is
-// closed along the front, though some other part of the counter may be nearer.
+// closed along y = 0, though some other part of the counter may be nearer.
 fn across_from(end: Sample, counter: Counter) -> (Size, Point) {
   if end.at.y >= step { return (end.edge, nearest_point(end.nearest)) }
   outline = counter.outline
   if end.at.x < F64(outline[0].x) {
-    (0, outline[0])
+    (0, Point { x: outline[0].x, y: 0 })
   } else {
-    (outline.size - 2, outline[outline.size - 1])
+    (outline.size - 2, Point { x: outline[outline.size - 1].x, y: 0 })
   }
 }
 

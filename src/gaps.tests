@@ -172,3 +172,22 @@ test "with joints, the space behind piers and in recesses is shown" (
 ) {
   expect_jointed_bays_are_shown(seed, corners, setback, filler)
 }
+
+test "an overhang that meets no wall leaves the gaps as they were" (
+  seed: u16,
+  roughness: Roughness,
+  drift: Drift,
+  filler: Filler,
+  overhang: Length,
+) {
+  [level, standing_out] = [0, overhang].map(length => {
+    alcove = Alcove { ..alcove_of(rough_walls(seed, roughness)), overhang: length }
+    find_gaps(counter.fit(alcove, drift, 30) else panic("it fits"), filler).map(gap => {
+      var shape = gap.shape
+      shape.dedup()
+      Gap { ..gap, shape }
+    })
+  }) else panic("there are two")
+
+  expect standing_out == level
+}

@@ -63,7 +63,8 @@ fn mirrored(outline: [Point]) -> List<Point> {
   outline.reversed().map(corner => Point { x: -corner.x, y: corner.y })
 }
 
-// How far one end of a piece runs along a joint from the front edge, without a break.
+// How far one end of a piece runs along a joint from the front edge, without a break. An overhang
+// doesn't count.
 pub fn length_along(joint: Length, outline: [Point], end: End) -> Int {
   require outline.size >= 2
 
@@ -72,14 +73,14 @@ pub fn length_along(joint: Length, outline: [Point], end: End) -> Int {
     :right => (outline[outline.size - 1], outline[outline.size - 2])
   }
 
-  if front.x == joint and front.y == 0 and next.x == joint { next.y } else { 0 }
+  if front.x == joint and front.y <= 0 and next.x == joint { next.y } else { 0 }
 }
 
-// Both outlines run back along the joint from the front edge.
+// Both outlines run back along the joint from the front edge, to behind any overhang.
 pub spec fn meet_at(joint: Int, left: [Point], right: [Point]) -> Bool {
   left is [.., left_back, left_front]
     and right is [right_front, right_back, ..]
-    and (every front in [left_front, right_front] { front.x == joint and front.y == 0 })
+    and (every front in [left_front, right_front] { front.x == joint and front.y <= 0 })
     and (every back in [left_back, right_back] { back.x == joint and back.y > 0 })
 }
 

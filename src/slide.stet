@@ -6,6 +6,7 @@ import ./clearance { Drift, metre }
 import ./counter { Piece, Slides, fit_piece }
 import ./geometry { Length, bounds_of }
 import ./joints { End, Strip, fitting_order, length_along, strip_of }
+import ./overhang { area_behind }
 import ./passing { gets_past }
 import ./survey { Clearance }
 import ./trim
@@ -28,7 +29,8 @@ pub fn best_slides(alcove: Alcove, joints: [Length], clearance: Clearance) -> Sl
   if is_worth_it(right_area - left_area, alcove) { from_right } else { from_left }
 }
 
-// Each piece takes the best slant that the earlier ones leave it. Also returns their whole area.
+// Each piece takes the best slant that the earlier ones leave it. Also returns their whole area,
+// less the overhang.
 fn slides_led_by(
   lead: End,
   alcove: Alcove,
@@ -48,7 +50,7 @@ fn slides_led_by(
     if fit_piece(alcove, strip, drifts[index], clearance) is some(piece) { placed.push(piece) }
   }
 
-  (Slides { lead, drifts }, placed.sum(piece => geometry.area(piece.outline)))
+  (Slides { lead, drifts }, placed.sum(piece => area_behind(piece.outline)))
 }
 
 fn shortens_a_joint(slanted: Piece, square: Piece, strip: Strip) -> Bool {

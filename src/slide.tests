@@ -84,3 +84,18 @@ test "a middle piece can slant across a later piece's place, but the last has no
   expect slides_for(walls, [4000, 9000, 9997]).drifts == [0, -100, 0, 0]
   expect slides_for(walls, [4000, 9000]).drifts == [0, 0, 0]
 }
+
+// With an overhang of 103, the pieces are 1100 deep.
+test "the second end slants only as far as it can without running into the first one's overhang" {
+  alcove = Alcove { ..alcove_of(points(splayed(300, 200))), overhang: 1030 }
+  expect best_slides(alcove, [9000, 10_100], 30).drifts == [-300, 0, 100]
+  expect best_slides(alcove, [9000, 10_099], 30).drifts == [-300, 0, 99]
+}
+
+// Leading with the right gains as much width as the jamb sticks out, and widens the strip too.
+test "the overhang doesn't count toward which end leads" {
+  (jamb, lead) = each((8, End.left), (12, End.right))
+  walls = points(splayed(100, 100) + [(1800, -900)]) + [Point { x: 18_000 - jamb, y: -9000 }]
+  alcove = Alcove { ..alcove_of(walls), front: Front { left: 0, right: 3 }, overhang: 5000 }
+  expect best_slides(alcove, [9000], 30).lead == lead
+}
