@@ -65,6 +65,16 @@ fn overall_dimensions(counter: Counter, view: View, clear_of: Vector) -> Html {
   parts.push(
     dimension(low, high, vec2(x, low.y), vec2(x, high.y), "{millimetres(bounds.depth())} overall")
   )
+
+  // An overhang is often too short for its words, so they go below it.
+  if counter.alcove.overhang > 0 {
+    start = view.at(Point { x: right.x, y: 0 })
+    (foot, head) = (vec2(x - 10.0, low.y), vec2(x - 10.0, start.y))
+    words = "{millimetres(counter.alcove.overhang)} overhang"
+    parts.push(dimension(low, start, foot, head, ""))
+    parts.push(svg.text("label blue", foot + vec2(4.0, 5.0), words))
+  }
+
   Html.join(parts)
 }
 
@@ -185,7 +195,7 @@ fn corner_table(name: Str, outline: [Point], top: F64) -> Html {
     cells = [
       scene.corner_name(i),
       millimetres(corner.x - outline[0].x),
-      millimetres(corner.y),
+      millimetres(corner.y - outline[0].y),
       millimetres(distance(corner, outline[(i + 1) % outline.size])),
     ]
     parts.push(table_line("cell", at, cells))

@@ -1,3 +1,4 @@
+import ./alcove { Alcove }
 import ./clearance { Drift }
 import ./helpers { alcove_of, any_joints, in_pieces, points, rough_alcove }
 import ./job
@@ -113,4 +114,25 @@ test "every piece has its shape, its number, its arrow and a table that's on the
   places = Set.of(cells.map(cell => "{attribute(cell, "x")} {attribute(cell, "y")}"))
   expect places.size == 4 * fitted.pieces.sum(piece => piece.outline.size)
   expect cells.all(cell => attribute(cell, "y") < height_of(drawing))
+}
+
+test "the plan dimensions the overhang, and each table starts from the new front left corner" {
+  walls = points([(0, 0), (0, 600), (1920, 600), (1800, 0)])
+  fitted = in_pieces(Alcove { ..alcove_of(walls), overhang: 300 }, [10_000]) else panic("it fits")
+  drawing = draw("Till", fitted, [], [])
+  for words in ["30.0 overhang", "627.0 overall", "1793.9 along the front"] {
+    expect words_in(drawing, "label blue").has(words)
+  }
+
+  expect words_in(drawing, "cell").chunks(4).map(row => row.join(" ")) == [
+    "c1 0.0 0.0 627.0",
+    "c2 0.0 627.0 916.3",
+    "c3 916.3 627.0 608.8",
+    "c4 796.9 30.0 30.0",
+    "c5 796.9 0.0 796.9",
+    "c1 0.0 0.0 627.0",
+    "c2 0.0 627.0 997.0",
+    "c3 997.0 627.0 627.0",
+    "c4 997.0 0.0 997.0",
+  ]
 }

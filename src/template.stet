@@ -105,8 +105,8 @@ fn grid(window: Bounds, origin: Point, view: View) -> Html {
     parts.push(svg.text("label small", ends[0] + vec2(0.0, 2.2), "x {x / 10}"))
   }
 
-  for y in grid_lines(window.front, window.back) {
-    ends = view.all([window.left, window.right].map(x => Point { x, y }))
+  for y in grid_lines(window.front - origin.y, window.back - origin.y) {
+    ends = view.all([window.left, window.right].map(x => Point { x, y: origin.y + y }))
     parts.push(svg.line("grid", ends))
     parts.push(svg.text("small", ends[0] + vec2(0.8, -0.8), "y {y / 10}"))
   }

@@ -1,3 +1,4 @@
+import ./alcove { Alcove }
 import ./helpers { alcove_of, in_pieces, points }
 
 test "a sheet is full size, and shows the cut, the gap beside it and its joins" {
@@ -64,4 +65,12 @@ test "each piece has its own sheets, which name it, and start a new grid and a n
   for drawing in [last, first] {
     expect drawing.count(">join to") == 1 and drawing.count("<polygon class='counter'") == 1
   }
+}
+
+test "with an overhang, the first sheet and its grid start from the new front left corner" {
+  walls = points([(0, 0), (0, 600), (1000, 600), (1000, 0)])
+  fitted = counter.fit(Alcove { ..alcove_of(walls), overhang: 300 }, 0, 30) else panic("it fits")
+  drawing = draw("Till", fitted, [], sheets.pages_for(fitted.pieces, :a4), 0)
+  expect drawing.contains("<polygon class='counter' points='105,255 105,-372 1099,-372 1099,255'/>")
+  expect drawing.contains("points='10,255 200,255'/>\n<text class='small' x='10.8' y='254.2'>y 0<")
 }
