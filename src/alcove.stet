@@ -37,16 +37,19 @@ pub spec fn is_built_from(alcove: Alcove, posts: [Post], front: Front, setback: 
     }
 }
 
-pub fn rebuild(posts: [Post], front: Front, setback: Length) -> Alcove {
+pub fn rebuild(posts: [Post], front: Front, setback: Length, overhang: Length = 0) -> Alcove {
   require front.right < posts.size
-  claim if succeeds { is_built_from(result, posts, front, setback) }
+  claim if succeeds {
+    is_built_from(result, posts, front, setback) and result.overhang == overhang
+  }
+
   claim (fails Problem.no_opening) == (posts[front.left].place == posts[front.right].place)
 
   line = Segment { from: posts[front.left].place, to: posts[front.right].place }
   if line.from == line.to { fail Problem.no_opening }
   places = square_to(line, setback, posts.map(post => post.place))
   turned = List.filled_by(posts.size, i => Post { number: posts[i].number, place: places[i] })
-  alcove = Alcove { posts: turned, front }
+  alcove = Alcove { posts: turned, front, overhang }
   if first_crossing(alcove.walls()) is some((i, j)) {
     fail Problem.walls_cross(posts[i].number, posts[j].number)
   }

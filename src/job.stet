@@ -39,6 +39,10 @@ pub type Job {
   }
   // The counter was fitted to the table's points, as the survey asked.
   claim if @outcome is :ready(fitted, _) { is_fitted_to(fitted, @survey, @rows) }
+  // With an overhang, its front edge is one straight line, that far in front of the front points.
+  claim if @outcome is :ready(fitted, _) and @survey.settings.overhang > 0 {
+    overhangs_by(fitted, @survey.settings.overhang)
+  }
   // Its gaps were found for that counter, and for the survey's filler.
   claim if @outcome is :ready(fitted, gaps) { gaps == find_gaps(fitted, @survey.settings.filler) }
   // No measurement differs from the table by more than the counter's clearance.
@@ -61,12 +65,23 @@ spec fn is_fitted_to(fitted: Counter, survey: Survey, rows: [Row]) -> Bool {
       settings.front else Front { left: 0, right: rows.size - 1 },
       settings.setback,
     )
+    and fitted.alcove.overhang == settings.overhang
     and fitted.joints == settings.joints
     and is_enough(fitted.clearance, rows, settings.clearance)
     and (not settings.slides_square or every piece in fitted.pieces { piece.drift == 0 })
     and if settings.slab is some(slab) {
       every piece in fitted.pieces { fits_slab(piece, slab) }
     }
+}
+
+spec fn overhangs_by(fitted: Counter, length: Int) -> Bool {
+  every index in [fitted.alcove.front.left, fitted.alcove.front.right], piece in fitted.pieces {
+    fitted.alcove.posts.get(index) is some(post)
+      and piece.outline is [left, .., right]
+      and post.place.y - left.y == length
+      and post.place.y - right.y == length
+      and every corner in piece.outline { post.place.y - corner.y <= length }
+  }
 }
 
 // The clearance is at least what was asked for, and allows for how far each point may be out.
@@ -119,7 +134,8 @@ fn fit_counter(survey: Survey, rows: [Row]) -> Outcome {
     place: row.place() else panic("a point that isn't flagged has a place"),
   })
 
-  walls = alcove.rebuild(posts, survey.front(), survey.settings.setback) catch problem {
+  (setback, overhang) = (survey.settings.setback, survey.settings.overhang)
+  walls = alcove.rebuild(posts, survey.front(), setback, overhang) catch problem {
     return :no_alcove(problem)
   }
 

@@ -58,6 +58,8 @@ fn read_line(edit header: Header, edit points: List<WallPoint>, line: Str) {
   points.push(WallPoint { number, readings, side })
 }
 
+const not_both = "a survey can't have both `overhang` and `setback`"
+
 fn Header.read(edit self, words: [Str], points: [WallPoint]) {
   match words {
     ["tie", from, to, length] => {
@@ -77,7 +79,10 @@ fn Header.read(edit self, words: [Str], points: [WallPoint]) {
     ["filler", length] => @settings.filler = read_length(length)
     ["slide", "square"] => @settings.slides_square = true
     ["front", left, right] => @settings.front = read_front(left, right, points)
+    ["setback", _] if @keys.has("overhang") => fail invalid(not_both)
+    ["overhang", _] if @keys.has("setback") => fail invalid(not_both)
     ["setback", length] => @settings.setback = read_length(length)
+    ["overhang", length] => @settings.overhang = read_length(length)
     ["slab", width, depth] => @settings.slab = Slab {
       width: read_length(width),
       depth: read_length(depth),

@@ -94,3 +94,16 @@ test "there can be nine joints, in any order, and none twice" {
   expect refusal(two_marks + "joint 900\njoint 900.0") == "line 6: joint 900.0 is given twice"
   expect refusal(two_marks + "joint -5").starts_with("line 5: `-5` isn't a length")
 }
+
+test "there's at most one overhang, which is a length" {
+  expect read_survey(two_marks).settings.overhang == 0
+  expect read_survey(two_marks + "overhang 25.5").settings.overhang == 255
+  expect refusal(two_marks + "overhang 30\noverhang 30") == "line 6: `overhang` is given twice"
+  expect refusal(two_marks + "overhang -5").starts_with("line 5: `-5` isn't a length")
+}
+
+test "an overhang and a setback are refused together, in either order and at any lengths" {
+  (first, second) = each(("overhang", "setback"), ("setback", "overhang"))
+  expect refusal(two_marks + "{first} {each(0, 30)}\n{second} {each(0, 20)}")
+    == "line 6: a survey can't have both `overhang` and `setback`"
+}

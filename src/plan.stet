@@ -19,7 +19,7 @@ pub fn draw(job_name: Str, counter: Counter, gaps: [Gap], notes: [Text]) -> Text
   view = View.fitting(bounds, vec2(32.0, 46.0), vec2(344.0, 132.0))
   title = "{job_name}: plan"
 
-  // Long point numbers can make a note too wide, and then the corner table goes below the notes.
+  // Long numbers can make a note too wide, and then the corner table goes below the notes.
   skipped = if notes.any(note => note.char_count() > note_room) { notes.size + 1 } else { 0 }
   (tables, table_end) = corner_tables(counter, skipped)
   var labels = Labels.new()

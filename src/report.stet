@@ -123,10 +123,11 @@ fn overall_size(outline: [Point]) -> Text {
 fn how_to_fit(piece: Piece, counter: Counter) -> List<Text> {
   post = counter.alcove.inner_posts()[0]
   aside = millimetres(piece.outline[0].x - post.place.x)
-  behind = millimetres(piece.outline[0].y - post.place.y)
+  behind = piece.outline[0].y - post.place.y
+  away = "{millimetres(behind.abs())} {if behind < 0 { "in front of" } else { "behind" }}"
   [
     how_to_slide(piece.drift),
-    "Its front left corner ends up {aside} to the right of point {post.number}, and {behind} behind it.",
+    "Its front left corner ends up {aside} to the right of point {post.number}, and {away} it.",
   ]
 }
 

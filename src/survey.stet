@@ -37,9 +37,10 @@ pub data Settings {
   slides_square: Bool = false,  // whether a slanted slide is ruled out
   front: Front? = none,
   setback: Length = 0,        // how far the front edge is behind the front points
+  overhang: Length = 0,       // or how far it's in front of them
   joints: List<Length> = [],  // each from the left front point, with the leftmost first
   slab: Slab? = none,
-}
+} where setback == 0 or overhang == 0
 
 pub data Survey {
   settings: Settings = Settings {},
