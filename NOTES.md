@@ -4,7 +4,9 @@
 - **What should give way where an overhang would hit a wall?** On a slanted slide, an end that runs
   on square can meet a jamb or any other wall in front of the front points, which rules 1 and 10
   forbid. That whole end is then trimmed until it keeps the clearance, so the counter is narrower
-  than it would be with no overhang. Giving up the slant instead could leave far more to fill.
+  than with no overhang, by up to 6 mm for an overhang of 30 and a slant of 200. The slant is chosen
+  before that, and given up only if nothing would be left, since less slant can leave far more to
+  fill.
 - **Does the space beside an overhang need filler?** It's taken not to, even next to a jamb. Gaps
   stop at the line through the front points.
 
@@ -81,8 +83,8 @@
   piece, or leave it over 1 mm shorter along a joint than sliding square would. That length is the
   unbroken stretch from the front edge. No slant is chosen to suit the slab, or to reach a joint
   that sliding square would miss.
-- An overhang is part of its piece, so a later piece has to get past that too. That can mean less
-  slant, or the other end leading, than with no overhang.
+- An overhang is part of its piece, so a later piece has to get past that too. That can mean a
+  different slant, or the other end leading, than with no overhang.
 - An overhang is added only to a counter that has room, and whose pieces meet, behind the line
   through the front points.
 - An end that's out of square at all, even by 0.1 mm, keeps its corner on that line.

@@ -154,17 +154,42 @@ pub fn fit_piece(alcove: Alcove, strip: Strip, drift: Drift, clearance: Clearanc
   // Rounding and simplifying can move an edge toward a wall, and so can rounding again at a joint.
   // Trim a tenth more until that's made up.
   for extra in 0..=trim.smallest_kink + 2 {
-    outline = try trimmed(alcove, strip, drift, clearance + extra)
-    if slides_in(outline, alcove, drift, clearance) { return Piece { outline, drift } }
+    var level = try trimmed(alcove, strip, drift, clearance + extra, [])
+    if only_overhang_catches(level, alcove, drift, clearance) {
+      level = try trimmed(alcove, strip, drift, clearance + extra, overhang.shadows(alcove))
+    }
+
+    outline = run_on(level, alcove.overhang)
+    if geometry.area(outline) > 0.0 and slides_in(outline, alcove, drift, clearance) {
+      return Piece { outline, drift }
+    }
   }
 
   panic("the last trim allows for all that rounding and simplifying can add")
 }
 
-fn trimmed(alcove: Alcove, strip: Strip, drift: Drift, margin: Int) -> List<Point>? {
-  whole = trim.simplified(try trim.largest_outline(alcove, drift, margin))
+fn trimmed(
+  alcove: Alcove,
+  strip: Strip,
+  drift: Drift,
+  margin: Int,
+  shadows: [Segment],
+) -> List<Point>? {
+  whole = trim.simplified(try trim.largest_outline(alcove, drift, margin, shadows))
   outline = try strip.cut(whole, drift)
-  if geometry.area(outline) > 0.0 { run_on(outline, alcove.overhang) } else { none }
+  if geometry.area(outline) > 0.0 { outline } else { none }
+}
+
+// Whether this outline slides in as it is, but wouldn't once its ends had run on.
+fn only_overhang_catches(
+  level: [Point],
+  alcove: Alcove,
+  drift: Drift,
+  clearance: Clearance,
+) -> Bool {
+  ends = [level[0], level[level.size - 1]]
+  ends.any(end => not end_is_clear(end.x, alcove, drift, clearance))
+    and slides_in(level, alcove, drift, clearance)
 }
 
 const block = 500

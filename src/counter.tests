@@ -239,3 +239,27 @@ test "there's no room on a slant if only the overhang is caught" {
   alcove = Alcove { ..alcove_of(walls), front: Front { left: 1, right: 4 } }
   expect has_room(alcove, 500, 30) and fit(Alcove { ..alcove, overhang: 5000 }, 500, 30) is none
 }
+
+// The x of each corner, between walls that lean by 200. The right one runs on to `outside`.
+fn trimmed_for_overhang(outside: [Point], overhang: Length) -> List<Int> {
+  walls = points([(0, 0), (120, 600), (1120, 600), (1000, 0)]) + outside
+  alcove = Alcove { ..alcove_of(walls), front: Front { left: 0, right: 3 }, overhang }
+  counter = fit(alcove, 200, 30) else panic("it fits")
+  counter.outline.filter(corner => corner.y >= 0).map(corner => corner.x)
+}
+
+test "an end is trimmed by as much as its overhang would run into a wall" {
+  (overhang, lost) = each((0, 0), (300, 60), (2000, 400), (9000, 400))
+  expect trimmed_for_overhang(points([(960, -200)]), overhang)
+    == [31, 1225, 11_163 - lost, 9969 - lost]
+}
+
+test "an end is trimmed if its overhang would catch a wall only on the way in" {
+  (overhang, right) = each((0, 9969), (300, 9909))
+  expect trimmed_for_overhang(points([(1000, -200), (960, -200)]), overhang).last() == right
+}
+
+test "an end isn't trimmed if its overhang keeps the clearance, however narrowly" {
+  outside = each(Point { x: 9999, y: -300 }, Point { x: 13_000, y: 0 })
+  expect trimmed_for_overhang([outside], 300) == [31, 1225, 11_163, 9969]
+}

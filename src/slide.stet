@@ -14,9 +14,11 @@ import ./trim
 const coarse_step = 20
 const millimetre = 10
 
-// The slant for a counter in one piece.
+// The slant for a counter in one piece. Trimming for its overhang has to leave some of it.
 pub fn best_drift(alcove: Alcove, clearance: Clearance) -> Drift {
-  Space { alcove, clearance, strip: Strip {} }.best_drift(_ => true)
+  Space { alcove, clearance, strip: Strip {} }.best_drift(drift => {
+    alcove.overhang == 0 or fit_piece(alcove, Strip {}, drift, clearance) is not none
+  })
 }
 
 pub fn square_slides(joints: [Length]) -> Slides {

@@ -1,4 +1,4 @@
-import ./helpers { alcove_of, points }
+import ./helpers { alcove_of, points, rough_alcove }
 import ./geometry { Point }
 import ./survey { Front }
 
@@ -98,4 +98,32 @@ test "the overhang doesn't count toward which end leads" {
   walls = points(splayed(100, 100) + [(1800, -900)]) + [Point { x: 18_000 - jamb, y: -9000 }]
   alcove = Alcove { ..alcove_of(walls), front: Front { left: 0, right: 3 }, overhang: 5000 }
   expect best_slides(alcove, [9000], 30).lead == lead
+}
+
+test "a slant is given up if trimming for the overhang would leave nothing" {
+  walls = points([(0, -100), (0, 0), (300, 600), (500, 600), (200, 0), (20, -360)])
+  alcove = Alcove { ..alcove_of(walls), front: Front { left: 1, right: 4 } }
+  expect best_drift(alcove, 30) == 500
+  deep = Alcove { ..alcove, overhang: 3900 }
+  expect counter.fit(deep, 500, 30) is none
+  expect counter.fit(deep, best_drift(deep, 30), 30) is not none
+}
+
+type Roughness = Int where 0 <= it <= 900
+type Overhang = Int where 1 <= it <= 400
+
+test "an overhang doesn't change a whole counter's slant, nor its shape unless it meets a wall" (
+  seed: u16,
+  roughness: Roughness,
+  length: Overhang,
+) {
+  level = rough_alcove(seed, roughness)
+  alcove = Alcove { ..level, overhang: length }
+  drift = best_drift(level, 30)
+  expect best_drift(alcove, 30) == drift
+
+  before = counter.fit(level, drift, 30)?.outline else panic("it fits")
+  ends = [before[0], before[before.size - 1]]
+  is_unchanged = counter.fit(alcove, drift, 30)?.outline == overhang.run_on(before, length)
+  expect is_unchanged == ends.all(end => overhang.end_is_clear(end.x, alcove, drift, 30))
 }

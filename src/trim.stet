@@ -8,8 +8,6 @@ import vectors { vec2 }
 import ./alcove { Alcove }
 import ./clearance { Drift, metre }
 import ./geometry { Point, Segment, Vector, nearest_point }
-import ./overhang { end_is_clear, shadows }
-import ./survey { Clearance }
 
 // Beyond every wall.
 const far_away = 1e9
@@ -24,26 +22,20 @@ fn level(depth: F64) -> Line { Line { lane: 0.0, depth, slope: 0.0 } }
 data Piece { until: F64, line: Line }
 
 // Returns the corners from the front left round to the front right, or none if nothing fits. If a
-// wall reaches the front edge and divides the space, it takes the largest part. The outline has no
-// overhang yet, but leaves room for it.
-pub fn largest_outline(alcove: Alcove, drift: Drift, margin: Int) -> List<Point>? {
-  outline = try largest_among(alcove.walls(), alcove, drift, margin)
-  if alcove.overhang == 0 or can_overhang(outline, alcove, drift, margin) { return outline }
-  largest_among(alcove.walls() + shadows(alcove), alcove, drift, margin)
-}
-
-fn can_overhang(outline: [Point], alcove: Alcove, drift: Drift, margin: Int) -> Bool {
-  ends = [outline[0], outline[outline.size - 1]]
-  Clearance.of(margin) is some(room) and ends.all(end => end_is_clear(end.x, alcove, drift, room))
-}
-
-fn largest_among(walls: [Segment], alcove: Alcove, drift: Drift, margin: Int) -> List<Point>? {
+// wall reaches the front edge and divides the space, it takes the largest part. It treats any
+// shadows as more walls.
+pub fn largest_outline(
+  alcove: Alcove,
+  drift: Drift,
+  margin: Int,
+  shadows: [Segment] = [],
+) -> List<Point>? {
   slant = F64(drift) / F64(metre)
   inner = alcove.inner_posts()
   var from = lane_of(inner[0].place, drift)
   last = lane_of(inner[inner.size - 1].place, drift)
   var reach = List<Vector>()
-  for piece in envelope(walls, drift, F64(margin)) {
+  for piece in envelope(alcove.walls() + shadows, drift, F64(margin)) {
     until = min(piece.until, last)
     if until <= from { continue }
     for lane in [from, until] {

@@ -1,4 +1,3 @@
-import ./geometry { Length }
 import ./helpers { alcove_of, points }
 import ./survey { Front }
 
@@ -58,29 +57,4 @@ test "a pier that reaches the front leaves the larger side" {
 test "nothing fits where the margin takes all the room" {
   expect trimmed([(0, 0), (0, 600), (6, 600), (6, 0)]) is none
   expect trimmed([(0, 0), (0, 3), (600, 3), (600, 0)]) is none
-}
-
-// The x of each corner, between walls that lean by 200. The right one runs on to `outside`.
-fn trimmed_for_overhang(outside: Point, overhang: Length) -> List<Int> {
-  walls = points([(0, 0), (120, 600), (1120, 600), (1000, 0)]) + [outside]
-  alcove = Alcove { ..alcove_of(walls), front: Front { left: 0, right: 3 }, overhang }
-  simplified(largest_outline(alcove, 200, 30) else panic("it fits")).map(corner => corner.x)
-}
-
-test "an end is trimmed by as much as its overhang would run into a wall" {
-  (overhang, lost) = each((0, 0), (300, 60), (2000, 400), (9000, 400))
-  expect trimmed_for_overhang(Point { x: 9600, y: -2000 }, overhang)
-    == [31, 1225, 11_163 - lost, 9969 - lost]
-}
-
-test "an end is trimmed if its overhang would catch a wall only on the way in" {
-  walls = points([(0, 0), (120, 600), (1120, 600), (1000, 0), (1000, -200), (960, -200)])
-  alcove = Alcove { ..alcove_of(walls), front: Front { left: 0, right: 3 } }
-  (overhang, right) = each((0, 9969), (300, 9909))
-  expect largest_outline(Alcove { ..alcove, overhang }, 200, 30)?.last()?.x == right
-}
-
-test "an end isn't trimmed if its overhang keeps the margin, however narrowly" {
-  outside = each(Point { x: 9999, y: -300 }, Point { x: 13_000, y: 0 })
-  expect trimmed_for_overhang(outside, 300) == [31, 1225, 11_163, 9969]
 }
