@@ -136,3 +136,11 @@ test "the plan dimensions the overhang, and each table starts from the new front
     "c4 997.0 0.0 997.0",
   ]
 }
+
+test "the labels at the two ends of a short overhang don't cross" {
+  walls = points([(0, 0), (120, 600), (1920, 600), (1800, 0)])
+  fitted = counter.fit(Alcove { ..alcove_of(walls), overhang: 300 }, 200, 30) else panic("it fits")
+  labels = draw("Till", fitted, [], []).lines().filter(line => line.contains("'label brown'"))
+  [c1, c2, _, _, c5, c6] = labels.map(label => attribute(label, "y")) else panic("there are six")
+  expect c1 > c2 and c6 > c5
+}

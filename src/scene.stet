@@ -75,16 +75,16 @@ pub fn name_points(counter: Counter, shown: Bounds, view: View, edit labels: Lab
   Html.join(parts)
 }
 
-// Names a piece's corners, inside it.
+// Names a piece's corners, inside it. Those of an overhang go outside, or their labels would cross
+// those of the corners just behind them.
 pub fn name_corners(piece: Piece, shown: Bounds, view: View, edit labels: Labels) -> Html {
   var parts = List<Html>()
   outline = piece.outline
   ring = view.all(outline.last_items(1) + outline + outline.first_items(1))
   for i, corner in outline {
     if not shown.has(corner) { continue }
-    parts.push(
-      labels.add("brown", ring[i + 1], svg.outward(ring, i + 1).scale(-1.0), corner_name(i))
-    )
+    heading = svg.outward(ring, i + 1).scale(if corner.y < 0 { 1.0 } else { -1.0 })
+    parts.push(labels.add("brown", ring[i + 1], heading, corner_name(i)))
   }
 
   Html.join(parts)
