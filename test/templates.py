@@ -105,17 +105,21 @@ def check_sheets(sheets, outline):
 
 def corner_place(report):
     """Where the report puts the counter's front left corner. The front left point is (0, 0)."""
-    return map(float, re.search(r"up (\S+) to the right .* and (\S+) behind", report).groups())
+    aside, away, side = re.search(r"up (\S+) to the right .* and (\S+) (behind|in front)", report).groups()
+    return float(aside), float(away) * (1 if side == "behind" else -1)
 
 
 def check_fillers(folder, report, outline, walls):
-    """Wherever the true alcove is well over 6 mm from the counter, each sheet is orange."""
+    """Wherever the true alcove is well over 6 mm from the counter, each sheet is orange.
+
+    The alcove starts behind any overhang.
+    """
     aside, behind = corner_place(report)
     walls = [(x - aside, y - behind) for x, y in walls]
     checked = 0
     for ((left, front), _, (right, back), _), _, floor, fillers in sheets_in(folder):
         for x in range(int(left) + 2, int(right) - 1, 4):
-            for y in range(max(int(front), 0) + 2, int(back) - 1, 4):
+            for y in range(int(max(front, 0, -behind)) + 2, int(back) - 1, 4):
                 spot = (x, y)
                 if is_inside(spot, outline) or not is_inside(spot, walls):
                     continue
@@ -159,7 +163,11 @@ marks = [(200, -500), (1450, -470), (800, -1100)]
 leaning = [(0, 0), (45, 300), (70, 620), (600, 650), (1200, 590), (1700, 610), (1600, 0)]
 jambs = [(30, -90), (0, -90), (0, 0), (-15, 600), (700, 610), (700, 480), (900, 480), (900, 615)]
 jambs += [(1620, 590), (1600, 0), (1600, -90), (1570, -90)]
-for walls, settings, paper in [(leaning, ["setback 40"], "a4"), (jambs, ["front 3 10"], "letter")]:
+for walls, settings, paper in [
+    (leaning, ["setback 40"], "a4"),
+    (jambs, ["front 3 10"], "letter"),
+    (leaning + [(1585, -150)], ["front 1 7", "overhang 65"], "a3"),
+]:
     report = run(walls, marks, settings, paper, paper)
     outline = corner_table(paper)
     check_sheets(sheets_in(paper), outline)
@@ -171,6 +179,8 @@ splayed = [(0, 0), (-70, 610), (600, 630), (1200, 590), (1790, 600), (1600, 0)]
 for walls, settings, order in [
     (splayed, ["joint 800", "joint 760"], [3, 1, 2]),
     (jambs, ["front 3 10", "setback 20", "joint 400", "joint 800", "joint 1250"], [1, 4, 2, 3]),
+    (splayed, ["overhang 65", "joint 800", "joint 760"], [3, 1, 2]),
+    (jambs, ["front 3 10", "overhang 30", "joint 400", "joint 1250"], [1, 3, 2]),
 ]:
     report = run(walls, marks, settings, "pieces", "a4")
     assert "left of square" in report and "right of square" in report
@@ -184,3 +194,5 @@ run(big, far_marks, [], "big", "a4")
 assert len(corner_table("big")) > 2000
 report = run(big, far_marks, [f"joint {6000 * i}" for i in range(1, 10)], "big-pieces", "a1")
 assert "in 10 pieces" in report and len(corner_table("big-pieces", "piece 10")) > 200
+report = run(big, far_marks, ["overhang 100000", "joint 30000"], "big-overhang", "a1")
+assert report.count("100000.0 in front of it") == 2
