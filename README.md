@@ -64,6 +64,7 @@ third reading, or say which of the two it is: `near` the room, or `far` from it.
 | `filler 8` | 6 | A wider gap than this needs filler |
 | `front 2 11` | first and last | The points, listed above, that the front edge lines up with. Walls beyond them, such as door jambs, still limit what can slide in |
 | `setback 20` | 0 | How far the front edge is behind those points |
+| `overhang 30` | 0 | How far it's in front of them. A survey can't have both this line and `setback` |
 | `slide square` | the best slant | Rules out sliding in at an angle, for every piece |
 | `joint 900` | one piece | Divides the counter square to its front edge, this far to the right of the left front point. There can be nine, in any order |
 | `slab 3000 650` | any size | The greatest overall width and depth of any piece |
@@ -85,6 +86,20 @@ outward it takes three pieces, with a middle one that's wide enough for the seco
 There's no counter if a joint isn't reached from both sides at the front edge, or if a piece is too
 large for the slab. The report names the joint or the piece.
 
+## An overhang
+With `overhang 30`, each end and each joint runs on for 30 from the line through the front points,
+square to it. The overall sizes include that strip, and so does the size that has to fit the slab.
+The corner tables and the templates' grids start from the new front left corner. Depths are still
+from the front points, and gaps stop at the line through them.
+
+The strip doesn't count as width gained, but it has to get in too. Sliding square, it always can.
+On a slant:
+- If it would hit a jamb, or any other wall in front of the front points, that whole end is trimmed
+  until it keeps the clearance, which can mean more filler. **Measure any wall that the overhang
+  will stand beside or pass,** and name the front points with `front`.
+- A piece has further to go to get past an earlier one, so beside a narrow middle piece it may slant
+  less.
+
 ## What's proved, and what's tested
 ### Where the proof stops
 **The fit is proved against the walls as they were located, and not against the real ones.** It
@@ -101,16 +116,18 @@ proof can say that those are so:
 
 ### Checked on every run
 If one of these checks fails, the program stops, and gives no counter.
-- No point of any piece's outline comes within the clearance of a located wall, in place or
-  anywhere on its straight path in. The check is proved never to pass an outline that does.
+- No point of any piece's outline, overhang included, comes within the clearance of a located wall,
+  in place or anywhere on its straight path in. The check is proved never to pass one that does.
 - In the order given, no piece overlaps an earlier one, in place or on its way in. That check is
   proved never to pass one that does. Pieces may touch, so this allows nothing for errors in cutting.
 - The pieces meet at each of the survey's joints: both run back along it from the front edge. If
   not, the report names the joint. How far back they meet, and that a joint is refused only when it
   can't be reached, are only tested.
+- Before any overhang is added, both ends of each piece are on the line that it was trimmed to, and
+  no corner is in front of that.
 - Trimming finds "no room" only if that same check also refuses a 50 mm square block, with three
   times the clearance and 2 mm to spare. The block is tried every 50 mm across the opening, on the
-  same slant. That the check's refusals are right is only tested.
+  same slant and with the same overhang. That the check's refusals are right is only tested.
 
 ### Proved
 These start from the survey as it was read, and say nothing of a run that crashes.
@@ -128,6 +145,11 @@ These start from the survey as it was read, and say nothing of a run that crashe
 - **The clearance and the slide.** The clearance is at least the survey's, and at least every "off
   by". It reaches 0.5 mm beyond any other place that was found for a point, by
   another pair of its tapes. Every slide is square if the survey says so.
+- **The overhang.** Given the check above, both front corners of every piece are exactly the
+  survey's overhang in front of the front points, and no corner is further out. Each end and joint
+  runs out to them square, and adding the strip makes a piece no wider. With no overhang, that step
+  changes nothing. That the rest of the run is the same too, that a straight edge gets no extra
+  corner, and that an end is trimmed only if its overhang needs it, are only tested.
 - **The slab.** Each piece of a counter fits the slab. A piece that's refused is too large, and is
   the leftmost that is.
 - **The depth.** Beside every counter, either a tie checks the depth, or the notes for the report and
@@ -145,6 +167,7 @@ These start from the survey as it was read, and say nothing of a run that crashe
   into SVG, and each sheet's heading and grid, are only tested.
 - **The gaps.** Each spot that was measured on a wall beside the counter, and found further from it
   than the filler setting, is in a gap that has a line in the report and is at least that wide.
+  That leaves out walls beside an overhang.
   Joining the pieces into one outline, measuring the spots from it, and each gap's length and orange
   shape, are only tested.
 
