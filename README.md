@@ -112,7 +112,11 @@ proof can say that those are so:
   none does. For rougher tapes, or to be surer in a narrow alcove, set a larger clearance.
 - **Sloping tapes, a bump between points, and a wrong reading, `near` or `far` that nothing checks**
   can each give a counter that doesn't fit, with exit code 0. So can a reading that's wrong and only
-  "weakly checked".
+  "weakly checked", or a wall that wasn't measured, beside an overhang or on the way in.
+
+**The proofs are about the counter as it was worked out. That it's printed and drawn rightly is only
+tested.** That goes for the sizes, the order, which way to slide each piece and where it ends up, the
+corner tables, and the lines, grids and headings on the drawings.
 
 ### Checked on every run
 If one of these checks fails, the program stops, and gives no counter.
@@ -123,11 +127,12 @@ If one of these checks fails, the program stops, and gives no counter.
 - The pieces meet at each of the survey's joints: both run back along it from the front edge. If
   not, the report names the joint. How far back they meet, and that a joint is refused only when it
   can't be reached, are only tested.
-- Before any overhang is added, both ends of each piece are on the line that it was trimmed to, and
-  no corner is in front of that.
-- Trimming finds "no room" only if that same check also refuses a 50 mm square block, with three
-  times the clearance and 2 mm to spare. The block is tried every 50 mm across the opening, on the
-  same slant and with the same overhang. That the check's refusals are right is only tested.
+- Before any overhang is added, each piece's front corners are level with the front points, or the
+  setback behind them, and no corner is further forward.
+- Trimming finds "no room" only if the check against the walls also refuses a 50 mm square block,
+  with three times the clearance and 2 mm to spare. The block is tried every 50 mm across the
+  opening, on the same slant and with the same overhang. That the check's refusals are right is only
+  tested.
 
 ### Proved
 These start from the survey as it was read, and say nothing of a run that crashes.
@@ -145,38 +150,40 @@ These start from the survey as it was read, and say nothing of a run that crashe
 - **The clearance and the slide.** The clearance is at least the survey's, and at least every "off
   by". It reaches 0.5 mm beyond any other place that was found for a point, by
   another pair of its tapes. Every slide is square if the survey says so.
-- **The overhang.** Given the check above, both front corners of every piece are exactly the
-  survey's overhang in front of the front points, and no corner is further out. Each end and joint
-  runs out to them square, and adding the strip makes a piece no wider. With no overhang, that step
-  changes nothing. That the rest of the run is the same too, that a straight edge gets no extra
-  corner, and that an end is trimmed only if its overhang needs it, are only tested.
+- **The overhang.** Both front corners of every piece are exactly the survey's overhang in front of
+  the front points, and no corner is further out. Each end and joint runs out to them square. Adding
+  the strip makes a piece no wider, and an overhang of 0 adds nothing. That the counter is otherwise
+  the one you'd get with no overhang isn't proved: its slants, order and width can differ.
 - **The slab.** Each piece of a counter fits the slab. A piece that's refused is too large, and is
   the leftmost that is.
-- **The depth.** Beside every counter, either a tie checks the depth, or the notes for the report and
-  the plan have a line that asks for a measurement. That starts at a front point, has its length in
-  the check table, and would check the depth as a tie. The depths are those of the alcove that the
-  counter was fitted to. Which points it picks among those that would do, the line's words and
-  place, and that it goes once the tie is written in the survey, are only tested.
+- **The depth.** Every counter has either a tie whose ends differ by at least half the alcove's
+  depth, or a note for the report and the plan that asks for such a measurement. That starts at a
+  front point, and its length comes from the check table. This doesn't prove that the depth is right:
+  a long diagonal counts, and so does a tie along a jamb, wholly in front of the alcove. Which points
+  the note picks, its words, and that it goes once you add the tie, are only tested.
 - **Nothing to cut from while a point is flagged.** Then there's no counter, the exit code isn't 0,
   and only check.txt and survey.svg are saved. A run saves nothing until it has removed every file
-  that a run could have left in that folder. With `--out`, it sets about that for every survey that
-  it can read. A run that exits with 2 or 3, or has no `--out`, may leave an earlier run's files.
+  that a run could have left in that folder. **An earlier plan and templates may still be there**
+  after a run that exits with 2 or 3, crashes, or has no `--out`.
 - **The templates.** Every spot on every edge of a piece, but for its front, is at least 19 mm
-  inside the window of one of that piece's sheets. Each window fits on the paper and is placed there
-  at full size, and a run with `--out` that exits with 0 has saved every sheet. Turning the shapes
-  into SVG, and each sheet's heading and grid, are only tested.
-- **The gaps.** Each spot that was measured on a wall beside the counter, and found further from it
-  than the filler setting, is in a gap that has a line in the report and is at least that wide.
-  That leaves out walls beside an overhang.
-  Joining the pieces into one outline, measuring the spots from it, and each gap's length and orange
-  shape, are only tested.
+  inside the picture on one of that piece's sheets. Each picture fits on the paper and is placed
+  there at full size, and a run with `--out` that exits with 0 has saved every sheet. That each sheet
+  gets a file name of its own is only tested.
+- **The gaps.** The program measures from spots along the walls to the counter. Each spot that it
+  finds further away than the filler setting is in a gap that has a line in the report and is at
+  least that wide. That leaves out walls beyond the front points, beside an overhang, or in front of
+  a counter that's set back. That the spots are close enough together and rightly measured, and each
+  gap's length and orange shape, are only tested.
 
 ### Only tested
-Besides those named above: reading the survey, placing the marks, how loosely they fix each point,
-refusing walls that cross or run backward, that the counter lies inside the alcove and is as large as
-it can be, the choice of slants and of the order, putting the rows and lines together into the
-report, the plan and the map, that these list the pieces in the order that was checked, and that
-other people's files are left alone.
+Besides those named above:
+- Reading the survey, placing the marks, and how loosely they fix each point.
+- Refusing walls that cross or run backward.
+- That the counter lies inside the alcove and is as large as its slants allow, and the choice of
+  those slants and of the order.
+- That an overhang gives a straight edge no extra corner, and trims an end only if it has to.
+- Putting the rows and lines together into the report, the plan and the map.
+- That files with other names are left alone.
 
 Tests also cut a run short at each file operation, run two at once, and piece the saved templates
 together to compare them with the plan and with the true walls. Nothing has been printed on paper,
