@@ -100,3 +100,116 @@ Others:
     with `slab 1850 650`. With `slide square` it gets a counter, but the report doesn't say so.
 11. **No filler is shown beside an overhang.** With `overhang 100` and a jamb 43 from its end, the
     report says "No gap is over 6.0, so none needs filler."
+
+## 2027-01-08, at d46b71d
+Two more bugs: one in the size of gaps, and a harmless one. The code hasn't changed since the review
+above, so its findings stand, and the numbers run on from it.
+
+### What was tried
+- 150,000 surveys of odd shapes, 60,000 of which gave a counter: curved bays, stars, combs, walls
+  that touch or double back, and joints and setbacks at their edges. None crashed.
+- 16,000 alcoves with fins, nibs and partitions, each compared with its mirror image, with more
+  points along its walls, and with `slide square`. The first two gave the same area, to within 4 mm
+  of width, and sliding square never gained over 1 mm. Looking for orange from the counter's edges,
+  and not from the walls, found some missing in 31, all with `filler 10` or `filler 20`. The eight
+  that were looked at have a thin partition, as in bug 3.
+- 40,000 surveys with right readings, to 0.1 or 1 mm, from any two or three marks placed anywhere.
+  In the 13,500 that gave a counter, every point was within the clearance of its true place, and
+  adding the tie that was asked for removed its line.
+- Templates printed to PDF by Chromium, on all four papers, both ways round. Each was one page of the
+  right size, and at full size to within 0.05%.
+- Runs that were killed or couldn't finish a file, file names that aren't UTF-8, and odd `--out`
+  paths. None left a plan without its sheets, or beside a flagged point.
+- 1,000 points on rough, leaning walls, with nine joints and an overhang, which took 0.4 s.
+
+### Bug 3: a gap beside a partition is given as too narrow, or isn't shown at all
+    mark B A=1800
+    1 A=600 B=1897.4
+    2 A=1206 B=2064.6
+    3 A=1500 B=1500
+    4 A=1140.2 B=1140.2
+    5 A=1154.4 B=1126
+    6 A=1510.9 B=1489.3
+    7 A=2264.2 B=1206
+    8 A=1897.4 B=600
+
+The alcove is 1800 by 600, and leans 120 to the right. Points 3 to 6 are a panel 18 thick, which
+stands 500 out from the back wall. The counter slants in, and leaves a wedge to the panel's right.
+
+**Right:** F1 is about 101 wide. By the plan's own table, c6 is 102.6 to the right of point 6, with
+nothing between them. With a partition 150 thick, the program gives the same wedge as 101.2. The
+counter on the panel's other side is nearer to point 6, but it isn't an edge of this gap.
+
+**Got:** exit 0, `F1, between points 5 and 7: up to 61.9 wide`, and `F1: 61.9` on the plan. Filler
+that's brought to suit is 39 too narrow. With a panel 2 thick, the length is wrong too: "up to 53.9
+wide, along 97.9 of wall", for 581.9.
+
+A gap can also go missing. Here the panel is 6 thick, and the alcove leans 30:
+
+    mark B A=1800
+    1 A=600 B=1897.4
+    2 A=1200.4 B=2138.4
+    3 A=1500 B=1500
+    4 A=1140.2 B=1140.2
+    5 A=1144.9 B=1135.4
+    6 A=1503.6 B=1496.4
+    7 A=2188.4 B=1200.4
+    8 A=1897.4 B=600
+    filler 20
+
+**Right:** a gap about 27 wide, from point 6 to c7, is listed and drawn. Rule 6 in NOTES.md is "Every
+gap that needs filler is shown". With a partition 150 thick, the program lists it as 27.2.
+
+**Got:** exit 0, "No gap is over 20.0, so none needs filler", and no orange on the plan or any sheet.
+
+### Bug 4: a kink of under 0.1 mm keeps its corner
+Run the last survey with `--out`.
+
+**Right:** one edge of 12.3 across the panel's end. NOTES.md says "Kinks of up to 0.2 mm are smoothed
+out of the edge".
+
+**Got:** edges of 6.0 and 6.3, with c5 at 899.6, 96.8, between c4 at 893.6, 96.9 and c6 at 905.9,
+96.8. The counter still fits, so this only costs the crew a corner to set out.
+
+### For the owner to decide
+A wrong counter, with exit 0:
+
+12. **Two lines in the wrong order can put the counter through a casing.** The walls that they make
+    needn't cross. Here a casing is 200 wide and 150 deep, and point 6 is listed before point 5.
+    Every row says "ok", and the counter has a spike that runs 145 into the casing. The drawings
+    show the shape, but nothing warns of it.
+
+        mark B A=1800
+        mark C A=1081.7 B=1081.7 near
+        1 A=600 B=1897.4 C=1500
+        2 A=1200 B=2163.3 C=2012.5
+        3 A=1442.2 B=1562 C=1802.8
+        4 A=1320 B=1450 C=1653
+        6 A=1562 B=1442.2 C=1802.8
+        5 A=1450 B=1320 C=1653
+        7 A=2163.3 B=1200 C=2012.5
+        8 A=1897.4 B=600 C=1500
+        tie 1 2 600
+        tie 1 8 1800
+
+13. **A crew that takes left and right while facing the room gets a mirror image.** That swaps A and
+    B, and also lists the points backward, which hides what NOTES.md calls "the only sign". With
+    three marks and a tie, every row said "ok", and the notch for a casing on the left was on the
+    right. No measurement can show this, and neither the report nor the plan asks for a look.
+14. **The measurement that's asked for can itself be a long diagonal,** as in 4. Take an alcove of
+    3000 by 400 whose back wall bows out by 5 in the middle, with the marks 1500 in front and 400 too
+    low. The report asks for the front corner to that middle point. It agrees, the line goes away,
+    and the counter is 391.0 deep for 401.9, with no filler shown.
+
+Others:
+
+15. **Right readings can be flagged, however often they're taken.** Those below are the plain
+    survey's, rounded to 1 mm. Point 1 is "off by 4.4", and nothing suggests moving mark C. About 1
+    in 70 of the made-up surveys in whole millimetres had such a flag.
+
+        mark B A=1800
+        mark C A=335 B=1507 near
+        1 A=600 B=1897 C=808
+        2 A=1200 B=2163 C=1383
+        3 A=2163 B=1200 C=2018
+        4 A=1897 B=600 C=1677
