@@ -732,3 +732,44 @@ test "an overhang with a setback makes the survey unreadable" with scenarios {
     }
   })
 }
+
+test "if no tie checks the width, the report and the plan say what to measure" with scenarios {
+  survey = """
+    mark B A=1780
+    1 A=600 B=1897.4
+    2 A=1200 B=2163.3
+    3 A=2163.3 B=1200
+    4 A=1897.4 B=600
+    tie 1 2 600
+    """
+  with_tool(() => expect_conclusion(survey, 0, """
+    Counter: 1814.2 wide and 597.1 deep overall.
+    It keeps 3.0 clear of the walls, in place and on the way in.
+    Slide it in square to the front edge.
+    Its front left corner ends up 3.0 to the right of point 1, and 0.0 behind it.
+    Cut it only if every tape was level, with the marks at the counter's height.
+    No tie checks the width, so check that point 1 to point 4 is 1820.2 before cutting.
+    No gap is over 6.0, so none needs filler.
+    """))
+}
+
+test "a tie over half of the width checks it" with scenarios {
+  survey = """
+    mark B A=1800
+    1 A=600 B=1897.4
+    2 A=1200 B=2163.3
+    3 A=1500 B=1500
+    4 A=2163.3 B=1200
+    5 A=1897.4 B=600
+    tie 2 3 900
+    """
+  with_tool(() => expect_conclusion(survey, 0, """
+    Counter: 1794.0 wide and 597.0 deep overall.
+    It keeps 3.0 clear of the walls, in place and on the way in.
+    Slide it in square to the front edge.
+    Its front left corner ends up 3.0 to the right of point 1, and 0.0 behind it.
+    Cut it only if every tape was level, with the marks at the counter's height.
+    No tie checks the depth, so check that point 1 to point 2 is 600.0 before cutting.
+    No gap is over 6.0, so none needs filler.
+    """))
+}
