@@ -5,11 +5,12 @@ import ./clearance { Drift, metre }
 import ./counter { Counter, Piece }
 import ./depth { Measurement, is_depth_tied, still_to_measure }
 import ./gaps { Gap }
-import ./geometry { Length, Point, bounds_of, millimetres }
+import ./geometry { Length, Point, bounds_of, distance, millimetres }
 import ./job { Job, greatest_need }
 import ./locate { Doubt }
 import ./slab { Oversize }
 import ./survey { Mark }
+import ./width { is_width_tied }
 
 pub fn full_report(job: Job) -> Text {
   tolerance = job.survey.settings.tolerance
@@ -46,6 +47,11 @@ pub fn conclusion(job: Job) -> List<Text> {
     is_depth_tied(job.survey, counter.alcove)
       or (still_to_measure(job.survey, job.rows, counter.alcove) is some(needed)
         and result.has(describe_measurement(needed, job.rows)))
+  }
+
+  // The same goes for its width.
+  claim if job.outcome is :ready(counter, _) {
+    is_width_tied(job.survey, counter.alcove) or asks_for_width(result, job.rows, counter)
   }
 
   match job.outcome {
@@ -143,8 +149,21 @@ fn ask_for_depth(job: Job, counter: Counter) -> List<Text> {
 }
 
 fn describe_measurement(needed: Measurement, rows: [Row]) -> Text {
-  ends = "point {rows[needed.front].number} to point {rows[needed.deepest].number}"
-  "No tie checks the depth, so check that {ends} is {millimetres(needed.length)} before cutting."
+  ask_to_check("depth", rows[needed.front], rows[needed.deepest], needed.length)
+}
+
+// A line names the front points, and the length between their places in the check table.
+spec fn asks_for_width(lines: [Text], rows: [Row], counter: Counter) -> Bool {
+  rows.get(counter.alcove.front.left) is some(left)
+    and rows.get(counter.alcove.front.right) is some(right)
+    and left.place() is some(from)
+    and right.place() is some(to)
+    and lines.has(ask_to_check("width", left, right, distance(from, to)))
+}
+
+fn ask_to_check(dimension: Str, from: Row, to: Row, length: Int) -> Text {
+  ends = "point {from.number} to point {to.number}"
+  "No tie checks the {dimension}, so check that {ends} is {millimetres(length)} before cutting."
 }
 
 fn explain_clearance(job: Job) -> List<Text> {
