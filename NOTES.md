@@ -21,17 +21,16 @@
 7. A point with three readings never passes more than the tolerance in front of A and B unless I
    wrote `near`.
 8. Whenever I get a counter, either a tie has checked its depth, or the report and the plan tell me
-   what to measure.
+   what to measure. The same goes for its width.
 9. If I take that measurement, it agrees, and I add it as a tie, the line goes away. If it's over
-   100 m, a shorter tie over half of the depth has to stand in for it.
+   100 m, a shorter tie over half of the depth or the width has to stand in for it.
 10. Fitted in the order given, no piece ever overlaps a wall or another piece, in place or on its
     way in.
 11. Whenever I get a counter, its pieces meet at every joint, and each fits my slab.
 12. The templates show every edge of every piece that I have to cut, at full size.
 13. Whenever I get a counter with an overhang, its front edge is one straight line across all of its
     pieces, exactly that far in front of the front points.
-14. A survey with no overhang gives just what it did before there were overhangs, and `overhang 0`
-    gives the same counter.
+14. `overhang 0` gives the same counter and the same gaps as no overhang.
 
 ## Other rules
 - Lengths are in millimetres only. The tolerance is 3 mm unless the survey sets another.
@@ -52,9 +51,10 @@
 - A point's depth is to 0.1 mm, and ignores the setback and the overhang. It's negative in front of
   the front points, and a tie from such a point counts like any other.
 - A long diagonal checks the depth like any other tie, if its ends differ enough in depth.
-- The measurement that's asked for runs to the deepest point from the left front point to the right
-  one, or the first listed of equals. It starts at the nearer front point, or the left of equals.
-  Its length is between their places in the check table.
+- The depth measurement that's asked for runs to the deepest point from the left front point to the
+  right one, or the first listed of equals. It starts at the nearer front point, or the left of
+  equals. Its length is between their places in the check table.
+- A diagonal can check both the depth and the width, and a tie beyond the front points counts too.
 - A point with fewer than two readings is flagged. A repeated number makes the survey unreadable.
 - A point with two readings, one of them from C, is flagged if a small error could change which of
   its two places is meant. That's the tolerance, or 3 mm if more, over the sine of the crossing.

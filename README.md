@@ -49,6 +49,15 @@ Add what you measure as a tie, and the line goes away. This measurement checks o
 so a forgotten `near` elsewhere can still pass. A long diagonal counts too, but shows less: in an
 alcove of 3000 by 400, it can miss 20 mm of depth.
 
+**Take one from side to side too,** since a wrong distance between the marks can make the counter
+too wide while every reading agrees. A tie checks the width if, along the line through the front
+points and to 0.1 mm, its ends are at least half as far apart as those points. Without one, the
+report and the plan ask for the length between the front points:
+
+    No tie checks the width, so check that point 1 to point 4 is 1820.2 before cutting.
+
+This checks only those two points, so the counter can still be too wide further back.
+
 Facing the alcove, put mark A on the left and B on the right, preferably in front of it. List the
 points from the front left, round the walls, to the front right. Their numbers can be in any order.
 A point is taken to be behind the line from A to B, unless its line ends with `near`. With three
@@ -161,6 +170,11 @@ These start from the survey as it was read, and say nothing of a run that crashe
   front point, and its length comes from the check table. This doesn't prove that the depth is right:
   a long diagonal counts, and so does a tie along a jamb, wholly in front of the alcove. Which points
   the note picks, its words, and that it goes once you add the tie, are only tested.
+- **The width.** Every counter has either a tie whose ends are at least half as far apart as the
+  front points, along the front, or a note for the report and the plan that asks for the length
+  between the front points, as the check table places them. This doesn't prove that the width is
+  right: a tie over one half says nothing of the other. The note's words, where it stands, and that
+  it goes once you add the tie, are only tested.
 - **Nothing to cut from while a point is flagged.** Then there's no counter, the exit code isn't 0,
   and only check.txt and survey.svg are saved. A run saves nothing until it has removed every file
   that a run could have left in that folder. **An earlier plan and templates may still be there**

@@ -65,6 +65,6 @@ pub fn still_to_measure(survey: Survey, rows: [Row], alcove: Alcove) -> Measurem
   Measurement { front, deepest, length: min(from_left, from_right) }
 }
 
-fn place_of(row: Row) -> Point {
+pub fn place_of(row: Row) -> Point {
   row.place() else panic("an alcove's points were all located")
 }

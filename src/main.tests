@@ -91,6 +91,7 @@ test "a sound survey gives a counter" with scenarios {
         Its front left corner ends up 3.0 to the right of point 1, and 0.0 behind it.
         Cut it only if every tape was level, with the marks at the counter's height.
         No tie checks the depth, so check that point 1 to point 2 is 600.0 before cutting.
+        No tie checks the width, so check that point 1 to point 4 is 800.0 before cutting.
         No gap is over 6.0, so none needs filler.
 
         """,
@@ -455,6 +456,7 @@ test "each end piece reaches out to its splayed wall" with scenarios {
       Its front left corner ends up 600.0 to the right of point 1, and 0.0 behind it.
     Cut it only if every tape was level, with the marks at the counter's height.
     No tie checks the depth, so check that point 1 to point 2 is 611.9 before cutting.
+    No tie checks the width, so check that point 1 to point 4 is 1800.0 before cutting.
     No gap is over 6.0, so none needs filler.
     """))
 }
@@ -483,6 +485,7 @@ test "the right end leads where that gains width" with scenarios {
           Slide it in square to the front edge.
           Its front left corner ends up 3.0 to the right of point 1, and 0.0 behind it.
         Cut it only if every tape was level, with the marks at the counter's height.
+        No tie checks the width, so check that point 1 to point 4 is 1800.0 before cutting.
         Gaps over 6.0, which need filler:
           F1, between points 1 and 3: up to 33.1 wide, along 565.8 of wall
         """,
@@ -518,6 +521,7 @@ test "the second end just gets past the first" with scenarios {
           Its front left corner ends up 840.0 to the right of point 1, and 0.0 behind it.
         Cut it only if every tape was level, with the marks at the counter's height.
         No tie checks the depth, so check that point 1 to point 2 is 670.8 before cutting.
+        No tie checks the width, so check that point 1 to point 4 is 1800.0 before cutting.
         Gaps over 6.0, which need filler:
           F1, between points 2 and 4: up to 63.8 wide, along 651.4 of wall
         """,
@@ -548,6 +552,7 @@ test "the slide, the clearance and the setback apply to every piece" with scenar
           Its front left corner ends up 900.0 to the right of point 1, and 20.0 behind it.
         Cut it only if every tape was level, with the marks at the counter's height.
         No tie checks the depth, so check that point 1 to point 2 is 611.9 before cutting.
+        No tie checks the width, so check that point 1 to point 4 is 1800.0 before cutting.
         Gaps over 6.0, which need filler:
           F1, between points 1 and 4: up to 128.2 wide, along 3221.8 of wall
         """,
@@ -568,6 +573,7 @@ test "a joint brings a long counter down to exactly the slab's size" with scenar
       Its front left corner ends up 1500.0 to the right of point 1, and 0.0 behind it.
     Cut it only if every tape was level, with the marks at the counter's height.
     No tie checks the depth, so check that point 1 to point 2 is 600.0 before cutting.
+    No tie checks the width, so check that point 1 to point 4 is 3600.0 before cutting.
     No gap is over 6.0, so none needs filler.
     """))
 }
@@ -612,6 +618,7 @@ test "an overhang makes the counter deeper, and no wider" with scenarios {
     Its front left corner ends up 3.0 to the right of point 1, and 30.0 in front of it.
     Cut it only if every tape was level, with the marks at the counter's height.
     No tie checks the depth, so check that point 1 to point 2 is 600.0 before cutting.
+    No tie checks the width, so check that point 1 to point 4 is 1800.0 before cutting.
     No gap is over 6.0, so none needs filler.
     """))
 }
@@ -632,6 +639,7 @@ test "a counter with an overhang slides in on the same slant" with scenarios {
     Its front left corner ends up 3.1 to the right of point 1, and 25.5 in front of it.
     Cut it only if every tape was level, with the marks at the counter's height.
     No tie checks the depth, so check that point 1 to point 2 is 611.9 before cutting.
+    No tie checks the width, so check that point 1 to point 4 is 1800.0 before cutting.
     No gap is over 6.0, so none needs filler.
     """))
 }
@@ -653,6 +661,7 @@ test "an overhang doesn't lengthen a gap" with scenarios {
     Its front left corner ends up 3.4 to the right of point 1, and 100.0 in front of it.
     Cut it only if every tape was level, with the marks at the counter's height.
     No tie checks the depth, so check that point 1 to point 2 is 606.7 before cutting.
+    No tie checks the width, so check that point 1 to point 4 is 1800.0 before cutting.
     Gaps over 6.0, which need filler:
       F1, between points 2 and 4: up to 63.1 wide, along 629.0 of wall
     """))
@@ -674,6 +683,7 @@ test "every piece has the overhang" with scenarios {
       Its front left corner ends up 600.0 to the right of point 1, and 40.0 in front of it.
     Cut it only if every tape was level, with the marks at the counter's height.
     No tie checks the depth, so check that point 1 to point 2 is 611.9 before cutting.
+    No tie checks the width, so check that point 1 to point 4 is 1800.0 before cutting.
     No gap is over 6.0, so none needs filler.
     """))
 }
@@ -708,6 +718,7 @@ test "an overhang can just fill the slab, and adds nothing to a point's depth" w
       Slide it in square to the front edge.
       Its front left corner ends up 800.0 to the right of point 1, and 53.0 in front of it.
     Cut it only if every tape was level, with the marks at the counter's height.
+    No tie checks the width, so check that point 1 to point 5 is 1800.0 before cutting.
     No gap is over 6.0, so none needs filler.
     """))
 }

@@ -44,9 +44,7 @@ pub fn conclusion(job: Job) -> List<Text> {
 
   // Either a tie has checked the counter's depth, or there's a line that says what to measure.
   claim if job.outcome is :ready(counter, _) {
-    is_depth_tied(job.survey, counter.alcove)
-      or (still_to_measure(job.survey, job.rows, counter.alcove) is some(needed)
-        and result.has(describe_measurement(needed, job.rows)))
+    is_depth_tied(job.survey, counter.alcove) or asks_for_depth(result, job, counter)
   }
 
   // The same goes for its width.
@@ -57,6 +55,7 @@ pub fn conclusion(job: Job) -> List<Text> {
   match job.outcome {
     :ready(counter, gaps) => describe(counter)
       + ask_for_depth(job, counter)
+      + ask_for_width(job, counter)
       + explain_clearance(job)
       + list_gaps(gaps, job.survey.settings.filler)
     :remeasure => ask_to_remeasure(job)
@@ -137,12 +136,16 @@ fn how_to_fit(piece: Piece, counter: Counter) -> List<Text> {
   ]
 }
 
+spec fn asks_for_depth(lines: [Text], job: Job, counter: Counter) -> Bool {
+  depth.is_set_back(counter.alcove, job.survey.settings.setback)
+    and still_to_measure(job.survey, job.rows, counter.alcove) is some(needed)
+    and lines.has(describe_measurement(needed, job.rows))
+}
+
 fn ask_for_depth(job: Job, counter: Counter) -> List<Text> {
   proved require depth.is_set_back(counter.alcove, job.survey.settings.setback)
   claim result.is_empty() == is_depth_tied(job.survey, counter.alcove)
-  claim if still_to_measure(job.survey, job.rows, counter.alcove) is some(needed) {
-    result.has(describe_measurement(needed, job.rows))
-  }
+  claim result.is_empty() or asks_for_depth(result, job, counter)
 
   needed = still_to_measure(job.survey, job.rows, counter.alcove) else return []
   [describe_measurement(needed, job.rows)]
@@ -159,6 +162,15 @@ spec fn asks_for_width(lines: [Text], rows: [Row], counter: Counter) -> Bool {
     and left.place() is some(from)
     and right.place() is some(to)
     and lines.has(ask_to_check("width", left, right, distance(from, to)))
+}
+
+fn ask_for_width(job: Job, counter: Counter) -> List<Text> {
+  claim result.is_empty() == is_width_tied(job.survey, counter.alcove)
+  claim result.is_empty() or asks_for_width(result, job.rows, counter)
+
+  length = width.still_to_measure(job.survey, job.rows, counter.alcove) else return []
+  front = counter.alcove.front
+  [ask_to_check("width", job.rows[front.left], job.rows[front.right], length)]
 }
 
 fn ask_to_check(dimension: Str, from: Row, to: Row, length: Int) -> Text {

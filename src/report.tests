@@ -78,7 +78,7 @@ test "every counter's depth is checked by a tie, or the report asks for one that
   expect job.counter() is not none
   report = full_report(job)
   (from, to, length) = expected_measurement(job) else {
-    expect not report.contains("No tie")
+    expect not report.contains("No tie checks the depth")
     return
   }
 
@@ -89,7 +89,35 @@ test "every counter's depth is checked by a tie, or the report asks for one that
   taken = (length.to_float() else panic("it's a length")) + F64(rng.below(61) - 30) / 10.0
   ends = if rng.below(2) == 0 { "{from} {to}" } else { "{to} {from}" }
   tied = work_out(read_survey(text + "tie {ends} {taken.to_fixed(1)}"))
-  expect tied.counter() is not none and not full_report(tied).contains("No tie")
+  expect tied.counter() is not none and not full_report(tied).contains("No tie checks the depth")
+}
+
+test "every counter's width is checked by a tie, or the report asks for one that will do" (
+  seed: u32,
+) {
+  var rng = random.new(seed)
+  text = any_survey(edit rng)
+  job = work_out(read_survey(text))
+  (front, lines) = (job.survey.front(), conclusion(job))
+  places = job.rows.filter_map(row => row.place()).map(place => place.vector())
+  opening = places[front.right] - places[front.left]
+  along = places.map(place => opening.normalize_or_zero().dot(place - places[front.left]).round())
+  if job.survey.ties.any(
+    tie => (along[tie.from] - along[tie.to]).abs() >= along[front.right] / 2.0
+  ) {
+    expect not full_report(job).contains("No tie checks the width")
+    return
+  }
+
+  (left, right) = (job.rows[front.left].number, job.rows[front.right].number)
+  length = (opening.length().round() / 10.0).to_fixed(1)
+  level = lines.find_where(line => line.starts_with("Cut it")) else panic("there's a counter")
+  expect lines[level + if expected_measurement(job) is none { 1 } else { 2 }]
+    == "No tie checks the width, so check that point {left} to point {right} is {length} before cutting."
+
+  ends = if rng.below(2) == 0 { "{left} {right}" } else { "{right} {left}" }
+  tied = work_out(read_survey(text + "tie {ends} {length}"))
+  expect tied.counter() is not none and not full_report(tied).contains("No tie checks the width")
 }
 
 fn depth_line(text: Str) -> Text? {
