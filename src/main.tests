@@ -784,3 +784,55 @@ test "a tie over half of the width checks it" with scenarios {
     No gap is over 6.0, so none needs filler.
     """))
 }
+
+test "the gap beside a thin panel is measured across the gap" with scenarios {
+  survey = """
+    mark B A=1800
+    1 A=600 B=1897.4
+    2 A=1206 B=2064.6
+    3 A=1500 B=1500
+    4 A=1140.2 B=1140.2
+    5 A=1154.4 B=1126
+    6 A=1510.9 B=1489.3
+    7 A=2264.2 B=1206
+    8 A=1897.4 B=600
+    """
+  with_tool(() => expect_conclusion(survey, 0, """
+    Counter: 1912.8 wide and 596.8 deep overall.
+    It keeps 3.1 clear of the walls, in place and on the way in.
+    Slide it in 11.3° to the right of square, which is 200 sideways in each 1000.
+    Its front left corner ends up 3.3 to the right of point 1, and 0.0 behind it.
+    Cut it only if every tape was level, with the marks at the counter's height.
+    No tie checks the depth, so check that point 1 to point 2 is 611.9 before cutting.
+    No tie checks the width, so check that point 1 to point 8 is 1800.0 before cutting.
+    The clearance is over 3.0, as the tapes that fix point 7 cross at a narrow angle.
+    Gaps over 6.0, which need filler:
+      F1, between points 5 and 7: up to 101.2 wide, along 581.9 of wall
+    """))
+}
+
+test "the counter behind a thin panel doesn't hide the gap in front of it" with scenarios {
+  survey = """
+    mark B A=1800
+    1 A=600 B=1897.4
+    2 A=1200.4 B=2138.4
+    3 A=1500 B=1500
+    4 A=1140.2 B=1140.2
+    5 A=1144.9 B=1135.4
+    6 A=1503.6 B=1496.4
+    7 A=2188.4 B=1200.4
+    8 A=1897.4 B=600
+    filler 20
+    """
+  with_tool(() => expect_conclusion(survey, 0, """
+    Counter: 1822.4 wide and 596.9 deep overall.
+    It keeps 3.0 clear of the walls, in place and on the way in.
+    Slide it in 2.7° to the right of square, which is 48 sideways in each 1000.
+    Its front left corner ends up 3.1 to the right of point 1, and 0.0 behind it.
+    Cut it only if every tape was level, with the marks at the counter's height.
+    No tie checks the depth, so check that point 1 to point 2 is 600.8 before cutting.
+    No tie checks the width, so check that point 1 to point 8 is 1800.0 before cutting.
+    Gaps over 20.0, which need filler:
+      F1, between points 5 and 7: up to 27.2 wide, along 153.7 of wall
+    """))
+}
