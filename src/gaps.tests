@@ -63,19 +63,99 @@ fn width_at(spot: Vector, counter: Counter) -> F64 {
   edges.map(edge => edge.distance_to(spot)).min() else panic("it has edges")
 }
 
+fn crosses(wall: Segment, from: Vector, to: Vector) -> Bool {
+  (a, b) = (wall.from.vector(), wall.to.vector())
+  (to - from).cross(a - from) * (to - from).cross(b - from) <= 0.0
+    and (b - a).cross(from - a) * (b - a).cross(to - a) < 0.0
+}
+
+// The shortest straight tape from a spot to any piece that goes through no wall. Such a tape either
+// takes the shortest way to an edge, or just grazes a corner of the walls.
+fn width_across(spot: Vector, counter: Counter) -> F64? {
+  (walls, edges) = (counter.alcove.walls(), counter.pieces.flat_map(piece => piece.edges()))
+  var ends = edges.map(edge => edge.nearest_to(spot))
+  nearest = ends.min_by(end => (end - spot).length()) else panic("it has edges")
+  if walls.all(wall => not crosses(wall, spot, nearest)) { return (nearest - spot).length() }
+  for corner in counter.alcove.corners() {
+    for turn in [-1e-9, 1e-9] {
+      way = (corner.vector() - spot).rotate(vec2(1.0, turn))
+      for edge in edges {
+        (a, b) = (edge.from.vector(), edge.to.vector())
+        share = way.cross(spot - a) / way.cross(b - a)
+        if 0.0 <= share <= 1.0 { ends.push(a.mix(b, share)) }
+      }
+    }
+  }
+
+  ends.sort_by(end => (end - spot).length_squared())
+  ((try ends.first_where(end => walls.all(wall => not crosses(wall, spot, end)))) - spot).length()
+}
+
+// `number` is that of the point before it.
+data Spot { number: Number, at: Vector, width: F64 }
+
+// Measures every millimetre of a wall, from a hair inside the alcove.
+fn spots_along(wall: Segment, number: Number, counter: Counter, filler: Length) -> List<Spot> {
+  (start, end) = (wall.from.vector(), wall.to.vector())
+  (length, way) = ((end - start).length(), (end - start).normalize() else return [])
+  steps = (length / 10.0).to_int_clamped() + 1
+  List.filled_by(steps + 1, i => {
+    share = F64(i) / F64(steps)
+    inside = start
+      + way.scale((share * length).clamp(0.01, length - 0.01))
+      - way.perpendicular().scale(1e-5)
+    width = width_across(inside, counter) else max(width_at(inside, counter), F64(filler + 1))
+    Spot { number, at: start.mix(end, share), width }
+  })
+}
+
+fn length_over(width: F64, spots: [Spot]) -> F64 {
+  var length = 0.0
+  for i in 1..spots.size {
+    (from, to) = (spots[i - 1], spots[i])
+    if from.number == to.number and min(from.width, to.width) > width {
+      length += (to.at - from.at).length()
+    }
+  }
+
+  length
+}
+
+// The gaps are as wide and as long as these spots make them, and no more, but for rounding.
+fn expect_full_size(gaps: [Gap], spots: [Spot], filler: Length) {
+  (surely, maybe) = (F64(filler) + 0.6, F64(filler) + 0.4)
+  for spot in spots.filter(spot => spot.width > surely) {
+    expect gaps.any(
+      gap => gap.first <= spot.number < gap.last and F64(gap.widest) > spot.width - 1.0
+    )
+  }
+
+  for gap in gaps {
+    expect gap.widest > filler and spots.any(spot => {
+      (spot.at - gap.widest_at.vector()).length() < 1.0
+        and (spot.width - F64(gap.widest)).abs() < 1.0
+    })
+  }
+
+  (listed, rounding) = (F64(gaps.sum(gap => gap.length)), F64(gaps.size))
+  expect length_over(surely, spots) - rounding <= listed <= length_over(maybe, spots) + rounding
+}
+
 type Filler = Int where 0 <= it <= 300
 
-// Checks a spot near each wall, and one on it. A gap's ends are found to within a millimetre.
+// Checks a spot near each wall, one on it, and each gap's size. A gap's ends are found to within a
+// millimetre.
 fn expect_gaps_are_shown(fitted_counter: Counter, filler: Length, seed: Int) {
   gaps = find_gaps(fitted_counter, filler)
   corners = fitted_counter.alcove.inner_posts().map(post => post.place)
   walls = geometry.segments(corners)
-  var rng = random.new(seed)
+  var rng = random.new(seed), spots = List<Spot>()
   for i, wall in walls {
+    number = fitted_counter.alcove.inner_posts()[i].number
+    spots.append(spots_along(wall, number, fitted_counter, filler))
     on_wall = wall.from.vector().mix(wall.to.vector(), rng.float())
     width = width_at(on_wall, fitted_counter)
     if on_wall.y > 11.0 and width > F64(filler) + 11.0 {
-      number = fitted_counter.alcove.inner_posts()[i].number
       expect gaps.any(gap => gap.first <= number < gap.last and F64(gap.widest) > width - 6.0)
     }
 
@@ -84,15 +164,12 @@ fn expect_gaps_are_shown(fitted_counter: Counter, filler: Length, seed: Int) {
       and is_inside(corners, spot)
       and not is_inside(fitted_counter.outline, spot)
       and walls.all(other => other.distance_to(spot) > 2.0)
-    if is_open and width_at(spot, fitted_counter) > F64(filler) + 11.0 {
+    if is_open and (width_across(spot, fitted_counter) else F64.infinity()) > F64(filler) + 11.0 {
       expect gaps.any(gap => is_inside(gap.shape, spot))
     }
   }
 
-  expect gaps.all(
-    gap => gap.widest > filler
-      and (width_at(gap.widest_at.vector(), fitted_counter) - F64(gap.widest)).abs() < 1.5
-  )
+  expect_full_size(gaps, spots.filter(spot => spot.at.y >= 0.0), filler)
 }
 
 test "with any slant, setback and jambs, the space that's too far from the counter is shown" (
@@ -190,4 +267,41 @@ test "an overhang that meets no wall leaves the gaps as they were" (
   }) else panic("there are two")
 
   expect standing_out == level
+}
+
+// An alcove that may lean, with a panel up to 20 mm thick that stands out from its back wall. The
+// panel may have no thickness at all, and may turn to the right at its end.
+fn panelled(seed: u16) -> List<Point> {
+  var rng = random.new(seed)
+  (lean, skew) = (rng.below(3001) - 1500, rng.below(2) * (rng.below(2001) - 1000))
+  (thick, foot) = (rng.below(3) * rng.below(101), rng.below(2) * (300 + rng.below(1500)))
+  (x, y) = (5000 + skew, 100 + rng.below(4000))
+  end: List<(Int, Int)> = if foot == 0 {
+    [(x + thick, y)]
+  } else {
+    [(x + foot, y), (x + foot, y + thick), (x + thick, y + thick)]
+  }
+
+  corners = [(0, 0), (lean, 6000), (5000, 6000), (x, y)][..]
+    + end
+    + [(5000 + thick, 6000), (10_000 + lean, 6000), (10_000, 0)]
+  corners.map(((across, up)) => Point { x: across, y: up })
+}
+
+type WideFiller = Int where 0 <= it <= 1500
+
+test "beside any panel, each gap is shown at its full width and length" (
+  seed: u16,
+  drift: Drift,
+  filler: WideFiller,
+  has_joints: Bool,
+) {
+  alcove = alcove_of(panelled(seed))
+  made = if has_joints {
+    in_pieces(alcove, any_joints(seed, 500, 9500))
+  } else {
+    counter.fit(alcove, drift, 30)
+  }
+
+  expect_gaps_are_shown(made else panic("the panel stops short of the front"), filler, seed)
 }
