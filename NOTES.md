@@ -17,7 +17,7 @@
 4. I'm never given a plan or a template to cut from while a point is flagged, not even one left
    over from an earlier run.
 5. The templates are full size, and together show the whole edge that I have to cut.
-6. Every gap that needs filler is shown.
+6. Every gap that needs filler is shown at its full width and length, beside a partition too.
 7. A point with three readings never passes more than the tolerance in front of A and B unless I
    wrote `near`.
 8. Whenever I get a counter, either a tie has checked its depth, or the report and the plan tell me

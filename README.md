@@ -95,6 +95,13 @@ outward it takes three pieces, with a middle one that's wide enough for the seco
 There's no counter if a joint isn't reached from both sides at the front edge, or if a piece is too
 large for the slab. The report names the joint or the piece.
 
+## Gaps
+A gap's width is across the gap: from a spot on the wall to the nearest part of the counter that a
+straight tape can reach. Counter on the far side of a wall doesn't count.
+
+A spot from which walls hide the whole counter is always in a gap. Its width is the distance to the
+counter straight through the walls, but at least 0.1 over the `filler` setting.
+
 ## An overhang
 With `overhang 30`, each end and each joint runs on for 30 from the line through the front points,
 square to it. The overall sizes include that strip, and so does the size that has to fit the slab.
@@ -184,10 +191,10 @@ These start from the survey as it was read, and say nothing of a run that crashe
   there at full size, and a run with `--out` that exits with 0 has saved every sheet. That each sheet
   gets a file name of its own is only tested.
 - **The gaps.** The program measures from spots along the walls to the counter. Each spot that it
-  finds further away than the filler setting is in a gap that has a line in the report and is at
-  least that wide. That leaves out walls beyond the front points, beside an overhang, or in front of
-  a counter that's set back. That the spots are close enough together and rightly measured, and each
-  gap's length and orange shape, are only tested.
+  finds hidden, or further away than the filler setting, is in a gap that has a line in the report
+  and is at least that wide. That leaves out walls beyond the front points, beside an overhang, or in
+  front of a counter that's set back. That the spots are close enough together, what a tape can reach
+  from them, and each gap's length and orange shape, are only tested.
 
 ### Only tested
 Besides those named above:

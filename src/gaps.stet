@@ -2,6 +2,7 @@
 import ./alcove { Post }
 import ./counter { Counter }
 import ./geometry { Length, Point, Segment, Vector, nearest_point }
+import ./sight { Sight, Target }
 import ./survey { Number }
 
 // The walls are walked a millimetre at a time.
@@ -17,8 +18,8 @@ pub data Gap {
   shape: List<Point>,  // along the wall, and back along the counter
 }
 
-// A spot on a wall, the nearest spot on the counter, and the distance between them.
-data Sample { wall: Size, at: Vector, is_corner: Bool, edge: Size, nearest: Vector, width: Int }
+// A spot on a wall, the spot on the counter that's across from it, and the gap's width there.
+data Sample { wall: Size, at: Vector, is_corner: Bool, nearest: Target, width: Int }
 
 // The gap's points are on either side of this wall, and it's at least this wide.
 spec fn Gap.covers(self, posts: [Post], wall: Int, width: Int) -> Bool {
@@ -27,22 +28,22 @@ spec fn Gap.covers(self, posts: [Post], wall: Int, width: Int) -> Bool {
     and (any i in 0..posts.size { i > wall and posts[i].number == @last })
 }
 
-// If this spot is beside the counter and too far from it, it's in a gap.
+// If this spot is beside the counter, and too far from it or hidden from it, it's in a gap.
 spec fn is_listed(sample: Sample, gaps: [Gap], posts: [Post], filler: Int) -> Bool {
-  if sample.at.y >= 0.0 and sample.width > filler {
+  if sample.at.y >= 0.0 and (sample.width > filler or sample.nearest.is_hidden) {
     any gap in gaps { gap.covers(posts, sample.wall, sample.width) }
   }
 }
 
 pub fn find_gaps(counter: Counter, filler: Length) -> List<Gap> {
-  claim every sample in walk(counter) {
+  claim every sample in walk(counter, filler) {
     is_listed(sample, result, counter.alcove.inner_posts(), filler)
   }
 
   claim every gap in result { gap.widest > filler }
 
   posts = counter.alcove.inner_posts()
-  samples = walk(counter)
+  samples = walk(counter, filler)
   var gaps = List<Gap>(), from = 0
   for at, sample in samples {
     invariant every i in from..at { samples[i].width > filler }
@@ -62,48 +63,52 @@ spec fn is_in_order(run: [Sample]) -> Bool {
   every i in 0..run.size, j in 0..run.size { i > j or run[i].wall <= run[j].wall }
 }
 
+spec fn hidden_are_over(filler: Int, samples: [Sample]) -> Bool {
+  every sample in samples { not sample.nearest.is_hidden or sample.width > filler }
+}
+
+// Two points in one place have no wall between them.
+spec fn is_walked(wall: Int, posts: [Post], samples: [Sample]) -> Bool {
+  posts.get(wall)?.place == posts.get(wall + 1)?.place
+    or any sample in samples { sample.wall == wall }
+}
+
 // Measures every wall from one side of the opening round to the other.
-fn walk(counter: Counter) -> List<Sample> {
-  claim is_in_order(result)
+fn walk(counter: Counter, filler: Length) -> List<Sample> {
+  claim is_in_order(result) and hidden_are_over(filler, result)
   claim every wall in 0..counter.alcove.front.right - counter.alcove.front.left {
-    any sample in result { sample.wall == wall }
+    is_walked(wall, counter.alcove.inner_posts(), result)
   }
 
-  edges = counter.edges()
-  var samples = List<Sample>()
-  for index, wall in geometry.segments(counter.alcove.inner_posts().map(post => post.place)) {
+  (posts, edges, walls) = (counter.alcove.inner_posts(), counter.edges(), counter.alcove.walls())
+  var sight = Sight.new(edges, walls), samples = List<Sample>()
+  for index, wall in geometry.segments(posts.map(post => post.place)) {
     invariant is_in_order(samples) and every sample in samples { sample.wall < index }
-    invariant every done in 0..index {
-      any sample in samples { sample.wall == done }
-    }
+    invariant hidden_are_over(filler, samples)
+    invariant every done in 0..index { is_walked(done, posts, samples) }
 
-    samples.append(samples_along(index, wall, edges))
+    if wall.from != wall.to {
+      samples.append(samples_along(index, wall, filler, edit sight))
+    }
   }
 
   samples
 }
 
-fn samples_along(index: Size, wall: Segment, edges: [Segment]) -> List<Sample> {
+fn samples_along(index: Size, wall: Segment, filler: Length, edit sight: Sight) -> List<Sample> {
   claim result.size > 0 and every sample in result { sample.wall == index }
+  claim hidden_are_over(filler, result)
 
   (start, end) = (wall.from.vector(), wall.to.vector())
-  length = (end - start).length()
-
-  // No other edge can be the nearest to any spot on this wall.
-  distances = edges.map(edge => edge.distance_to(start.mix(end, 0.5)))
-  reach = (distances.min() else panic("a counter has edges")) + length
-  var nearby = List<Size>()
-  for edge, distance in distances {
-    if distance <= reach { nearby.push(edge) }
-  }
-
-  steps = (length / step).to_int_clamped() + 1
+  steps = ((end - start).length() / step).to_int_clamped() + 1
   List.filled_by(steps + 1, i => {
     at = start.mix(end, F64(i) / F64(steps))
-    edge = nearby.min_by(edge => edges[edge].distance_to(at)) else panic("the nearest is nearby")
-    nearest = edges[edge].nearest_to(at)
-    width = whole((nearest - at).length())
-    Sample { wall: index, at, is_corner: i == steps, edge, nearest, width }
+    nearest = sight.nearest(wall, at)
+    across = whole((nearest.at - at).length())
+
+    // Sealant can't reach round a wall, however near the counter is.
+    width = if nearest.is_hidden { max(across, filler + 1) } else { across }
+    Sample { wall: index, at, is_corner: i == steps, nearest, width }
   })
 }
 
@@ -113,8 +118,8 @@ fn gap_along(run: [Sample], posts: [Post], counter: Counter) -> Gap {
   claim every sample in run { result.covers(posts, sample.wall, sample.width) }
 
   (first, last) = (run[0], run[run.size - 1])
-  widest =
-    run.max_by(sample => (sample.nearest - sample.at).length()) else panic("a run isn't empty")
+  widest = run.max_by(sample => (sample.width, (sample.nearest.at - sample.at).length()))
+    else panic("a run isn't empty")
   var shape: List<Point> = [nearest_point(first.at)], length = 0.0
   for i in 1..run.size {
     length += (run[i].at - run[i - 1].at).length()
@@ -140,7 +145,7 @@ fn gap_along(run: [Sample], posts: [Post], counter: Counter) -> Gap {
 // Where one end of a gap meets the counter, and on which edge. A gap that's open to the front is
 // closed along y = 0, though some other part of the counter may be nearer.
 fn across_from(end: Sample, counter: Counter) -> (Size, Point) {
-  if end.at.y >= step { return (end.edge, nearest_point(end.nearest)) }
+  if end.at.y >= step { return (end.nearest.edge, nearest_point(end.nearest.at)) }
   outline = counter.outline
   if end.at.x < F64(outline[0].x) {
     (0, Point { x: outline[0].x, y: 0 })

@@ -143,7 +143,7 @@ fn expect_full_size(gaps: [Gap], spots: [Spot], filler: Length) {
 
 type Filler = Int where 0 <= it <= 300
 
-// Checks a spot near each wall, one on it, and each gap's size. A gap's ends are found to within a
+// Checks spots near each wall, one on it, and each gap's size. A gap's ends are found to within a
 // millimetre.
 fn expect_gaps_are_shown(fitted_counter: Counter, filler: Length, seed: Int) {
   gaps = find_gaps(fitted_counter, filler)
@@ -159,13 +159,15 @@ fn expect_gaps_are_shown(fitted_counter: Counter, filler: Length, seed: Int) {
       expect gaps.any(gap => gap.first <= number < gap.last and F64(gap.widest) > width - 6.0)
     }
 
-    spot = on_wall + vec2(rng.normal(), rng.normal()).scale(1000.0 * rng.float())
-    is_open = spot.y > 11.0
-      and is_inside(corners, spot)
-      and not is_inside(fitted_counter.outline, spot)
-      and walls.all(other => other.distance_to(spot) > 2.0)
-    if is_open and (width_across(spot, fitted_counter) else F64.infinity()) > F64(filler) + 11.0 {
-      expect gaps.any(gap => is_inside(gap.shape, spot))
+    for _ in 0..20 {
+      spot = on_wall + vec2(rng.normal(), rng.normal()).scale(1000.0 * rng.float())
+      is_open = spot.y > 11.0
+        and is_inside(corners, spot)
+        and not is_inside(fitted_counter.outline, spot)
+        and walls.all(other => other.distance_to(spot) > 2.0)
+      if is_open and (width_across(spot, fitted_counter) else F64.infinity()) > F64(filler) + 11.0 {
+        expect gaps.any(gap => is_inside(gap.shape, spot))
+      }
     }
   }
 
@@ -304,4 +306,30 @@ test "beside any panel, each gap is shown at its full width and length" (
   }
 
   expect_gaps_are_shown(made else panic("the panel stops short of the front"), filler, seed)
+}
+
+// The pocket is 100 by 300, behind a lining 10 thick. Its mouth is 10 wide, and 3 from the counter.
+// The longest tape through that mouth runs at almost 45°, across 113.
+const pocket = points([
+  (0, 0),
+  (0, 400),
+  (-10, 400),
+  (-10, 110),
+  (-110, 110),
+  (-110, 410),
+  (0, 410),
+  (0, 600),
+  (1000, 600),
+  (1000, 0),
+])
+
+test "a spot that's hidden from the whole counter is in a gap, whatever the filler" {
+  (filler, width) = each((60, 1595), (5000, 5001))
+  [gap] = find_gaps(fitted(pocket), filler) else panic("the pocket is one gap")
+  expect gap.widest == width and is_inside(gap.shape, vec2(-600.0, 1500.0))
+}
+
+test "measuring a corner twice doesn't divide a gap" {
+  walls = points([(0, 0), (-30, 600), (-30, 600), (1000, 600), (1000, 0)])
+  expect find_gaps(fitted(walls), 60).map(gap => (gap.first, gap.last, gap.widest)) == [(1, 4, 331)]
 }

@@ -86,11 +86,12 @@ pub fn Segment.side_of(self, point: Point) -> Int {
   ((@to.x - @from.x) * (point.y - @from.y) - (@to.y - @from.y) * (point.x - @from.x)).sign()
 }
 
-pub fn Segment.nearest_to(self, target: Vector) -> Vector {
+// It looks only between these two shares of the segment's length.
+pub fn Segment.nearest_to(self, target: Vector, low: F64 = 0.0, high: F64 = 1.0) -> Vector {
   (start, end) = (@from.vector(), @to.vector())
   if @from == @to { return start }
   share = (target - start).dot(end - start) / (end - start).length_squared()
-  start.mix(end, share.clamp(0.0, 1.0))
+  start.mix(end, share.clamp(low, high))
 }
 
 pub fn Segment.distance_to(self, target: Vector) -> F64 { (@nearest_to(target) - target).length() }
