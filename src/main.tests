@@ -836,3 +836,56 @@ test "the counter behind a thin panel doesn't hide the gap in front of it" with 
       F1, between points 5 and 7: up to 27.2 wide, along 153.7 of wall
     """))
 }
+
+test "a wall beside the overhang has a gap, unless it faces the room" with scenarios {
+  survey = """
+    mark B A=1800
+    1 A=569.9 B=1907
+    2 A=600.3 B=1916.4
+    3 A=600 B=1897.4
+    4 A=1200 B=2163.3
+    5 A=2163.3 B=1200
+    6 A=1897.4 B=600
+    7 A=2184 B=670.8
+    front 3 6
+    overhang 40
+    """
+  with_tool(() => expect_conclusion(survey, 0, """
+    Counter: 1793.4 wide and 636.7 deep overall.
+    It keeps 3.3 clear of the walls, in place and on the way in.
+    Slide it in square to the front edge.
+    Its front left corner ends up 3.3 to the right of point 3, and 40.0 in front of it.
+    Cut it only if every tape was level, with the marks at the counter's height.
+    No tie checks the depth, so check that point 3 to point 4 is 600.0 before cutting.
+    No tie checks the width, so check that point 3 to point 6 is 1800.0 before cutting.
+    The clearance is over 3.0, as the tapes that fix point 7 cross at a narrow angle.
+    Gaps over 6.0, which need filler:
+      F1, between points 1 and 2: up to 23.4 wide, along 30.4 of wall
+    """))
+}
+
+test "a gap runs past a front point, as far as the front edge" with scenarios {
+  survey = """
+    mark B A=1800
+    1 A=404.5 B=1785.4
+    2 A=400.1 B=1843.9
+    3 A=600 B=1897.4
+    4 A=1200 B=2163.3
+    5 A=2163.3 B=1200
+    6 A=1897.4 B=600
+    front 3 6
+    overhang 30
+    slide square
+    """
+  with_tool(() => expect_conclusion(survey, 0, """
+    Counter: 1734.0 wide and 627.0 deep overall.
+    It keeps 3.0 clear of the walls, in place and on the way in.
+    Slide it in square to the front edge.
+    Its front left corner ends up 63.0 to the right of point 3, and 30.0 in front of it.
+    Cut it only if every tape was level, with the marks at the counter's height.
+    No tie checks the depth, so check that point 3 to point 4 is 600.0 before cutting.
+    No tie checks the width, so check that point 3 to point 6 is 1800.0 before cutting.
+    Gaps over 6.0, which need filler:
+      F1, between points 2 and 5: up to 63.1 wide, along 687.0 of wall
+    """))
+}
