@@ -333,3 +333,70 @@ test "measuring a corner twice doesn't divide a gap" {
   walls = points([(0, 0), (-30, 600), (-30, 600), (1000, 600), (1000, 0)])
   expect find_gaps(fitted(walls), 60).map(gap => (gap.first, gap.last, gap.widest)) == [(1, 4, 331)]
 }
+
+// From one to four walls that zigzag out into the room from a left front point at the origin. The
+// furthest out comes first.
+fn any_reveal(edit rng: random.Rng) -> List<Point> {
+  var y = 0
+  List
+    .filled_by(1 + rng.below(4), i => {
+      y -= if i % 2 == 0 { rng.below(2) * rng.below(600) } else { 1 + rng.below(600) }
+      Point { x: 200 - rng.below(1000), y }
+    })
+    .reversed()
+}
+
+// Whether this wall faces the counter's end at least as much as it faces the room.
+fn faces_its_end(wall: Segment) -> Bool {
+  facing = (wall.from.vector() - wall.to.vector()).perpendicular()
+  facing.dot(vec2(if wall.from.x < 8000 { 1.0 } else { -1.0 }, 0.0)) >= facing.dot(vec2(0.0, -1.0))
+}
+
+type Overhang = Int where 0 <= it <= 1500
+
+test "beside any overhang, the space by each wall that faces its end is shown, and no other" (
+  seed: u16,
+  drift: Drift,
+  filler: Filler,
+  overhang: Overhang,
+) {
+  var rng = random.new(seed)
+  left = any_reveal(edit rng)
+  right = any_reveal(edit rng).reversed().map(corner => Point { ..corner, x: 16_000 - corner.x })
+  corners = left + rough_walls(seed, 300) + right
+  front = Front { left: left.size, right: corners.size - right.size - 1 }
+  alcove = Alcove { ..alcove_of(corners), front, overhang }
+  made = counter.fit(alcove, drift, 30) else panic("it fits")
+  gaps = find_gaps(made, filler)
+  expect gaps.all(gap => gap.shape.all(corner => corner.y >= -overhang))
+  for i, wall in alcove.walls() {
+    if front.left <= i < front.right { continue }
+    along = gaps.filter(gap => gap.first <= i + 1 < gap.last)
+    (near, far) = (min(wall.from.y, wall.to.y), max(wall.from.y, wall.to.y))
+    if overhang == 0 or far < -overhang or not faces_its_end(wall) {
+      expect along.is_empty() or wall.from == wall.to
+      continue
+    }
+
+    // Stay clear of where the shapes were rounded.
+    for y in max(near, -overhang) + 2..far - 1 by 7 {
+      spot = wall.from.vector()
+        .mix(wall.to.vector(), F64(y - wall.from.y) / F64(wall.to.y - wall.from.y))
+      end = vec2(
+        F64(made.outline[if i < front.left { 0 } else { made.outline.size - 1 }].x),
+        spot.y,
+      )
+      width = width_across(spot.mix(end, 1e-6), made) else panic("it's straight across")
+      if width > F64(filler) + 11.0 {
+        expect along.any(
+          gap => F64(gap.widest) > width - 11.0
+            and [0.1, 0.5, 0.9].all(share => is_inside(gap.shape, spot.mix(end, share)))
+        )
+      }
+
+      if width < F64(filler) - 11.0 {
+        expect not gaps.any(gap => is_inside(gap.shape, spot.mix(end, 0.5)))
+      }
+    }
+  }
+}

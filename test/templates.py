@@ -45,7 +45,7 @@ def corner_table(folder, name="the counter"):
 
 
 def set_out(path):
-    """Returns the window, cut line, floor and fillers, in millimetres from the front left corner."""
+    """Returns the window, cut line, clips and fillers, in millimetres from the front left corner."""
     root = xml.parse(path).getroot()
     _, _, width, height = root.get("viewBox").split()
     assert (root.get("width"), root.get("height")) == (f"{width}mm", f"{height}mm"), "full size"
@@ -57,7 +57,8 @@ def set_out(path):
     place = lambda spots: [(x + dx, dy - y) for x, y in spots]
     shapes = lambda name: [place(points(shape)) for shape in of_class(root, name)]
     [cut] = shapes("counter")
-    return place(frame), cut, shapes("floor")[0], shapes("filler")
+    clips = [place(points(shape)) for shape in root.find(".//*[@id='floor']")]
+    return place(frame), cut, clips, shapes("filler")
 
 
 def sheets_in(folder, named=""):
@@ -112,19 +113,19 @@ def corner_place(report):
 def check_fillers(folder, report, outline, walls):
     """Wherever the true alcove is well over 6 mm from the counter, each sheet is orange.
 
-    The alcove starts behind any overhang.
+    That goes as far as the front edge, so any walls beside an overhang have to face its ends.
     """
     aside, behind = corner_place(report)
     walls = [(x - aside, y - behind) for x, y in walls]
     checked = 0
-    for ((left, front), _, (right, back), _), _, floor, fillers in sheets_in(folder):
+    for ((left, front), _, (right, back), _), _, clips, fillers in sheets_in(folder):
         for x in range(int(left) + 2, int(right) - 1, 4):
-            for y in range(int(max(front, 0, -behind)) + 2, int(back) - 1, 4):
+            for y in range(int(max(front, 0)) + 2, int(back) - 1, 4):
                 spot = (x, y)
                 if is_inside(spot, outline) or not is_inside(spot, walls):
                     continue
                 if distance(spot, outline) > 7.5 and distance(spot, walls) > 0.5:
-                    assert is_inside(spot, floor), f"{spot} is clipped"
+                    assert any(is_inside(spot, clip) for clip in clips), f"{spot} is clipped"
                     assert any(is_inside(spot, shape) for shape in fillers), f"{spot} isn't orange"
                     checked += 1
     assert checked > 100, "the alcove has gaps"
@@ -167,6 +168,7 @@ for walls, settings, paper in [
     (leaning, ["setback 40"], "a4"),
     (jambs, ["front 3 10"], "letter"),
     (leaning + [(1585, -150)], ["front 1 7", "overhang 65"], "a3"),
+    ([(-50, -90)] + leaning + [(1640, -90)], ["front 2 8", "overhang 65"], "a3"),
 ]:
     report = run(walls, marks, settings, paper, paper)
     outline = corner_table(paper)
