@@ -1,14 +1,9 @@
 # Notes
 
 ## Open questions about the spec
-- **What should give way where an overhang would hit a wall?** On a slanted slide, an end that runs
-  on square can meet a jamb or any other wall in front of the front points, which rules 1 and 10
-  forbid. That whole end is then trimmed until it keeps the clearance, so the counter is narrower
-  than with no overhang, by up to 6 mm for an overhang of 30 and a slant of 200. The slant is chosen
-  before that, and given up only if nothing would be left, since less slant can leave far more to
-  fill.
-- **Does the space beside an overhang need filler?** It's taken not to, even next to a jamb. Gaps
-  stop at the line through the front points.
+- **How wide is a gap that's round a corner from the counter?** A spot behind a hooked wall may see
+  only a distant sliver of the counter. It isn't hidden, so its width is that long sight line, which
+  can be far more than the filler needs to be. It's never less.
 
 ## Rules that must always hold
 1. The counter never overlaps a wall, either in place or on its straight path in.
@@ -17,7 +12,8 @@
 4. I'm never given a plan or a template to cut from while a point is flagged, not even one left
    over from an earlier run.
 5. The templates are full size, and together show the whole edge that I have to cut.
-6. Every gap that needs filler is shown at its full width and length, beside a partition too.
+6. Every gap that needs filler is shown at its full width and length, beside a partition or an
+   overhang too.
 7. A point with three readings never passes more than the tolerance in front of A and B unless I
    wrote `near`.
 8. Whenever I get a counter, either a tie has checked its depth, or the report and the plan tell me
@@ -85,6 +81,8 @@
   that sliding square would miss.
 - An overhang is part of its piece, so a later piece has to get past that too. That can mean a
   different slant, or the other end leading, than with no overhang.
+- Where an overhang would hit a wall, the slant is chosen before that end is trimmed, and given up
+  only if nothing would be left, or a joint would be too short.
 - An overhang is added only to a counter that has room, and whose pieces meet, behind the line
   through the front points.
 - An end that's out of square at all, even by 0.1 mm, keeps its corner on that line.
@@ -95,8 +93,10 @@
   large for the slab. A piece is never turned to fit the slab.
 - Gaps are measured from the wall to the nearest piece, every millimetre. One that runs past a joint
   is still one gap.
-- A gap that's open to the front is drawn up to the counter's front corner, or to where its overhang
-  starts.
+- A gap that's open to the front is drawn straight across to the counter's end, from where its wall
+  ends, turns to face the room or passes the front edge.
+- A wall beside an overhang has a gap however far away it is, and at exactly 45°. Beyond the front
+  points, only the part of a wall that's level with the overhang has one.
 - A length is at most 100 m.
 - A run takes any template-N.svg in the folder for an old sheet, and removes it, if N has two digits
   or more and isn't 0.

@@ -106,7 +106,10 @@ counter straight through the walls, but at least 0.1 over the `filler` setting.
 With `overhang 30`, each end and each joint runs on for 30 from the line through the front points,
 square to it. The overall sizes include that strip, and so does the size that has to fit the slab.
 The corner tables and the templates' grids start from the new front left corner. Depths are still
-from the front points, and gaps stop at the line through them.
+from the front points.
+
+A measured wall beside the overhang has gaps like any other, as far as the front edge, unless it
+faces the room more than it faces the counter's end. A gap that runs past a front point is one gap.
 
 The strip doesn't count as width gained, but it has to get in too. Sliding square, it always can.
 On a slant:
@@ -192,9 +195,10 @@ These start from the survey as it was read, and say nothing of a run that crashe
   gets a file name of its own is only tested.
 - **The gaps.** The program measures from spots along the walls to the counter. Each spot that it
   finds hidden, or further away than the filler setting, is in a gap that has a line in the report
-  and is at least that wide. That leaves out walls beyond the front points, beside an overhang, or in
-  front of a counter that's set back. That the spots are close enough together, what a tape can reach
-  from them, and each gap's length and orange shape, are only tested.
+  and is at least that wide. That leaves out walls that are beyond the front points or in front of
+  the counter, except where it finds them beside an overhang. Which walls those are, that the spots
+  are close enough together, what a tape can reach from them, and each gap's length and orange shape,
+  are only tested.
 
 ### Only tested
 Besides those named above:

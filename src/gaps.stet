@@ -1,7 +1,7 @@
 // Finds the stretches of wall that the counter stands too far from for sealant alone.
-import ./alcove { Post }
+import ./alcove { Alcove, Post }
 import ./counter { Counter }
-import ./geometry { Length, Point, Segment, Vector, nearest_point }
+import ./geometry { Length, Point, Segment, Stretch, Vector, nearest_point }
 import ./sight { Sight, Target }
 import ./survey { Number }
 
@@ -19,7 +19,19 @@ pub data Gap {
 }
 
 // A spot on a wall, the spot on the counter that's across from it, and the gap's width there.
-data Sample { wall: Size, at: Vector, is_corner: Bool, nearest: Target, width: Int }
+data Sample {
+  wall: Size,
+  at: Vector,
+  is_corner: Bool,
+  is_by_overhang: Bool,
+  nearest: Target,
+  width: Int,
+}
+
+// Whether no wall was left out between the two, as it can be beyond the front points.
+fn Sample.follows(self, before: Sample) -> Bool {
+  @wall == before.wall or (before.is_corner and @at == before.at)
+}
 
 // The gap's points are on either side of this wall, and it's at least this wide.
 spec fn Gap.covers(self, posts: [Post], wall: Int, width: Int) -> Bool {
@@ -30,27 +42,33 @@ spec fn Gap.covers(self, posts: [Post], wall: Int, width: Int) -> Bool {
 
 // If this spot is beside the counter, and too far from it or hidden from it, it's in a gap.
 spec fn is_listed(sample: Sample, gaps: [Gap], posts: [Post], filler: Int) -> Bool {
-  if sample.at.y >= 0.0 and (sample.width > filler or sample.nearest.is_hidden) {
+  if (sample.at.y >= 0.0 or sample.is_by_overhang)
+      and (sample.width > filler or sample.nearest.is_hidden) {
     any gap in gaps { gap.covers(posts, sample.wall, sample.width) }
   }
 }
 
 pub fn find_gaps(counter: Counter, filler: Length) -> List<Gap> {
   claim every sample in walk(counter, filler) {
-    is_listed(sample, result, counter.alcove.inner_posts(), filler)
+    is_listed(sample, result, counter.alcove.posts, filler)
   }
 
   claim every gap in result { gap.widest > filler }
 
-  posts = counter.alcove.inner_posts()
+  posts = counter.alcove.posts
   samples = walk(counter, filler)
   var gaps = List<Gap>(), from = 0
   for at, sample in samples {
     invariant every i in from..at { samples[i].width > filler }
     invariant every i in 0..from { is_listed(samples[i], gaps, posts, filler) }
 
-    // A wall in front of the counter has nothing beside it to fill, and an overhang stands free.
-    if sample.at.y >= 0.0 and sample.width > filler { continue }
+    if from < at and not sample.follows(samples[at - 1]) {
+      gaps.push(gap_along(samples[from..at], posts, counter))
+      from = at
+    }
+
+    // A wall in front of the counter has nothing beside it to fill.
+    if (sample.at.y >= 0.0 or sample.is_by_overhang) and sample.width > filler { continue }
     if from < at { gaps.push(gap_along(samples[from..at], posts, counter)) }
     from = at + 1
   }
@@ -68,48 +86,82 @@ spec fn hidden_are_over(filler: Int, samples: [Sample]) -> Bool {
 }
 
 // Two points in one place have no wall between them.
-spec fn is_walked(wall: Int, posts: [Post], samples: [Sample]) -> Bool {
-  posts.get(wall)?.place == posts.get(wall + 1)?.place
-    or any sample in samples { sample.wall == wall }
+spec fn is_walked(wall: Int, alcove: Alcove, samples: [Sample]) -> Bool {
+  if alcove.front.left <= wall < alcove.front.right
+      and alcove.posts.get(wall)?.place != alcove.posts.get(wall + 1)?.place {
+    any sample in samples { sample.wall == wall }
+  }
 }
 
-// Measures every wall from one side of the opening round to the other.
+// Measures every wall from one side of the opening round to the other, and any more that stand
+// beside an overhang.
 fn walk(counter: Counter, filler: Length) -> List<Sample> {
   claim is_in_order(result) and hidden_are_over(filler, result)
-  claim every wall in 0..counter.alcove.front.right - counter.alcove.front.left {
-    is_walked(wall, counter.alcove.inner_posts(), result)
-  }
+  claim every wall in 0..counter.alcove.posts.size - 1 { is_walked(wall, counter.alcove, result) }
 
-  (posts, edges, walls) = (counter.alcove.inner_posts(), counter.edges(), counter.alcove.walls())
+  (edges, walls) = (counter.edges(), counter.alcove.walls())
   var sight = Sight.new(edges, walls), samples = List<Sample>()
-  for index, wall in geometry.segments(posts.map(post => post.place)) {
+  for index, wall in walls {
     invariant is_in_order(samples) and every sample in samples { sample.wall < index }
     invariant hidden_are_over(filler, samples)
-    invariant every done in 0..index { is_walked(done, posts, samples) }
+    invariant every done in 0..index { is_walked(done, counter.alcove, samples) }
 
     if wall.from != wall.to {
-      samples.append(samples_along(index, wall, filler, edit sight))
+      samples.append(samples_along(index, wall, counter, filler, edit sight))
     }
   }
 
   samples
 }
 
-fn samples_along(index: Size, wall: Segment, filler: Length, edit sight: Sight) -> List<Sample> {
-  claim result.size > 0 and every sample in result { sample.wall == index }
-  claim hidden_are_over(filler, result)
+fn is_inner(wall: Size, alcove: Alcove) -> Bool { alcove.front.left <= wall < alcove.front.right }
+
+fn samples_along(
+  index: Size,
+  wall: Segment,
+  counter: Counter,
+  filler: Length,
+  edit sight: Sight,
+) -> List<Sample> {
+  claim result.size > 0 or not is_inner(index, counter.alcove)
+  claim hidden_are_over(filler, result) and every sample in result { sample.wall == index }
 
   (start, end) = (wall.from.vector(), wall.to.vector())
+  beside = beside_overhang(wall, counter)
+  if beside is none and not is_inner(index, counter.alcove) { return [] }
   steps = ((end - start).length() / step).to_int_clamped() + 1
-  List.filled_by(steps + 1, i => {
-    at = start.mix(end, F64(i) / F64(steps))
+  var shares = List.filled_by(steps + 1, i => F64(i) / F64(steps))
+  if beside is some(stretch) {
+    if not is_inner(index, counter.alcove) { shares.retain(share => stretch.has(share)) }
+    shares.extend([stretch.from, stretch.to])
+    shares.sort()
+  }
+
+  shares.map(share => {
+    at = start.mix(end, share)
     nearest = sight.nearest(wall, at)
     across = whole((nearest.at - at).length())
 
     // Sealant can't reach round a wall, however near the counter is.
     width = if nearest.is_hidden { max(across, filler + 1) } else { across }
-    Sample { wall: index, at, is_corner: i == steps, nearest, width }
+    is_by_overhang = beside is some(stretch) and stretch.has(share)
+    Sample { wall: index, at, is_corner: share == 1.0, is_by_overhang, nearest, width }
   })
+}
+
+// The part of a wall that's between y = 0 and the front edge. Returns none if that has no length,
+// or faces the room more than it faces the counter's end.
+fn beside_overhang(wall: Segment, counter: Counter) -> Stretch? {
+  overhang = counter.alcove.overhang
+  if overhang == 0 { return none }
+  in_front = try Stretch {}.clipped(F64(-wall.from.y), F64(-wall.to.y))
+  stretch = try in_front.clipped(F64(wall.from.y + overhang), F64(wall.to.y + overhang))
+
+  // A wall faces to the right of the way that it runs.
+  middle = wall.from.vector().mix(wall.to.vector(), (stretch.from + stretch.to) / 2.0)
+  (to_right, to_room) = (wall.to.y - wall.from.y, wall.to.x - wall.from.x)
+  to_end = if middle.x < F64(counter.outline[0].x) { to_right } else { -to_right }
+  if to_room > to_end { none } else { stretch }
 }
 
 fn gap_along(run: [Sample], posts: [Post], counter: Counter) -> Gap {
@@ -143,14 +195,15 @@ fn gap_along(run: [Sample], posts: [Post], counter: Counter) -> Gap {
 }
 
 // Where one end of a gap meets the counter, and on which edge. A gap that's open to the front is
-// closed along y = 0, though some other part of the counter may be nearer.
+// closed along y = 0, or level with its end if that's beside the overhang, though some other part
+// of the counter may be nearer.
 fn across_from(end: Sample, counter: Counter) -> (Size, Point) {
   if end.at.y >= step { return (end.nearest.edge, nearest_point(end.nearest.at)) }
-  outline = counter.outline
+  (outline, y) = (counter.outline, min(nearest_point(end.at).y, 0))
   if end.at.x < F64(outline[0].x) {
-    (0, Point { x: outline[0].x, y: 0 })
+    (0, Point { x: outline[0].x, y })
   } else {
-    (outline.size - 2, Point { x: outline[outline.size - 1].x, y: 0 })
+    (outline.size - 2, Point { x: outline[outline.size - 1].x, y })
   }
 }
 

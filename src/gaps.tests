@@ -400,3 +400,33 @@ test "beside any overhang, the space by each wall that faces its end is shown, a
     }
   }
 }
+
+// Each gap's points, width and length, with an overhang of 30.
+fn gaps_by_overhang(walls: [(Int, Int)], left: Size) -> List<(Int, Int, Int, Int)> {
+  front = Front { left, right: walls.size - 1 }
+  alcove = Alcove { ..alcove_of(points(walls)), front, overhang: 300 }
+  find_gaps(counter.fit(alcove, 0, 30) else panic("it fits"), 60)
+    .map(gap => (Int(gap.first), Int(gap.last), gap.widest, gap.length))
+}
+
+const square: List<(Int, Int)> = [(0, 0), (0, 600), (1000, 600), (1000, 0)]
+
+test "beside an overhang, a wall at 45° has a gap, and one that faces the room more has none" {
+  expect gaps_by_overhang([(-120, -100), (-20, 0)][..] + square, 2) == [(1, 2, 530, 424)]
+  expect gaps_by_overhang([(-121, -100), (-20, 0)][..] + square, 2).is_empty()
+}
+
+test "a wall has no gap if it faces away from the overhang, or is only level with it at one end" {
+  outside: List<(Int, Int)> = each(
+    [(-20, 600), (-20, -90), (0, -90)],
+    [(-50, -90), (-50, -30), (0, -30)],
+    [(-900, 0), (-900, 600), (-20, 0)],
+  )
+  expect gaps_by_overhang(outside + square, 3).is_empty()
+}
+
+// The pier's right face falls back by 10 from its end, which is 100 out into the room.
+test "a wall between the front points has a gap beside the overhang too" {
+  walls = [(0, 0), (0, 600), (200, 600), (300, -100), (290, 0), (290, 600), (1000, 600), (1000, 0)]
+  expect gaps_by_overhang(walls, 0).last() == (4, 7, 133, 6371)
+}

@@ -86,12 +86,31 @@ pub fn Segment.side_of(self, point: Point) -> Int {
   ((@to.x - @from.x) * (point.y - @from.y) - (@to.y - @from.y) * (point.x - @from.x)).sign()
 }
 
-// It looks only between these two shares of the segment's length.
-pub fn Segment.nearest_to(self, target: Vector, low: F64 = 0.0, high: F64 = 1.0) -> Vector {
+// A part of a segment, between two shares of its length.
+pub data Stretch { from: F64 = 0.0, to: F64 = 1.0 }
+
+pub fn Stretch.has(self, share: F64) -> Bool { @from <= share <= @to }
+
+// Keeps the part where an amount isn't negative, if that has any length. The amount runs evenly
+// from the segment's start to its end.
+pub fn Stretch.clipped(self, at_start: F64, at_end: F64) -> Stretch? {
+  if at_start >= 0.0 and at_end >= 0.0 { return self }
+  if at_start < 0.0 and at_end < 0.0 { return none }
+  zero = at_start / (at_start - at_end)
+  kept = if at_start < 0.0 {
+    Stretch { ..self, from: max(@from, zero) }
+  } else {
+    Stretch { ..self, to: min(@to, zero) }
+  }
+
+  if kept.from < kept.to { kept } else { none }
+}
+
+pub fn Segment.nearest_to(self, target: Vector, within: Stretch = Stretch {}) -> Vector {
   (start, end) = (@from.vector(), @to.vector())
   if @from == @to { return start }
   share = (target - start).dot(end - start) / (end - start).length_squared()
-  start.mix(end, share.clamp(low, high))
+  start.mix(end, share.clamp(within.from, within.to))
 }
 
 pub fn Segment.distance_to(self, target: Vector) -> F64 { (@nearest_to(target) - target).length() }

@@ -1,6 +1,6 @@
 // Finds the nearest part of the counter that's in sight of a spot on a wall.
 import vectors { vec2 }
-import ./geometry { Segment, Vector }
+import ./geometry { Segment, Stretch, Vector }
 
 // The walls and edges near a spot are gathered again once the spot has moved this far.
 const stride = 500.0
@@ -15,8 +15,7 @@ pub type Sight {
   near_walls: List<Segment> = [],
 }
 
-// A stretch of one edge, between two shares of its length.
-data Part { edge: Size, from: F64 = 0.0, to: F64 = 1.0 }
+data Part { edge: Size, stretch: Stretch = Stretch {} }
 
 // A spot on one of the counter's edges.
 pub data Target { edge: Size, at: Vector, is_hidden: Bool = false }
@@ -80,14 +79,15 @@ fn Sight.nearest_in_circle(self, spot: Vector, eye: Vector) -> Target? {
         continue
       }
 
-      if part.from < hidden.from { parts.push(Part { ..part, to: hidden.from }) }
-      if hidden.to < part.to { parts.push(Part { ..part, from: hidden.to }) }
+      for (from, to) in [(part.stretch.from, hidden.from), (hidden.to, part.stretch.to)] {
+        if from < to { parts.push(Part { ..part, stretch: Stretch { from, to } }) }
+      }
     }
   }
 }
 
 fn Sight.nearest_on(self, part: Part, spot: Vector) -> Vector {
-  @edges[part.edge].nearest_to(spot, part.from, part.to)
+  @edges[part.edge].nearest_to(spot, part.stretch)
 }
 
 fn cosine_across(wall: Segment, eye: Vector) -> F64 {
@@ -96,27 +96,13 @@ fn cosine_across(wall: Segment, eye: Vector) -> F64 {
 
 // What's between the lines from the eye through the wall's ends, and beyond the wall. Two walls
 // that meet work out their common line alike, so rounding leaves no chink between them.
-fn Sight.hidden_by(self, wall: Segment, part: Part, eye: Vector) -> Part? {
+fn Sight.hidden_by(self, wall: Segment, part: Part, eye: Vector) -> Stretch? {
   var right = wall.from.vector() - eye, left = wall.to.vector() - eye
   if right.cross(left) == 0.0 { return none }
   if right.cross(left) < 0.0 { swap(edit right, edit left) }
   (start, end) = (@edges[part.edge].from.vector() - eye, @edges[part.edge].to.vector() - eye)
-  beyond = try part.clipped((right - left).cross(start - left), (right - left).cross(end - left))
+  along = right - left
+  beyond = try part.stretch.clipped(along.cross(start - left), along.cross(end - left))
   inside = try beyond.clipped(right.cross(start), right.cross(end))
   inside.clipped(-left.cross(start), -left.cross(end))
-}
-
-// Keeps the stretch where an amount isn't negative. It runs evenly from the edge's start to its
-// end.
-fn Part.clipped(self, at_start: F64, at_end: F64) -> Part? {
-  if at_start >= 0.0 and at_end >= 0.0 { return self }
-  if at_start < 0.0 and at_end < 0.0 { return none }
-  zero = at_start / (at_start - at_end)
-  kept = if at_start < 0.0 {
-    Part { ..self, from: max(@from, zero) }
-  } else {
-    Part { ..self, to: min(@to, zero) }
-  }
-
-  if kept.from < kept.to { kept } else { none }
 }
