@@ -63,17 +63,17 @@ pub fn find_gaps(counter: Counter, filler: Length) -> List<Gap> {
     invariant every i in 0..from { is_listed(samples[i], gaps, posts, filler) }
 
     if from < at and not sample.follows(samples[at - 1]) {
-      gaps.push(gap_along(samples[from..at], posts, counter))
+      gaps.push(gap_along(samples, from, at, counter))
       from = at
     }
 
     // A wall in front of the counter has nothing beside it to fill.
     if (sample.at.y >= 0.0 or sample.is_by_overhang) and sample.width > filler { continue }
-    if from < at { gaps.push(gap_along(samples[from..at], posts, counter)) }
+    if from < at { gaps.push(gap_along(samples, from, at, counter)) }
     from = at + 1
   }
 
-  if from < samples.size { gaps.push(gap_along(samples[from..], posts, counter)) }
+  if from < samples.size { gaps.push(gap_along(samples, from, samples.size, counter)) }
   gaps
 }
 
@@ -164,25 +164,24 @@ fn beside_overhang(wall: Segment, counter: Counter) -> Stretch? {
   if to_room > to_end { none } else { stretch }
 }
 
-fn gap_along(run: [Sample], posts: [Post], counter: Counter) -> Gap {
-  proved require is_in_order(run)
-  claim any sample in run { sample.width == result.widest }
-  claim every sample in run { result.covers(posts, sample.wall, sample.width) }
+fn gap_along(samples: [Sample], from: Size, to: Size, counter: Counter) -> Gap {
+  require from < to, to <= samples.size
+  proved require is_in_order(samples[from..to])
+  claim any sample in samples[from..to] { sample.width == result.widest }
+  claim every sample in samples[from..to] {
+    result.covers(counter.alcove.posts, sample.wall, sample.width)
+  }
 
+  (run, posts) = (samples[from..to], counter.alcove.posts)
   (first, last) = (run[0], run[run.size - 1])
   widest = run.max_by(sample => (sample.width, (sample.nearest.at - sample.at).length()))
     else panic("a run isn't empty")
-  var shape: List<Point> = [nearest_point(first.at)], length = 0.0
-  for i in 1..run.size {
-    length += (run[i].at - run[i - 1].at).length()
-    if run[i].is_corner or i == run.size - 1 { shape.push(nearest_point(run[i].at)) }
-  }
+  var length = 0.0
+  for i in 1..run.size { length += (run[i].at - run[i - 1].at).length() }
 
-  ((first_edge, start), (last_edge, end)) =
-    (across_from(first, counter), across_from(last, counter))
-  shape.push(end)
-  for corner in reverse first_edge + 1..last_edge + 1 { shape.push(counter.outline[corner]) }
-  shape.push(start)
+  // The space round such a corner is too far from the counter too, so it's drawn with the gap.
+  drawn_from = if first.is_round_corner_from(samples.get(from - 1)) { from - 1 } else { from }
+  drawn_to = if last.is_round_corner_from(samples.get(to)) { to + 1 } else { to }
 
   Gap {
     first: posts[first.wall].number,
@@ -190,8 +189,29 @@ fn gap_along(run: [Sample], posts: [Post], counter: Counter) -> Gap {
     length: whole(length),
     widest: run.map(sample => sample.width).max() else panic("a run isn't empty"),
     widest_at: nearest_point(widest.at),
-    shape,
+    shape: shape_along(samples[drawn_from..drawn_to], counter),
   }
+}
+
+// Whether a wall hides the part of the counter that's nearest to the spot beside this one.
+fn Sample.is_round_corner_from(self, neighbour: Sample?) -> Bool {
+  @at.y >= step
+    and neighbour is some(other)
+    and (@nearest.is_hidden or F64(@width - other.width) > step)
+}
+
+fn shape_along(run: [Sample], counter: Counter) -> List<Point> {
+  var shape: List<Point> = [nearest_point(run[0].at)]
+  for i in 1..run.size {
+    if run[i].is_corner or i == run.size - 1 { shape.push(nearest_point(run[i].at)) }
+  }
+
+  (first_edge, start) = across_from(run[0], counter)
+  (last_edge, end) = across_from(run[run.size - 1], counter)
+  shape.push(end)
+  for corner in reverse first_edge + 1..last_edge + 1 { shape.push(counter.outline[corner]) }
+  shape.push(start)
+  shape
 }
 
 // Where one end of a gap meets the counter, and on which edge. A gap that's open to the front is

@@ -430,3 +430,26 @@ test "a wall between the front points has a gap beside the overhang too" {
   walls = [(0, 0), (0, 600), (200, 600), (300, -100), (290, 0), (290, 600), (1000, 600), (1000, 0)]
   expect gaps_by_overhang(walls, 0).last() == (4, 7, 133, 6371)
 }
+
+test "where a wall turns away from the counter, the orange reaches back to the turn" {
+  walls = [
+    (0, 0),
+    (-556, 171),
+    (-378, 340),
+    (-9, 715),
+    (1341, 4176),
+    (200, 4953),
+    (5427, 4287),
+    (6963, 3979),
+    (6728, 4025),
+    (5927, 3112),
+    (3383, 1913),
+    (1716, 2382),
+    (274, 433),
+    (2559, 4075),
+    (-31, 138),
+    (5436, 1797),
+    (6000, 0),
+  ].map(((x, y)) => Point { x, y })
+  expect_gaps_are_shown(counter.fit(alcove_of(walls), -307, 30) else panic("it fits"), 849, 4313)
+}
