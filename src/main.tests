@@ -889,3 +889,32 @@ test "a gap runs past a front point, as far as the front edge" with scenarios {
       F1, between points 2 and 5: up to 63.1 wide, along 687.0 of wall
     """))
 }
+
+test "a deep recess at one end doesn't stop the other end from slanting" with scenarios {
+  survey = """
+    mark B A=3300
+    1 A=1523.2 B=3041.4
+    2 A=2056.8 B=3457.2
+    3 A=2900 B=2332.4
+    4 A=3996.2 B=3605.6
+    5 A=4161.7 B=3517.1
+    6 A=2778.5 B=1664.3
+    joint 700
+    """
+  with_tool(() => expect_conclusion(survey, 0, """
+    Counter: 1912.8 wide and 1996.8 deep overall, in 2 pieces.
+    It keeps 3.2 clear of the walls, in place and on the way in.
+    Fit the pieces in this order:
+    Piece 1: 816.0 wide and 596.7 deep overall.
+      Slide it in 11.3° to the left of square, which is 200 sideways in each 1000.
+      Its front left corner ends up 3.4 to the right of point 1, and 0.0 behind it.
+    Piece 2: 1096.8 wide and 1996.8 deep overall.
+      Slide it in square to the front edge.
+      Its front left corner ends up 700.0 to the right of point 1, and 0.0 behind it.
+    Cut it only if every tape was level, with the marks at the counter's height.
+    No tie checks the depth, so check that point 6 to point 4 is 2022.4 before cutting.
+    No tie checks the width, so check that point 1 to point 6 is 1800.0 before cutting.
+    The clearance is over 3.0, as the tapes that fix point 5 cross at a narrow angle.
+    No gap is over 6.0, so none needs filler.
+    """))
+}
