@@ -127,3 +127,27 @@ test "an overhang doesn't change a whole counter's slant, nor its shape unless i
   is_unchanged = counter.fit(alcove, drift, 30)?.outline == overhang.run_on(before, length)
   expect is_unchanged == ends.all(end => overhang.end_is_clear(end.x, alcove, drift, 30))
 }
+
+type Shelf = Int where 200 <= it <= 900
+type Splay = Int where 4 <= it <= 120
+type Recess = Int where 0 <= it <= 20_000
+
+// The recess is in the last 300 of the alcove. A splay of 4 gains about 2 mm of width.
+test "an end piece follows its splayed wall, however deep a recess the other end has" (
+  depth: Shelf,
+  splay: Splay,
+  recess: Recess,
+  has_middle: Bool,
+  is_mirrored: Bool,
+) {
+  back = depth + recess
+  walls = [(0, 0), (-splay, depth), (1500, depth), (1500, back), (1800, back), (1800, 0)]
+  joints: List<Length> = if has_middle { [7000, 11_000] } else { [9000] }
+  outward = if is_mirrored {
+    slides_for(walls.reversed().map(((x, y)) => (1800 - x, y)), joints).drifts[joints.size]
+  } else {
+    -slides_for(walls, joints).drifts[0]
+  }
+
+  expect (outward - splay * metre / depth).abs() <= 1
+}
