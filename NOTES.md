@@ -73,8 +73,9 @@
   smaller one.
 - Kinks of up to 0.2 mm are smoothed out of the edge, before it's divided at the joints.
 - The two end pieces go in first, then the others from left to right. The left end leads, unless
-  leading with the right gains about 1 mm of width or more. As for a slant, that's the area gained
-  over the alcove's depth.
+  leading with the right gains about 1 mm of width or more.
+- Width gained is the area gained over the alcove's depth where the piece stands, sliding square. For
+  the order, that's the right end piece.
 - Each piece's slant is chosen as a whole counter's is, but never one that would run into an earlier
   piece, or leave it over 1 mm shorter along a joint than sliding square would. That length is the
   unbroken stretch from the front edge. No slant is chosen to suit the slab, or to reach a joint

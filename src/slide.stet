@@ -4,7 +4,7 @@
 import ./alcove { Alcove }
 import ./clearance { Drift, metre }
 import ./counter { Piece, Slides, fit_piece }
-import ./geometry { Length, bounds_of }
+import ./geometry { Length, Point, bounds_of }
 import ./joints { End, Strip, fitting_order, length_along, strip_of }
 import ./overhang { area_behind }
 import ./passing { gets_past }
@@ -28,7 +28,8 @@ pub fn square_slides(joints: [Length]) -> Slides {
 pub fn best_slides(alcove: Alcove, joints: [Length], clearance: Clearance) -> Slides {
   (from_left, left_area) = slides_led_by(:left, alcove, joints, clearance)
   (from_right, right_area) = slides_led_by(:right, alcove, joints, clearance)
-  if is_worth_it(right_area - left_area, alcove) { from_right } else { from_left }
+  right_end = Space { alcove, clearance, strip: strip_of(joints.size, joints) }
+  if is_worth_it(right_area - left_area, right_end.depth()) { from_right } else { from_left }
 }
 
 // Each piece takes the best slant that the earlier ones leave it. Also returns their whole area,
@@ -64,14 +65,17 @@ fn shortens_a_joint(slanted: Piece, square: Piece, strip: Strip) -> Bool {
 }
 
 // Whether this much more area comes to over a millimetre of width.
-fn is_worth_it(gain: F64, alcove: Alcove) -> Bool { gain > F64(millimetre) * depth_of(alcove) }
-
-fn depth_of(alcove: Alcove) -> F64 {
-  F64(bounds_of(alcove.inner_posts().map(post => post.place)).depth())
-}
+fn is_worth_it(gain: F64, depth: F64) -> Bool { gain > F64(millimetre) * depth }
 
 // What one piece has to fill.
 data Space { alcove: read Alcove, clearance: Clearance, strip: Strip }
+
+// How deep the alcove is where this piece stands, if it slides in square.
+fn Space.depth(self) -> F64 {
+  whole = bounds_of(@alcove.inner_posts().map(post => post.place))
+  square = @outline_at(0) else return F64(whole.depth())
+  F64(bounds_of(square).back + @clearance - whole.front)
+}
 
 // Sliding square is always allowed.
 fn Space.best_drift(self, is_allowed: fn(Drift) -> Bool) -> Drift {
@@ -79,7 +83,7 @@ fn Space.best_drift(self, is_allowed: fn(Drift) -> Bool) -> Drift {
   fine = @best_near(coarse, 1, coarse_step, is_allowed)
 
   // Square is the easiest direction to hold, so a slant has to gain something.
-  if is_worth_it(@area_at(fine) - @area_at(0), @alcove) { fine } else { 0 }
+  if is_worth_it(@area_at(fine) - @area_at(0), @depth()) { fine } else { 0 }
 }
 
 // Tries `count` steps to each side of `middle`, which is known to be allowed.
@@ -90,7 +94,7 @@ fn Space.best_near(
   count: Int,
   is_allowed: fn(Drift) -> Bool,
 ) -> Drift {
-  depth = depth_of(@alcove)
+  depth = @depth()
   var scores = List<(Drift, F64)>()
   for i in -count..=count {
     drift = Drift.of(middle + i * step) else continue
@@ -106,7 +110,8 @@ fn Space.best_near(
     else panic("the middle was scored")
 }
 
-fn Space.area_at(self, drift: Drift) -> F64 {
-  whole = trim.largest_outline(@alcove, drift, @clearance) else return 0.0
-  geometry.area(@strip.cut(whole, drift) else return 0.0)
+fn Space.area_at(self, drift: Drift) -> F64 { geometry.area(@outline_at(drift) else return 0.0) }
+
+fn Space.outline_at(self, drift: Drift) -> List<Point>? {
+  @strip.cut(try trim.largest_outline(@alcove, drift, @clearance), drift)
 }
