@@ -75,7 +75,9 @@
 - The two end pieces go in first, then the others from left to right. The left end leads, unless
   leading with the right gains about 1 mm of width or more.
 - Width gained is the area gained over the alcove's depth where the piece stands, sliding square. For
-  the order, that's the right end piece.
+  the order, that's the right end piece. A recess counts only up to twice the piece's mean depth.
+- A slant also has to gain a tenth of the wedge that it sweeps over that depth, so none is taken just
+  to follow a wall that's under about a third as deep.
 - Each piece's slant is chosen as a whole counter's is, but never one that would run into an earlier
   piece, or leave it over 1 mm shorter along a joint than sliding square would. That length is the
   unbroken stretch from the front edge. No slant is chosen to suit the slab, or to reach a joint

@@ -70,11 +70,15 @@ fn is_worth_it(gain: F64, depth: F64) -> Bool { gain > F64(millimetre) * depth }
 // What one piece has to fill.
 data Space { alcove: read Alcove, clearance: Clearance, strip: Strip }
 
-// How deep the alcove is where this piece stands, if it slides in square.
+// How deep the alcove is where this piece stands, if it slides in square. Only a recess makes that
+// over twice its mean depth, and the rest of such a recess doesn't count.
 fn Space.depth(self) -> F64 {
   whole = bounds_of(@alcove.inner_posts().map(post => post.place))
-  square = @outline_at(0) else return F64(whole.depth())
-  F64(bounds_of(square).back + @clearance - whole.front)
+  square = @outline_at(0) else []
+  if geometry.area(square) <= 0.0 { return F64(whole.depth()) }
+  bounds = bounds_of(square)
+  mean = geometry.area(square) / F64(bounds.width())
+  min(F64(bounds.back), 2.0 * mean) + F64(@clearance - whole.front)
 }
 
 // Sliding square is always allowed.

@@ -151,3 +151,8 @@ test "an end piece follows its splayed wall, however deep a recess the other end
 
   expect (outward - splay * metre / depth).abs() <= 1
 }
+
+test "a whole counter follows leaning walls, though that costs it a deep, narrow recess" {
+  slot = [(1500, 600), (1500, 2000), (1520, 2000), (1520, 600)]
+  expect drift_for([(0, 0), (-120, 600)][..] + slot + [(1680, 600), (1800, 0)]) == -200
+}
