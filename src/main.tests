@@ -918,3 +918,36 @@ test "a deep recess at one end doesn't stop the other end from slanting" with sc
     No gap is over 6.0, so none needs filler.
     """))
 }
+
+test "an overhang beside a jamb trims that end, and keeps the order" with scenarios {
+  survey = """
+    mark B A=1800
+    1 A=1000 B=2059.1
+    2 A=1604.9 B=2503.1
+    3 A=2483.9 B=1603.1
+    4 A=2059.1 B=1000
+    5 A=2003.6 B=910.1
+    front 1 4
+    joint 900
+    overhang 30
+    slab 1000 650
+    filler 12
+    """
+  with_tool(() => expect_conclusion(survey, 0, """
+    Counter: 1887.7 wide and 626.6 deep overall, in 2 pieces.
+    It keeps 3.4 clear of the walls, in place and on the way in.
+    Fit the pieces in this order:
+    Piece 2: 991.1 wide and 626.5 deep overall.
+      Slide it in 9.5° to the right of square, which is 167 sideways in each 1000.
+      Its front left corner ends up 900.0 to the right of point 1, and 30.0 in front of it.
+    Piece 1: 896.6 wide and 626.6 deep overall.
+      Slide it in square to the front edge.
+      Its front left corner ends up 3.4 to the right of point 1, and 30.0 in front of it.
+    Cut it only if every tape was level, with the marks at the counter's height.
+    No tie checks the depth, so check that point 1 to point 2 is 612.9 before cutting.
+    No tie checks the width, so check that point 1 to point 4 is 1800.0 before cutting.
+    The clearance is over 3.0, as the tapes that fix point 2 cross at a narrow angle.
+    Gaps over 12.0, which need filler:
+      F1, between points 1 and 3: up to 128.3 wide, along 685.9 of wall
+    """))
+}
