@@ -156,3 +156,26 @@ test "a whole counter follows leaning walls, though that costs it a deep, narrow
   slot = [(1500, 600), (1500, 2000), (1520, 2000), (1520, 600)]
   expect drift_for([(0, 0), (-120, 600)][..] + slot + [(1680, 600), (1800, 0)]) == -200
 }
+
+type Jamb = Int where 1 <= it <= 10
+
+// One wall carries straight on for 40 into the room, and the other splays by enough more that
+// either order gains about the same. Neither piece passes near the other.
+test "trimming for an overhang changes neither the order nor any piece's slant" (
+  jamb: Jamb,
+  length: Overhang,
+  is_on_left: Bool,
+) {
+  splay = 25 * jamb
+  for other in splay + 2 * jamb - 4..=splay + 2 * jamb + 4 {
+    walls = if is_on_left {
+      [(Int(jamb), -40)][..] + splayed(splay, other) + [(1900, 0)]
+    } else {
+      [(-100, 0)][..] + splayed(other, splay) + [(1800 - jamb, -40)]
+    }
+
+    level = Alcove { ..alcove_of(points(walls)), front: Front { left: 1, right: 4 } }
+    expect best_slides(Alcove { ..level, overhang: length }, [9000], 30)
+      == best_slides(level, [9000], 30)
+  }
+}
