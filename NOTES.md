@@ -84,8 +84,8 @@
   that sliding square would miss.
 - An overhang is part of its piece, so a later piece has to get past that too. That can mean a
   different slant, or the other end leading, than with no overhang.
-- Where an overhang would hit a wall, the slant is chosen before that end is trimmed, and given up
-  only if nothing would be left, or a joint would be too short.
+- Where an overhang would hit a wall, the slants and the order are chosen before that end is
+  trimmed. A slant is given up only if nothing would be left, or a joint would be too short.
 - An overhang is added only to a counter that has room, and whose pieces meet, behind the line
   through the front points.
 - An end that's out of square at all, even by 0.1 mm, keeps its corner on that line.

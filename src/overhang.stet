@@ -40,11 +40,6 @@ pub fn run_on(outline: [Point], overhang: Length) -> List<Point> {
   longer
 }
 
-// The area of an outline, without its overhang.
-pub fn area_behind(outline: [Point]) -> F64 {
-  geometry.area(outline.map(corner => Point { x: corner.x, y: max(corner.y, 0) }))
-}
-
 // Whether an end of the overhang at this x keeps off the walls, in place and on its way in.
 pub fn end_is_clear(x: Int, alcove: Alcove, drift: Drift, clearance: Clearance) -> Bool {
   end = Segment { from: Point { x, y: 0 }, to: Point { x, y: -alcove.overhang } }

@@ -6,8 +6,3 @@ test "a square end just gets longer, and any other gets a corner" {
   expect run_on(points([(0, 0), (800, 600), (800, 0)]), 300)
     == points([(0, -30), (0, 0), (800, 600), (800, -30)])
 }
-
-test "the added strip doesn't count as area" (overhang: Length) {
-  outline = points([(0, 0), (0, 600), (900, 600), (800, 0)])
-  expect area_behind(run_on(outline, overhang)) == geometry.area(outline)
-}

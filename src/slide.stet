@@ -6,7 +6,6 @@ import ./clearance { Drift, metre }
 import ./counter { Piece, Slides, fit_piece }
 import ./geometry { Length, Point, bounds_of }
 import ./joints { End, Strip, fitting_order, length_along, strip_of }
-import ./overhang { area_behind }
 import ./passing { gets_past }
 import ./survey { Clearance }
 import ./trim
@@ -33,14 +32,15 @@ pub fn best_slides(alcove: Alcove, joints: [Length], clearance: Clearance) -> Sl
 }
 
 // Each piece takes the best slant that the earlier ones leave it. Also returns their whole area,
-// less the overhang.
+// before any overhang is added or trimmed for.
 fn slides_led_by(
   lead: End,
   alcove: Alcove,
   joints: [Length],
   clearance: Clearance,
 ) -> (Slides, F64) {
-  var drifts = square_slides(joints).drifts, placed = List<Piece>()
+  level = Alcove { ..alcove, overhang: 0 }
+  var drifts = square_slides(joints).drifts, placed = List<Piece>(), area = 0.0
   for index in fitting_order(joints, lead) {
     strip = strip_of(index, joints)
     square = fit_piece(alcove, strip, 0, clearance)
@@ -51,9 +51,12 @@ fn slides_led_by(
     })
 
     if fit_piece(alcove, strip, drifts[index], clearance) is some(piece) { placed.push(piece) }
+    if fit_piece(level, strip, drifts[index], clearance) is some(piece) {
+      area += geometry.area(piece.outline)
+    }
   }
 
-  (Slides { lead, drifts }, placed.sum(piece => area_behind(piece.outline)))
+  (Slides { lead, drifts }, area)
 }
 
 fn shortens_a_joint(slanted: Piece, square: Piece, strip: Strip) -> Bool {

@@ -1,6 +1,7 @@
 import ./helpers { alcove_of, points, rough_alcove }
 import ./geometry { Point }
 import ./survey { Front }
+import ./overhang
 
 fn drift_for(walls: [(Int, Int)]) -> Drift { best_drift(alcove_of(points(walls)), 30) }
 
