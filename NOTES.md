@@ -3,7 +3,7 @@
 ## Open questions about the spec
 - **How wide is a gap that's round a corner from the counter?** A spot behind a hooked wall may see
   only a distant sliver of the counter. It isn't hidden, so its width is that long sight line, which
-  can be far more than the filler needs to be. It's never less.
+  can be far more than the filler needs to be.
 
 ## Rules that must always hold
 1. The counter never overlaps a wall, either in place or on its straight path in.
@@ -74,10 +74,11 @@
 - Kinks of up to 0.2 mm are smoothed out of the edge, before it's divided at the joints.
 - The two end pieces go in first, then the others from left to right. The left end leads, unless
   leading with the right gains about 1 mm of width or more.
-- Width gained is the area gained over the alcove's depth where the piece stands, sliding square. For
-  the order, that's the right end piece. A recess counts only up to twice the piece's mean depth.
-- A slant also has to gain a tenth of the wedge that it sweeps over that depth, so none is taken just
-  to follow a wall that's under about a third as deep.
+- Width gained is the area gained over the alcove's depth where the piece stands, sliding square.
+  For the order, that's the right end piece. A recess counts only up to twice the piece's mean
+  depth.
+- A slant also has to gain a tenth of the wedge that it sweeps over that depth, so none is taken
+  just to follow a wall that's under about a third as deep.
 - Each piece's slant is chosen as a whole counter's is, but never one that would run into an earlier
   piece, or leave it over 1 mm shorter along a joint than sliding square would. That length is the
   unbroken stretch from the front edge. No slant is chosen to suit the slab, or to reach a joint
@@ -94,8 +95,8 @@
 - Only one reason is given for no counter. Those for a whole counter come first, then the leftmost
   joint that isn't reached from both sides at the front edge, then the leftmost piece that's too
   large for the slab. A piece is never turned to fit the slab.
-- Gaps are measured from the wall to the nearest piece, every millimetre. One that runs past a joint
-  is still one gap.
+- Gaps are measured from the wall to the nearest piece in sight, every millimetre. One that runs
+  past a joint is still one gap.
 - A gap that's open to the front is drawn straight across to the counter's end, from where its wall
   ends, turns to face the room or passes the front edge.
 - A wall beside an overhang has a gap however far away it is, and at exactly 45°. Beyond the front

@@ -197,8 +197,8 @@ These start from the survey as it was read, and say nothing of a run that crashe
   finds hidden, or further away than the filler setting, is in a gap that has a line in the report
   and is at least that wide. That leaves out walls that are beyond the front points or in front of
   the counter, except where it finds them beside an overhang. Which walls those are, that the spots
-  are close enough together, what a tape can reach from them, and each gap's length and orange shape,
-  are only tested.
+  are close enough together, what a tape can reach from them, and each gap's length and orange
+  shape, are only tested.
 
 ### Only tested
 Besides those named above:
