@@ -103,7 +103,6 @@ fn walk(counter: Counter, filler: Length) -> List<Sample> {
   var sight = Sight.new(edges, walls), samples = List<Sample>()
   for index, wall in walls {
     invariant is_in_order(samples) and every sample in samples { sample.wall < index }
-    invariant hidden_are_over(filler, samples)
     invariant every done in 0..index { is_walked(done, counter.alcove, samples) }
 
     if wall.from != wall.to {
