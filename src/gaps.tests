@@ -352,6 +352,11 @@ fn faces_its_end(wall: Segment) -> Bool {
   facing.dot(vec2(if wall.from.x < 8000 { 1.0 } else { -1.0 }, 0.0)) >= facing.dot(vec2(0.0, -1.0))
 }
 
+// A shape's corners are rounded to a tenth, so this looks just in front of a spot, and just behind.
+fn sides_inside(gap: Gap, spot: Vector) -> Int {
+  [-0.51, 0.51].count(behind => is_inside(gap.shape, spot + vec2(0.0, behind)))
+}
+
 type Overhang = Int where 0 <= it <= 1500
 
 test "beside any overhang, the space by each wall that faces its end is shown, and no other" (
@@ -360,6 +365,14 @@ test "beside any overhang, the space by each wall that faces its end is shown, a
   filler: Filler,
   overhang: Overhang,
 ) {
+  expect_reveals_are_shown(seed, drift, filler, overhang)
+}
+
+test "a gap is shown along a jamb that's almost level with the front" {
+  expect_reveals_are_shown(65_286, 0, 240, 5)
+}
+
+fn expect_reveals_are_shown(seed: u16, drift: Drift, filler: Filler, overhang: Overhang) {
   var rng = random.new(seed)
   left = any_reveal(edit rng)
   right = any_reveal(edit rng).reversed().map(corner => Point { ..corner, x: 16_000 - corner.x })
@@ -390,12 +403,12 @@ test "beside any overhang, the space by each wall that faces its end is shown, a
       if width > F64(filler) + 11.0 {
         expect along.any(
           gap => F64(gap.widest) > width - 11.0
-            and [0.1, 0.5, 0.9].all(share => is_inside(gap.shape, spot.mix(end, share)))
+            and [0.1, 0.5, 0.9].all(share => sides_inside(gap, spot.mix(end, share)) > 0)
         )
       }
 
       if width < F64(filler) - 11.0 {
-        expect not gaps.any(gap => is_inside(gap.shape, spot.mix(end, 0.5)))
+        expect gaps.all(gap => sides_inside(gap, spot.mix(end, 0.5)) < 2)
       }
     }
   }
