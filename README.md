@@ -22,7 +22,7 @@ It exits with 0 if there's a counter, 1 if the survey needs more work, 2 if it c
 if the output couldn't be written.
 
 ## The survey
-Lengths are in millimetres, with at most one decimal, and `#` starts a comment.
+Lengths are in millimetres, up to 100 m and with at most one decimal, and `#` starts a comment.
 
     mark B A=1510                 # from A to B
     mark C A=954 B=978 near       # optional: near is on the room's side of A and B, far is beyond
@@ -119,19 +119,42 @@ On a slant:
 - A piece has further to go to get past an earlier one, so beside a narrow middle piece it may slant
   less.
 
+## Known limits
+**These can give a counter that doesn't fit, with exit code 0.**
+- Points that are listed out of order can put the counter through a casing. Taking left and right
+  while you face the room gives a mirror image. Look at the plan for both.
+- A reading that the table calls "weakly checked" can be 100 mm out and pass. So can a wrong
+  reading, `near` or `far` at a point that it calls "unchecked".
+- A tie checks only its own two points, so the counter can still be wrong elsewhere. A long diagonal
+  counts as checking the depth, but in an alcove of 3000 by 400 it can miss an error of 20 mm. A tie
+  along a door jamb counts too, though it's wholly outside the alcove.
+- Sloping tapes from two marks agree with each other. In one test, marks on the floor gave a depth
+  of 388 for an alcove of 600. Only a third mark or a tie from front to back can show that, and only
+  if the slope is steep enough.
+- The program knows only the walls that you measured. It takes them to be straight between the
+  points, and the floor in front of them to be clear. So measure every bump, and any wall that the
+  counter or its overhang will stand beside or pass.
+- Small errors in the tapes move the points, even when every reading agrees, and the clearance is
+  the only allowance for them. In a test of about 700 made-up alcoves, with errors of 0.5 mm as one
+  standard deviation, one counter touched a true wall. With rougher tapes, set a larger clearance.
+
+**These can cost you time or material.**
+- Right readings can be flagged, however often you take them, until mark C is moved.
+- There's no smallest piece. A joint near a wall or a casing can leave a sliver, with no warning.
+- No slant is chosen to suit the slab, so `slide square` may get a counter that was refused.
+- Behind a hooked wall, a gap's width can be a long sight line to a distant part of the counter,
+  which is far more than the filler needs. Go by the orange shape on the drawings.
+- A run removes any file in the output folder that's named like one of its own, such as your own
+  template-2024.svg.
+- An earlier plan and its templates may still be in the folder after a run that exits with 2 or 3,
+  crashes, or has no `--out`. A survey that can't be read leaves the folder alone.
+
 ## What's proved, and what's tested
 ### Where the proof stops
 **The fit is proved against the walls as they were located, and not against the real ones.** It
 carries over to the real walls, and that's proved too, if they're straight between the points, every
 point was located to within less than the clearance, and each piece follows its planned path. No
-proof can say that those are so:
-- **Small errors in the tapes move the points,** even when every reading agrees. In a test of about
-  700 made-up alcoves, 0.6 to 3 m wide, with errors of 0.5 mm (one standard deviation) and the
-  default clearance, one counter touched a true wall. In another, where no error is over 0.5 mm,
-  none does. For rougher tapes, or to be surer in a narrow alcove, set a larger clearance.
-- **Sloping tapes, a bump between points, and a wrong reading, `near` or `far` that nothing checks**
-  can each give a counter that doesn't fit, with exit code 0. So can a reading that's wrong and only
-  "weakly checked", or a wall that wasn't measured, beside an overhang or on the way in.
+proof can say that those are so, as the known limits show.
 
 **The proofs are about the counter as it was worked out. That it's printed and drawn rightly is only
 tested.** That goes for the sizes, the order, which way to slide each piece and where it ends up, the
