@@ -951,3 +951,108 @@ test "an overhang beside a jamb trims that end, and keeps the order" with scenar
       F1, between points 1 and 3: up to 128.3 wide, along 685.9 of wall
     """))
 }
+
+test "a tie that's off by just the tolerance passes, and widens the clearance" with scenarios {
+  with_tool(() => expect_conclusion(square + "tolerance 4\ntie 2 3 1804\ntie 3 4 600", 0, """
+    Counter: 1792.0 wide and 596.0 deep overall.
+    It keeps 4.0 clear of the walls, in place and on the way in.
+    Slide it in square to the front edge.
+    Its front left corner ends up 4.0 to the right of point 1, and 0.0 behind it.
+    Cut it only if every tape was level, with the marks at the counter's height.
+    The clearance is over 3.0, as the measurements to point 2 disagree.
+    No gap is over 6.0, so none needs filler.
+    """))
+}
+
+test "points to remeasure are named in the survey's order, each with its own reason"
+    with scenarios {
+  survey = square.replace("3 A=", "9 A=700 B=700\n7 A=1500\n3 A=") + "tie 1 4 1803.1"
+  with_tool(() => expect_conclusion(survey, 1, """
+    Point       A       B  C       x       y  Off by  Verdict
+        1   600.0  1897.4  -     0.0   600.0     3.1  REMEASURE: its tie to 4 disagrees
+        2  1200.0  2163.3  -     0.0  1200.0       -  unchecked: no spare reading
+        9   700.0   700.0  -       -       -       -  REMEASURE: the tapes don't meet
+        7  1500.0       -  -       -       -       -  REMEASURE: it needs readings from two marks
+        3  2163.3  1200.0  -  1800.0  1200.0       -  unchecked: no spare reading
+        4  1897.4   600.0  -  1800.0   600.0     3.1  REMEASURE: its tie to 1 disagrees
+
+    No counter: remeasure points 1, 9, 7, 4.
+    Most points are flagged, so check the distances between the marks first.
+    Then check that the marks are at the counter's height, so that every tape is level.
+    """))
+}
+
+test "points that are out of order give no counter if their walls cross" with scenarios {
+  survey = """
+    mark B A=1800
+    1 A=600 B=1897.4
+    3 A=2163.3 B=1200
+    2 A=1200 B=2163.3
+    4 A=1897.4 B=600
+    """
+  with_tool(() => expect_conclusion(survey, 1, """
+    No counter: the wall after point 1 crosses the wall after point 2.
+    List the points in their order along the walls.
+    """))
+}
+
+test "points that run from right to left give no counter" with scenarios {
+  survey = """
+    mark B A=1800
+    1 A=1897.4 B=600
+    2 A=2163.3 B=1200
+    3 A=1200 B=2163.3
+    4 A=600 B=1897.4
+    """
+  with_tool(() => expect_conclusion(survey, 1, """
+    No counter: the walls run from right to left.
+    List the points from the left, with mark A on the left, and check mark C's near or far.
+    """))
+}
+
+test "a setback that reaches the clearance leaves no room" with scenarios {
+  with_tool(() => expect_conclusion(square + "setback 597", 1, """
+    No counter: the clearance and the setback leave no room for one.
+    """))
+}
+
+test "behind a hooked wall, a gap is as wide as its longest sight line, unless it's hidden"
+    with scenarios {
+  survey = """
+    mark B A=2000
+    1 A=611.9 B=1973.4
+    2 A=908 B=2084.3
+    3 A=905.5 B=2102.4
+    4 A=707.1 B=2024.8
+    5 A=700 B=2119
+    6 A=1200 B=2332.4
+    7 A=2264.2 B=1202.7
+    8 A=2011.6 B=605.3
+    slide square
+    """
+  (setting, filler, gap) = each(
+    ("", "6.0", "2 and 7: up to 491.9 wide, along 933.1"),
+    ("\nfiller 500", "500.0", "3 and 5: up to 500.1 wide, along 214.9"),
+  )
+  with_tool(() => expect_conclusion(survey + setting, 0, """
+    Counter: 1794.0 wide and 597.0 deep overall.
+    It keeps 3.0 clear of the walls, in place and on the way in.
+    Slide it in square to the front edge.
+    Its front left corner ends up 3.0 to the right of point 1, and 0.0 behind it.
+    Cut it only if every tape was level, with the marks at the counter's height.
+    No tie checks the depth, so check that point 1 to point 6 is 611.9 before cutting.
+    No tie checks the width, so check that point 1 to point 8 is 1800.0 before cutting.
+    Gaps over {filler}, which need filler:
+      F1, between points {gap} of wall
+    """))
+}
+
+test "a length in metres makes the survey unreadable" with scenarios {
+  with_tool(() => {
+    write_file("in", square.replace("A=1800", "A=1.800"))
+    expect run_command("in") == CommandResult {
+      exit_code: 2,
+      stderr: "countertop: line 1: `1.800` isn't a length from 0 to 100000 mm, with at most one decimal\n",
+    }
+  })
+}
