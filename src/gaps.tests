@@ -2,6 +2,7 @@ import random
 import vectors { vec2 }
 import ./alcove { Alcove }
 import ./clearance { Drift }
+import ./geometry { Segment, Vector }
 import ./helpers { alcove_of, any_joints, in_pieces, is_inside, points, rough_alcove, rough_walls }
 import ./survey { Front }
 

@@ -21,6 +21,10 @@ fn snap(value: F64) -> Coordinate {
   value.round().to_int(-10_000_000, 10_000_000) else panic("positions are within a tape's reach")
 }
 
+pub fn nearest_tenth(length: F64) -> Int {
+  length.round().to_int() else panic("lengths are finite")
+}
+
 pub spec fn squared_distance(a: Point, b: Point) -> Int {
   (a.x - b.x) * (a.x - b.x) + (a.y - b.y) * (a.y - b.y)
 }
