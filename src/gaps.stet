@@ -1,13 +1,11 @@
-// Finds the stretches of wall that the counter stands too far from for sealant alone.
+// Finds the stretches of wall that the counter stands too far from for sealant alone. The spots
+// module picks where to look, samples measures there, and this groups the samples into gaps.
 import ./alcove { Post }
 import ./counter { Counter }
 import ./geometry { Length, Point, nearest_point, nearest_tenth }
+import ./orange
 import ./samples { Sample, is_in_order, measure_walls }
-import ./spots
 import ./survey { Number }
-
-// The walls are walked a millimetre at a time.
-const step = spots.spacing
 
 pub data Gap {
   // It lies between these two points.
@@ -40,25 +38,31 @@ pub fn find_gaps(counter: Counter, filler: Length) -> List<Gap> {
 
   claim every gap in result { gap.widest > filler }
 
-  posts = counter.alcove.posts
   samples = measure_walls(counter, filler)
   var gaps = List<Gap>(), from = 0
   for at, sample in samples {
+    invariant from == at or (samples.get(at) is some(next) and needs_filler(next, filler))
     invariant every i in from..at { samples[i].width > filler }
-    invariant every i in 0..from { is_listed(samples[i], gaps, posts, filler) }
+    invariant every i in 0..from { is_listed(samples[i], gaps, counter.alcove.posts, filler) }
 
-    if from < at and not sample.spot.follows(samples[at - 1].spot) {
-      gaps.push(gap_along(samples, from, at, counter))
-      from = at
+    if needs_filler(sample, filler) {
+      if runs_on(sample, samples.get(at + 1), filler) { continue }
+      gaps.push(gap_along(samples, from, at + 1, counter))
     }
 
-    if sample.spot.is_by_counter and sample.width > filler { continue }
-    if from < at { gaps.push(gap_along(samples, from, at, counter)) }
     from = at + 1
   }
 
-  if from < samples.size { gaps.push(gap_along(samples, from, samples.size, counter)) }
   gaps
+}
+
+fn needs_filler(sample: Sample, filler: Length) -> Bool {
+  sample.spot.is_by_counter and sample.width > filler
+}
+
+// Whether a gap carries on from this sample to the next.
+fn runs_on(sample: Sample, next: Sample?, filler: Length) -> Bool {
+  next is some(other) and needs_filler(other, filler) and other.spot.follows(sample.spot)
 }
 
 fn gap_along(samples: [Sample], from: Size, to: Size, counter: Counter) -> Gap {
@@ -76,50 +80,12 @@ fn gap_along(samples: [Sample], from: Size, to: Size, counter: Counter) -> Gap {
   var length = 0.0
   for i in 1..run.size { length += (run[i].spot.at - run[i - 1].spot.at).length() }
 
-  // The space round such a corner is too far from the counter too, so it's drawn with the gap.
-  drawn_from = if is_round_corner(first, samples.get(from - 1)) { from - 1 } else { from }
-  drawn_to = if is_round_corner(last, samples.get(to)) { to + 1 } else { to }
-
   Gap {
     first: posts[first.spot.wall].number,
     last: posts[last.spot.wall + 1].number,
     length: nearest_tenth(length),
     widest: run.map(sample => sample.width).max() else panic("a run isn't empty"),
     widest_at: nearest_point(widest.spot.at),
-    shape: shape_along(samples[drawn_from..drawn_to], counter),
-  }
-}
-
-// Whether a wall hides the part of the counter that's nearest to the spot beside this one.
-fn is_round_corner(end: Sample, neighbour: Sample?) -> Bool {
-  end.spot.at.y >= step
-    and neighbour is some(other)
-    and (end.nearest.is_hidden or F64(end.width - other.width) > step)
-}
-
-fn shape_along(run: [Sample], counter: Counter) -> List<Point> {
-  var shape: List<Point> = [nearest_point(run[0].spot.at)]
-  for i in 1..run.size {
-    if run[i].spot.ends_wall or i == run.size - 1 { shape.push(nearest_point(run[i].spot.at)) }
-  }
-
-  (first_edge, start) = across_from(run[0], counter)
-  (last_edge, end) = across_from(run[run.size - 1], counter)
-  shape.push(end)
-  for corner in reverse first_edge + 1..last_edge + 1 { shape.push(counter.outline[corner]) }
-  shape.push(start)
-  shape
-}
-
-// Where one end of a gap meets the counter, and on which edge. A gap that's open to the front is
-// closed along y = 0, or level with its end if that's beside the overhang, though some other part
-// of the counter may be nearer.
-fn across_from(end: Sample, counter: Counter) -> (Size, Point) {
-  if end.spot.at.y >= step { return (end.nearest.edge, nearest_point(end.nearest.at)) }
-  (outline, y) = (counter.outline, min(nearest_point(end.spot.at).y, 0))
-  if end.spot.at.x < F64(outline[0].x) {
-    (0, Point { x: outline[0].x, y })
-  } else {
-    (outline.size - 2, Point { x: outline[outline.size - 1].x, y })
+    shape: orange.shape_for(samples, from, to, counter),
   }
 }
