@@ -154,12 +154,7 @@ pub fn fit_piece(alcove: Alcove, strip: Strip, drift: Drift, clearance: Clearanc
   // Rounding and simplifying can move an edge toward a wall, and so can rounding again at a joint.
   // Trim a tenth more until that's made up.
   for extra in 0..=trim.smallest_kink + 2 {
-    var level = try trimmed(alcove, strip, drift, clearance + extra, [])
-    if only_overhang_catches(level, alcove, drift, clearance) {
-      level = try trimmed(alcove, strip, drift, clearance + extra, overhang.shadows(alcove))
-    }
-
-    outline = run_on(level, alcove.overhang)
+    outline = try propose(alcove, strip, drift, clearance, margin: clearance + extra)
     if geometry.area(outline) > 0.0 and slides_in(outline, alcove, drift, clearance) {
       return Piece { outline, drift }
     }
@@ -168,6 +163,26 @@ pub fn fit_piece(alcove: Alcove, strip: Strip, drift: Drift, clearance: Clearanc
   panic("the last trim allows for all that rounding and simplifying can add")
 }
 
+// Trims the piece by the margin, and adds its overhang. An end is trimmed further only if its
+// overhang would come within the clearance of a wall.
+fn propose(
+  alcove: Alcove,
+  strip: Strip,
+  drift: Drift,
+  clearance: Clearance,
+  margin: Int,
+) -> List<Point>? {
+  claim if result is some(proposed) { stands_out(proposed, alcove.overhang) }
+
+  var outline = try trimmed(alcove, strip, drift, margin, [])
+  if only_overhang_catches(outline, alcove, drift, clearance) {
+    outline = try trimmed(alcove, strip, drift, margin, overhang.shadows(alcove))
+  }
+
+  run_on(outline, alcove.overhang)
+}
+
+// The piece without its overhang.
 fn trimmed(
   alcove: Alcove,
   strip: Strip,
@@ -182,14 +197,14 @@ fn trimmed(
 
 // Whether this outline slides in as it is, but wouldn't once its ends had run on.
 fn only_overhang_catches(
-  level: [Point],
+  outline: [Point],
   alcove: Alcove,
   drift: Drift,
   clearance: Clearance,
 ) -> Bool {
-  ends = [level[0], level[level.size - 1]]
+  ends = [outline[0], outline[outline.size - 1]]
   ends.any(end => not end_is_clear(end.x, alcove, drift, clearance))
-    and slides_in(level, alcove, drift, clearance)
+    and slides_in(outline, alcove, drift, clearance)
 }
 
 const block = 500
