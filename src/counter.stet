@@ -75,40 +75,17 @@ pub fn Piece.edges(self) -> List<Segment> { segments(@outline) }
 // The edges that face the walls.
 pub fn Counter.edges(self) -> List<Segment> { segments(@outline) }
 
-// Makes the counter in one piece. Returns none if there's no room for it.
-pub fn fit(alcove: Alcove, drift: Drift, clearance: Clearance) -> Counter? {
-  claim if result is some(counter) {
-    counter.alcove == alcove
-      and counter.clearance == clearance
-      and counter.joints.is_empty()
-      and counter.pieces.size == 1
-      and counter.pieces[0].drift == drift
-  }
-
-  claim result is not none or not has_room(alcove, drift, clearance)
-
-  piece = fit_piece(alcove, Strip {}, drift, clearance) else {
-    if has_room(alcove, drift, clearance) { panic("trimming keeps any space that's this roomy") }
-    return none
-  }
-
-  Counter { alcove, clearance, joints: [], pieces: [piece], order: [0], outline: piece.outline }
-}
-
 // Which end goes in first, and each piece's drift, from the left.
 pub data Slides { lead: End, drifts: List<Drift> }
 
-// The leftmost joint that isn't reached from both sides at the front edge.
-pub data OpenJoint { joint: Length }
+pub type Refusal =
+  | no_room
+  // The leftmost joint that isn't reached from both sides at the front edge.
+  | open_joint(Length)
 
-// Makes the counter in pieces. The slides mustn't take one through another.
-pub fn fit_in_pieces(
-  alcove: Alcove,
-  joints: [Length],
-  slides: Slides,
-  clearance: Clearance,
-) -> Counter {
-  require joints.size > 0, slides.drifts.size == joints.size + 1
+// With no joints, the counter is one piece. The slides mustn't take one piece through another.
+pub fn fit(alcove: Alcove, joints: [Length], slides: Slides, clearance: Clearance) -> Counter {
+  require slides.drifts.size == joints.size + 1
   claim if succeeds {
     result.alcove == alcove
       and result.clearance == clearance
@@ -116,12 +93,22 @@ pub fn fit_in_pieces(
       and every i, piece in result.pieces { piece.drift == slides.drifts[i] }
   }
 
+  // Only a whole counter is refused for having no room, and never if there's room for the block.
+  claim (fails Refusal.no_room) == (fails and joints.is_empty())
+  claim if fails Refusal.no_room { not has_room(alcove, slides.drifts[0], clearance) }
+
   var pieces = List<Piece>()
   for i, drift in slides.drifts {
-    joint = joints[max(i - 1, 0)]
-    piece = fit_piece(alcove, strip_of(i, joints), drift, clearance) else fail OpenJoint { joint }
-    if pieces.last() is some(left) and not reach_joint(joint, left.outline, piece.outline) {
-      fail OpenJoint { joint }
+    strip = strip_of(i, joints)
+    piece = fit_piece(alcove, strip, drift, clearance) else {
+      // A piece with no room reaches neither of its joints, and the leftmost is the one to name.
+      if (strip.left else strip.right) is some(joint) { fail Refusal.open_joint(joint) }
+      if has_room(alcove, drift, clearance) { panic("trimming keeps any space that's this roomy") }
+      fail Refusal.no_room
+    }
+
+    if strip.left is some(joint) and not reach_joint(joint, pieces[i - 1].outline, piece.outline) {
+      fail Refusal.open_joint(joint)
     }
 
     pieces.push(piece)

@@ -1,7 +1,9 @@
 import random
 import vectors { vec2 }
 import ./geometry { Vector }
-import ./helpers { alcove_of, any_joints, in_pieces, is_inside, points, rough_alcove, rough_walls }
+import ./helpers {
+  alcove_of, any_joints, in_one_piece, in_pieces, is_inside, points, rough_alcove, rough_walls,
+}
 import ./slide
 import ./survey { Front }
 
@@ -44,7 +46,7 @@ test "the counter covers the spots that can get in, and no others" (
     alcove_of(rough_walls(seed, roughness))
   }
 
-  counter = fit(alcove, drift, 30) else panic("there's plenty of room")
+  counter = in_one_piece(alcove, drift) else panic("there's plenty of room")
   var rng = random.new(seed)
   for wall in alcove.walls() {
     near_wall = wall.from.vector().mix(wall.to.vector(), rng.float())
@@ -85,7 +87,7 @@ test "any walls at all give a counter or none, and never a failed check" (
 ) {
   between = places.map(((x, y)) => Point { x: x * scale, y: (y + 50) * scale })
   walls = [Point { x: -50 * scale, y: 0 }] + between + [Point { x: 50 * scale, y: 0 }]
-  if fit(alcove_of(walls), drift, clearance) is some(counter) {
+  if in_one_piece(alcove_of(walls), drift, clearance) is some(counter) {
     expect counter.outline.size >= 3 and counter.outline.all(corner => corner.y >= 0)
     expect counter.outline.first()?.y == 0 and counter.outline.last()?.y == 0
   }
@@ -95,7 +97,7 @@ const splayed = points([(0, 0), (-120, 600), (1920, 600), (1800, 0)])
 
 test "each piece is trimmed for its own slant" {
   slides = Slides { lead: :right, drifts: [-200, 0, 200] }
-  counter = fit_in_pieces(alcove_of(splayed), [6000, 12_000], slides, 30)
+  counter = fit(alcove_of(splayed), [6000, 12_000], slides, 30)
   expect counter.order == [2, 0, 1]
   expect counter.pieces[1].outline == points([(600, 0), (600, 597), (1200, 597), (1200, 0)])
   expect counter.outline.map(corner => corner.x) == [31, -1163, 6000, 12_000, 19_163, 17_969]
@@ -103,7 +105,7 @@ test "each piece is trimmed for its own slant" {
 
 fn open_joint(walls: [Point], joints: [Length]) -> Length? {
   slides = Slides { lead: :left, drifts: List.filled(joints.size + 1, 0) }
-  _ = fit_in_pieces(alcove_of(walls), joints, slides, 30) catch open { return open.joint }
+  _ = fit(alcove_of(walls), joints, slides, 30) catch :open_joint(joint) { return joint }
   none
 }
 
@@ -172,8 +174,8 @@ test "any walls and joints give pieces or an open joint, and never a failed chec
   alcove = alcove_of(points([(0, 0)]) + between + [Point { x: 100 * scale, y: 0 }])
   joints = any_joints(seed, 0, min(100 * scale, 1_000_000))
   slides = slide.best_slides(alcove, joints, clearance)
-  counter = fit_in_pieces(alcove, joints, slides, clearance) catch open {
-    expect joints.has(open.joint)
+  counter = fit(alcove, joints, slides, clearance) catch :open_joint(joint) {
+    expect joints.has(joint)
     return
   }
 
@@ -184,7 +186,7 @@ test "any walls and joints give pieces or an open joint, and never a failed chec
 test "pieces that would meet only along their overhang don't meet" {
   alcove = Alcove { ..alcove_of(splayed), overhang: 300 }
   slides = Slides { lead: :left, drifts: [-200, 200] }
-  expect fit_in_pieces(alcove, [17_969], slides, 30) fails OpenJoint { joint: 17_969 }
+  expect fit(alcove, [17_969], slides, 30) fails :open_joint(17_969)
 }
 
 // Any walls between the front points, and one more beyond each of them, which may be in front.
@@ -209,11 +211,11 @@ test "any walls and overhang give a counter or none, and never a failed check" (
   seed: u16,
 ) {
   alcove = any_alcove(places, scale, overhang, seed)
-  _ = fit(alcove, drift, clearance)
+  _ = in_one_piece(alcove, drift, clearance)
   joints = any_joints(seed, 0, min(100 * scale, 1_000_000))
   slides = slide.best_slides(alcove, joints, clearance)
-  counter = fit_in_pieces(alcove, joints, slides, clearance) catch open {
-    expect joints.has(open.joint)
+  counter = fit(alcove, joints, slides, clearance) catch :open_joint(joint) {
+    expect joints.has(joint)
     return
   }
 
@@ -230,21 +232,23 @@ test "sliding square, an overhang adds its strip and changes nothing else" (
   seed: u16,
 ) {
   alcove = any_alcove(places, scale, overhang, seed)
-  level = fit(Alcove { ..alcove, overhang: 0 }, 0, clearance)
-  expect fit(alcove, 0, clearance)?.outline == level.map(fitted => run_on(fitted.outline, overhang))
+  level = in_one_piece(Alcove { ..alcove, overhang: 0 }, 0, clearance)
+  expect in_one_piece(alcove, 0, clearance)?.outline
+    == level.map(fitted => run_on(fitted.outline, overhang))
 }
 
 test "there's no room on a slant if only the overhang is caught" {
   walls = points([(-400, -800), (0, 0), (300, 600), (500, 600), (200, 0), (-200, -800)])
   alcove = Alcove { ..alcove_of(walls), front: Front { left: 1, right: 4 } }
-  expect has_room(alcove, 500, 30) and fit(Alcove { ..alcove, overhang: 5000 }, 500, 30) is none
+  expect has_room(alcove, 500, 30)
+    and in_one_piece(Alcove { ..alcove, overhang: 5000 }, 500) is none
 }
 
 // The x of each corner, between walls that lean by 200. The right one runs on to `outside`.
 fn trimmed_for_overhang(outside: [Point], overhang: Length) -> List<Int> {
   walls = points([(0, 0), (120, 600), (1120, 600), (1000, 0)]) + outside
   alcove = Alcove { ..alcove_of(walls), front: Front { left: 0, right: 3 }, overhang }
-  counter = fit(alcove, 200, 30) else panic("it fits")
+  counter = in_one_piece(alcove, 200) else panic("it fits")
   counter.outline.filter(corner => corner.y >= 0).map(corner => corner.x)
 }
 

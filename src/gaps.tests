@@ -3,10 +3,12 @@ import vectors { vec2 }
 import ./alcove { Alcove }
 import ./clearance { Drift }
 import ./geometry { Segment, Vector }
-import ./helpers { alcove_of, any_joints, in_pieces, is_inside, points, rough_alcove, rough_walls }
+import ./helpers {
+  alcove_of, any_joints, in_one_piece, in_pieces, is_inside, points, rough_alcove, rough_walls,
+}
 import ./survey { Front }
 
-fn fitted(walls: [Point]) -> Counter { counter.fit(alcove_of(walls), 0, 30) else panic("it fits") }
+fn fitted(walls: [Point]) -> Counter { in_one_piece(alcove_of(walls), 0) else panic("it fits") }
 
 test "a square alcove needs no filler, unless the clearance itself is too wide" {
   box = fitted(points([(0, 0), (0, 600), (1000, 600), (1000, 0)]))
@@ -30,7 +32,7 @@ test "a wall in front of the counter isn't a gap" {
 test "a gap beside a slanted edge is shown right up to the front" {
   walls = points([(0, 0), (0, 600), (1000, 600), (1000, 0), (1000, -20), (900, -20)])
   alcove = Alcove { ..alcove_of(walls), front: Front { left: 0, right: 3 } }
-  slanted = counter.fit(alcove, 500, 30) else panic("it fits")
+  slanted = in_one_piece(alcove, 500) else panic("it fits")
   expect find_gaps(slanted, 60).any(gap => is_inside(gap.shape, vec2(9500.0, 50.0)))
 }
 
@@ -181,7 +183,7 @@ test "with any slant, setback and jambs, the space that's too far from the count
   drift: Drift,
   filler: Filler,
 ) {
-  fitted_counter = counter.fit(rough_alcove(seed, roughness), drift, 30) else panic("it fits")
+  fitted_counter = in_one_piece(rough_alcove(seed, roughness), drift) else panic("it fits")
   expect_gaps_are_shown(fitted_counter, filler, seed)
 }
 
@@ -201,7 +203,7 @@ fn bay(seed: u16, corners: Corners, setback: Int) -> List<Point> {
 }
 
 fn expect_bays_are_shown(seed: u16, corners: Corners, setback: Int, drift: Drift, filler: Filler) {
-  if counter.fit(alcove_of(bay(seed, corners, setback)), drift, 30) is some(fitted_counter) {
+  if in_one_piece(alcove_of(bay(seed, corners, setback)), drift) is some(fitted_counter) {
     expect_gaps_are_shown(fitted_counter, filler, seed)
   }
 }
@@ -262,7 +264,7 @@ test "an overhang that meets no wall leaves the gaps as they were" (
 ) {
   [level, standing_out] = [0, overhang].map(length => {
     alcove = Alcove { ..alcove_of(rough_walls(seed, roughness)), overhang: length }
-    find_gaps(counter.fit(alcove, drift, 30) else panic("it fits"), filler).map(gap => {
+    find_gaps(in_one_piece(alcove, drift) else panic("it fits"), filler).map(gap => {
       var shape = gap.shape
       shape.dedup()
       Gap { ..gap, shape }
@@ -303,7 +305,7 @@ test "beside any panel, each gap is shown at its full width and length" (
   made = if has_joints {
     in_pieces(alcove, any_joints(seed, 500, 9500))
   } else {
-    counter.fit(alcove, drift, 30)
+    in_one_piece(alcove, drift)
   }
 
   expect_gaps_are_shown(made else panic("the panel stops short of the front"), filler, seed)
@@ -380,7 +382,7 @@ fn expect_reveals_are_shown(seed: u16, drift: Drift, filler: Filler, overhang: O
   corners = left + rough_walls(seed, 300) + right
   front = Front { left: left.size, right: corners.size - right.size - 1 }
   alcove = Alcove { ..alcove_of(corners), front, overhang }
-  made = counter.fit(alcove, drift, 30) else panic("it fits")
+  made = in_one_piece(alcove, drift) else panic("it fits")
   gaps = find_gaps(made, filler)
   expect gaps.all(gap => gap.shape.all(corner => corner.y >= -overhang))
   for i, wall in alcove.walls() {
@@ -419,7 +421,7 @@ fn expect_reveals_are_shown(seed: u16, drift: Drift, filler: Filler, overhang: O
 fn gaps_by_overhang(walls: [(Int, Int)], left: Size) -> List<(Int, Int, Int, Int)> {
   front = Front { left, right: walls.size - 1 }
   alcove = Alcove { ..alcove_of(points(walls)), front, overhang: 300 }
-  find_gaps(counter.fit(alcove, 0, 30) else panic("it fits"), 60)
+  find_gaps(in_one_piece(alcove, 0) else panic("it fits"), 60)
     .map(gap => (Int(gap.first), Int(gap.last), gap.widest, gap.length))
 }
 
@@ -465,5 +467,5 @@ test "where a wall turns away from the counter, the orange reaches back to the t
     (5436, 1797),
     (6000, 0),
   ].map(((x, y)) => Point { x, y })
-  expect_gaps_are_shown(counter.fit(alcove_of(walls), -307, 30) else panic("it fits"), 849, 4313)
+  expect_gaps_are_shown(in_one_piece(alcove_of(walls), -307) else panic("it fits"), 849, 4313)
 }

@@ -1,9 +1,10 @@
 import random
 import ./alcove { Alcove, Post }
-import ./counter { Counter }
+import ./clearance { Drift }
+import ./counter { Counter, Slides }
 import ./geometry { Length, Point, Vector }
 import ./slide
-import ./survey { Front }
+import ./survey { Clearance, Front }
 
 // Turns millimetres into points.
 pub fn points(places: [(Int, Int)]) -> List<Point> {
@@ -79,8 +80,14 @@ pub fn any_joints(seed: Int, low: Length, high: Length) -> List<Length> {
   joints
 }
 
+// The counter with no joints, or none if there's no room for it.
+pub fn in_one_piece(alcove: Alcove, drift: Drift, clearance: Clearance = 30) -> Counter? {
+  slides = Slides { lead: :left, drifts: [drift] }
+  counter.fit(alcove, [], slides, clearance) catch :no_room { return none }
+}
+
 // The counter with its best slides and 3 mm of clearance, or none if its pieces can't meet.
 pub fn in_pieces(alcove: Alcove, joints: [Length]) -> Counter? {
   slides = slide.best_slides(alcove, joints, 30)
-  counter.fit_in_pieces(alcove, joints, slides, 30) catch counter.OpenJoint(_) { return none }
+  counter.fit(alcove, joints, slides, 30) catch :open_joint(_) { return none }
 }

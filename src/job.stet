@@ -1,5 +1,5 @@
 // Takes a survey as far as it can go: to a counter, or to the reason that there isn't one.
-import ./alcove { Post, is_built_from }
+import ./alcove { Alcove, Post, is_built_from }
 import ./checks { Row, all_agree }
 import ./counter { Counter }
 import ./gaps { Gap, find_gaps }
@@ -123,10 +123,10 @@ fn fit_counter(survey: Survey, rows: [Row]) -> Outcome {
   // It gives up only for the reason that it names.
   claim if result is :no_alcove(_) { alcove.rebuild failed _ }
   claim if result is :no_room {
-    counter.fit returned none or clearance_for(rows, survey.settings.clearance) > 1_000_000
+    counter.fit failed :no_room or clearance_for(rows, survey.settings.clearance) > 1_000_000
   }
 
-  claim if result is :open_joint(_) { counter.fit_in_pieces failed _ }
+  claim if result is :open_joint(joint) { counter.fit failed :open_joint(joint) }
   claim if result is :too_large(found) { first_oversize returned some(found) }
 
   posts = rows.map(row => Post {
@@ -141,19 +141,14 @@ fn fit_counter(survey: Survey, rows: [Row]) -> Outcome {
 
   clearance = Clearance.of(clearance_for(rows, survey.settings.clearance)) else return :no_room
   (joints, is_square) = (survey.settings.joints, survey.settings.slides_square)
-  drift = if is_square { 0 } else { slide.best_drift(walls, clearance) }
-
-  // If there's no room for a whole counter, that's the reason to give, whatever the joints are.
-  var fitted = counter.fit(walls, drift, clearance) else return :no_room
-  if joints.size > 0 {
-    slides = if is_square {
-      slide.square_slides(joints)
-    } else {
-      slide.best_slides(walls, joints, clearance)
-    }
-
-    fitted = counter.fit_in_pieces(walls, joints, slides, clearance) catch open {
-      return :open_joint(open.joint)
+  fitted = {
+    // If there's no room for a whole counter, that's the reason to give, whatever the joints are.
+    if joints.size > 0 { _ = best_counter(walls, [], is_square, clearance) }
+    best_counter(walls, joints, is_square, clearance)
+  } catch refusal {
+    return match refusal {
+      :no_room => :no_room
+      :open_joint(joint) => :open_joint(joint)
     }
   }
 
@@ -162,6 +157,16 @@ fn fit_counter(survey: Survey, rows: [Row]) -> Outcome {
   }
 
   :ready(fitted, find_gaps(fitted, survey.settings.filler))
+}
+
+fn best_counter(walls: Alcove, joints: [Length], is_square: Bool, clearance: Clearance) -> Counter {
+  slides = if is_square {
+    slide.square_slides(joints)
+  } else {
+    slide.best_slides(walls, joints, clearance)
+  }
+
+  counter.fit(walls, joints, slides, clearance)
 }
 
 // The survey's clearance is meant for tapes that cross at 53° or more.

@@ -14,10 +14,10 @@ pub type End = left | right
 
 // The two end pieces go in first, and then the others from left to right.
 pub fn fitting_order(joints: [Length], lead: End) -> List<Size> {
-  require joints.size > 0
   claim result.size == joints.size + 1 and every piece in 0..=joints.size { result.has(piece) }
   claim every piece in result { piece <= joints.size }
 
+  if joints.is_empty() { return [0] }
   ends: List<Size> = if lead is :left { [0, joints.size] } else { [joints.size, 0] }
   ends + List.filled_by(joints.size - 1, i => i + 1)
 }

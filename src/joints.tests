@@ -59,6 +59,7 @@ test "a piece has no length along a joint that it misses at the front, or only t
 }
 
 test "the ends go in first, and then the others from the left" {
+  expect fitting_order([], each(End.all)) == [0]
   expect fitting_order([10], :left) == [0, 1] and fitting_order([10], :right) == [1, 0]
   expect fitting_order([10, 20, 30], :left) == [0, 3, 1, 2]
   expect fitting_order([10, 20, 30], :right) == [3, 0, 1, 2]

@@ -1,13 +1,13 @@
 import ./alcove { Alcove }
 import ./clearance { Drift }
-import ./helpers { alcove_of, any_joints, in_pieces, points, rough_alcove }
+import ./helpers { alcove_of, any_joints, in_one_piece, in_pieces, points, rough_alcove }
 import ./job
 import ./parse
 import ./report
 
 test "the plan has the overall sizes, each corner and each gap" {
   walls = points([(0, 0), (0, 600), (800, 600), (800, 400), (1040, 400), (1000, 0)])
-  fitted = counter.fit(alcove_of(walls), 0, 30) else panic("it fits")
+  fitted = in_one_piece(alcove_of(walls), 0) else panic("it fits")
   drawing = draw("Till", fitted, gaps.find_gaps(fitted, 60), ["A note"])
   for words in ["994.0 along the front", "597.0 overall", "F1: 43.1", "A note", "c6", "200.0"] {
     expect drawing.contains(">{words}</text>")
@@ -18,7 +18,7 @@ test "the plan has the overall sizes, each corner and each gap" {
 
 test "the overall width is given too, where it's more than the front's" {
   walls = points([(0, 0), (60, 600), (1060, 600), (1000, 0)])
-  fitted = counter.fit(alcove_of(walls), 100, 30) else panic("it fits")
+  fitted = in_one_piece(alcove_of(walls), 100) else panic("it fits")
   expect draw("Till", fitted, [], []).contains(">1053.5 overall<")
 }
 
@@ -29,7 +29,7 @@ test "the plan draws the whole of every gap, within the page" (
   roughness: Roughness,
   drift: Drift,
 ) {
-  fitted = counter.fit(rough_alcove(seed, roughness), drift, 30) else panic("it fits")
+  fitted = in_one_piece(rough_alcove(seed, roughness), drift) else panic("it fits")
   found = gaps.find_gaps(fitted, 60)
   drawn = draw("Till", fitted, found, []).lines().filter_map(line => {
     line.strip_prefix("<polygon class='filler' points='")?.strip_suffix("'/>")
@@ -139,7 +139,7 @@ test "the plan dimensions the overhang, and each table starts from the new front
 
 test "the labels at the two ends of a short overhang don't cross" {
   walls = points([(0, 0), (120, 600), (1920, 600), (1800, 0)])
-  fitted = counter.fit(Alcove { ..alcove_of(walls), overhang: 300 }, 200, 30) else panic("it fits")
+  fitted = in_one_piece(Alcove { ..alcove_of(walls), overhang: 300 }, 200) else panic("it fits")
   labels = draw("Till", fitted, [], []).lines().filter(line => line.contains("'label brown'"))
   [c1, c2, _, _, c5, c6] = labels.map(label => attribute(label, "y")) else panic("there are six")
   expect c1 > c2 and c6 > c5

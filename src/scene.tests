@@ -1,6 +1,6 @@
 import vectors { vec2 }
 import ./alcove { Alcove }
-import ./helpers { alcove_of, is_inside, points }
+import ./helpers { alcove_of, in_one_piece, is_inside, points }
 import ./survey { Front }
 
 type Place = Int where -30 <= it <= 30
@@ -31,7 +31,7 @@ fn polygons(drawing: Str, class: Str) -> List<List<Point>> {
 fn expect_gap_is_orange(outside: [Point]) {
   corners = outside + points([(40, 0), (0, 20), (0, 300), (160, 600), (1000, 600), (1000, 0)])
   front = Front { left: outside.size, right: corners.size - 1 }
-  fitted = counter.fit(Alcove { ..alcove_of(corners), front }, 0, 30) else panic("it fits")
+  fitted = in_one_piece(Alcove { ..alcove_of(corners), front }, 0) else panic("it fits")
   view = View { origin: vec2(0.0, 0.0), scale: 1.0 }
   drawing =
     draw(fitted, fitted.pieces, gaps.find_gaps(fitted, 60), view, geometry.bounds_of(corners)).xml()

@@ -13,50 +13,51 @@ import ./trim
 const coarse_step = 20
 const millimetre = 10
 
-// The slant for a counter in one piece. Trimming for its overhang has to leave some of it.
-pub fn best_drift(alcove: Alcove, clearance: Clearance) -> Drift {
-  Space { alcove, clearance, strip: Strip {} }.best_drift(drift => {
-    alcove.overhang == 0 or fit_piece(alcove, Strip {}, drift, clearance) is not none
-  })
-}
-
 pub fn square_slides(joints: [Length]) -> Slides {
   Slides { lead: :left, drifts: List.filled(joints.size + 1, 0) }
 }
 
 pub fn best_slides(alcove: Alcove, joints: [Length], clearance: Clearance) -> Slides {
-  (from_left, left_area) = slides_led_by(:left, alcove, joints, clearance)
-  (from_right, right_area) = slides_led_by(:right, alcove, joints, clearance)
+  from_left = slides_led_by(:left, alcove, joints, clearance)
+  if joints.is_empty() { return from_left }  // One piece has no order to choose.
+
+  from_right = slides_led_by(:right, alcove, joints, clearance)
+  gain = area_without_overhang(from_right, alcove, joints, clearance)
+    - area_without_overhang(from_left, alcove, joints, clearance)
   right_end = Space { alcove, clearance, strip: strip_of(joints.size, joints) }
-  if is_worth_it(right_area - left_area, right_end.depth()) { from_right } else { from_left }
+  if is_worth_it(gain, right_end.depth()) { from_right } else { from_left }
 }
 
-// Each piece takes the best slant that the earlier ones leave it. Also returns their whole area,
-// before any overhang is added or trimmed for.
-fn slides_led_by(
-  lead: End,
+// Each piece takes the best slant that the earlier ones leave it.
+fn slides_led_by(lead: End, alcove: Alcove, joints: [Length], clearance: Clearance) -> Slides {
+  var drifts = square_slides(joints).drifts, placed = List<Piece>()
+  order = fitting_order(joints, lead)
+  for index in order {
+    space = Space { alcove, clearance, strip: strip_of(index, joints) }
+    drifts[index] = space.best_drift_past(placed)
+
+    // Nothing has to get past the last piece.
+    if index != order.last() and space.piece_at(drifts[index]) is some(piece) { placed.push(piece) }
+  }
+
+  Slides { lead, drifts }
+}
+
+// The area of all the pieces, before any overhang is added or trimmed for.
+fn area_without_overhang(
+  slides: Slides,
   alcove: Alcove,
   joints: [Length],
   clearance: Clearance,
-) -> (Slides, F64) {
-  level = Alcove { ..alcove, overhang: 0 }
-  var drifts = square_slides(joints).drifts, placed = List<Piece>(), area = 0.0
-  for index in fitting_order(joints, lead) {
-    strip = strip_of(index, joints)
-    square = fit_piece(alcove, strip, 0, clearance)
-    drifts[index] = Space { alcove, clearance, strip }.best_drift(drift => {
-      piece = fit_piece(alcove, strip, drift, clearance) else return false
-      if square is some(squared) and shortens_a_joint(piece, squared, strip) { return false }
-      placed.all(earlier => gets_past(piece.outline, drift, earlier.outline))
-    })
-
-    if fit_piece(alcove, strip, drifts[index], clearance) is some(piece) { placed.push(piece) }
-    if fit_piece(level, strip, drifts[index], clearance) is some(piece) {
-      area += geometry.area(piece.outline)
-    }
+) -> F64 {
+  without_overhang = Alcove { ..alcove, overhang: 0 }
+  var area = 0.0
+  for index, drift in slides.drifts {
+    piece = fit_piece(without_overhang, strip_of(index, joints), drift, clearance) else continue
+    area += geometry.area(piece.outline)
   }
 
-  (Slides { lead, drifts }, area)
+  area
 }
 
 fn shortens_a_joint(slanted: Piece, square: Piece, strip: Strip) -> Bool {
@@ -83,6 +84,22 @@ fn Space.depth(self) -> F64 {
   mean = geometry.area(square) / F64(bounds.width())
   min(F64(bounds.back), 2.0 * mean) + F64(@clearance - whole.front)
 }
+
+// A slant has to leave some of the piece once it's trimmed for its overhang, keep its joints'
+// length, and get past the pieces that are already in place.
+fn Space.best_drift_past(self, placed: [Piece]) -> Drift {
+  has_joint = @strip.left is not none or @strip.right is not none
+  square = if has_joint { @piece_at(0) } else { none }
+  @best_drift(drift => {
+    // Fitting a piece is slow, and with neither of these there's nothing to rule a slant out.
+    if not has_joint and @alcove.overhang == 0 { return true }
+    piece = @piece_at(drift) else return false
+    if square is some(squared) and shortens_a_joint(piece, squared, @strip) { return false }
+    placed.all(earlier => gets_past(piece.outline, drift, earlier.outline))
+  })
+}
+
+fn Space.piece_at(self, drift: Drift) -> Piece? { fit_piece(@alcove, @strip, drift, @clearance) }
 
 // Sliding square is always allowed.
 fn Space.best_drift(self, is_allowed: fn(Drift) -> Bool) -> Drift {

@@ -1,9 +1,11 @@
-import ./helpers { alcove_of, points, rough_alcove }
+import ./helpers { alcove_of, in_one_piece, points, rough_alcove }
 import ./geometry { Point }
 import ./survey { Front }
 import ./overhang
 
-fn drift_for(walls: [(Int, Int)]) -> Drift { best_drift(alcove_of(points(walls)), 30) }
+fn whole_drift(alcove: Alcove) -> Drift { best_slides(alcove, [], 30).drifts[0] }
+
+fn drift_for(walls: [(Int, Int)]) -> Drift { whole_drift(alcove_of(points(walls))) }
 
 test "the slide follows walls that lean the same way" {
   lean = each(-550, -37, 12, 250)
@@ -65,7 +67,7 @@ test "a joint may be just 1 mm shorter" {
 test "an end piece reaches in behind a jamb" {
   walls = points([(40, -200), (0, -200), (0, 0), (-60, 200), (-60, 600), (1500, 600), (1500, 0)])
   alcove = Alcove { ..alcove_of(walls), front: Front { left: 2, right: 6 } }
-  fitted = counter.fit_in_pieces(alcove, [7000], best_slides(alcove, [7000], 30), 30)
+  fitted = counter.fit(alcove, [7000], best_slides(alcove, [7000], 30), 30)
   expect fitted.outline[0].x < 35 and bounds_of(fitted.outline).left < -550
 }
 
@@ -104,10 +106,10 @@ test "the overhang doesn't count toward which end leads" {
 test "a slant is given up if trimming for the overhang would leave nothing" {
   walls = points([(0, -100), (0, 0), (300, 600), (500, 600), (200, 0), (20, -360)])
   alcove = Alcove { ..alcove_of(walls), front: Front { left: 1, right: 4 } }
-  expect best_drift(alcove, 30) == 500
+  expect whole_drift(alcove) == 500
   deep = Alcove { ..alcove, overhang: 3900 }
-  expect counter.fit(deep, 500, 30) is none
-  expect counter.fit(deep, best_drift(deep, 30), 30) is not none
+  expect in_one_piece(deep, 500) is none
+  expect in_one_piece(deep, whole_drift(deep)) is not none
 }
 
 type Roughness = Int where 0 <= it <= 900
@@ -120,12 +122,12 @@ test "an overhang doesn't change a whole counter's slant, nor its shape unless i
 ) {
   level = rough_alcove(seed, roughness)
   alcove = Alcove { ..level, overhang: length }
-  drift = best_drift(level, 30)
-  expect best_drift(alcove, 30) == drift
+  drift = whole_drift(level)
+  expect whole_drift(alcove) == drift
 
-  before = counter.fit(level, drift, 30)?.outline else panic("it fits")
+  before = in_one_piece(level, drift)?.outline else panic("it fits")
   ends = [before[0], before[before.size - 1]]
-  is_unchanged = counter.fit(alcove, drift, 30)?.outline == overhang.run_on(before, length)
+  is_unchanged = in_one_piece(alcove, drift)?.outline == overhang.run_on(before, length)
   expect is_unchanged == ends.all(end => overhang.end_is_clear(end.x, alcove, drift, 30))
 }
 

@@ -1,9 +1,9 @@
 import ./alcove { Alcove }
-import ./helpers { alcove_of, in_pieces, points }
+import ./helpers { alcove_of, in_one_piece, in_pieces, points }
 
 test "a sheet is full size, and shows the cut, the gap beside it and its joins" {
   walls = points([(0, 0), (-20, 600), (1000, 600), (1000, 0)])
-  fitted = counter.fit(alcove_of(walls), 0, 30) else panic("it fits")
+  fitted = in_one_piece(alcove_of(walls), 0) else panic("it fits")
   pages = sheets.pages_for(fitted.pieces, :a4)
   drawing = draw("Till", fitted, gaps.find_gaps(fitted, 60), pages, 1)
   expect drawing.contains(`width="210mm" height="297mm" viewBox="0 0 210 297"`)
@@ -17,7 +17,7 @@ test "a sheet is full size, and shows the cut, the gap beside it and its joins" 
 }
 
 test "every sheet asks the printer for its own size of paper" {
-  fitted = counter.fit(alcove_of(points([(0, 0), (0, 900), (2000, 900), (2000, 0)])), 0, 30)
+  fitted = in_one_piece(alcove_of(points([(0, 0), (0, 900), (2000, 900), (2000, 0)])), 0)
     else panic("it fits")
   pages = sheets.pages_for(fitted.pieces, each(sheets.Paper.all))
   for i, page in pages {
@@ -30,7 +30,7 @@ test "every sheet asks the printer for its own size of paper" {
 
 // An upright A4 sheet has room for 40 of the widest letters.
 fn expect_number_is_on_the_paper(job_name: Str) {
-  fitted = counter.fit(alcove_of(points([(0, 0), (0, 600), (1000, 600), (1000, 0)])), 0, 30)
+  fitted = in_one_piece(alcove_of(points([(0, 0), (0, 600), (1000, 600), (1000, 0)])), 0)
     else panic("it fits")
   drawing = draw(job_name, fitted, [], sheets.pages_for(fitted.pieces, :a4), 1)
   heading = drawing.cut_text("<text class='name'").1?.cut('>').1 else panic("it has a heading")
@@ -69,7 +69,7 @@ test "each piece has its own sheets, which name it, and start a new grid and a n
 
 test "with an overhang, the first sheet and its grid start from the new front left corner" {
   walls = points([(0, 0), (0, 600), (1000, 600), (1000, 0)])
-  fitted = counter.fit(Alcove { ..alcove_of(walls), overhang: 300 }, 0, 30) else panic("it fits")
+  fitted = in_one_piece(Alcove { ..alcove_of(walls), overhang: 300 }, 0) else panic("it fits")
   drawing = draw("Till", fitted, [], sheets.pages_for(fitted.pieces, :a4), 0)
   expect drawing.contains("<polygon class='counter' points='105,255 105,-372 1099,-372 1099,255'/>")
   expect drawing.contains("points='10,255 200,255'/>\n<text class='small' x='10.8' y='254.2'>y 0<")
