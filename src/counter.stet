@@ -75,6 +75,11 @@ pub fn Piece.edges(self) -> List<Segment> { segments(@outline) }
 // The edges that face the walls.
 pub fn Counter.edges(self) -> List<Segment> { segments(@outline) }
 
+// The number that the crew know a piece by, counting from the left. A whole counter has none.
+pub fn Counter.piece_number(self, index: Size) -> Int? {
+  if @joints.is_empty() { none } else { index + 1 }
+}
+
 // Which end goes in first, and each piece's drift, from the left.
 pub data Slides { lead: End, drifts: List<Drift> }
 

@@ -106,10 +106,9 @@ fn slide_arrows(counter: Counter, view: View, edit labels: Labels) -> Html {
     (tail, tip) = (middle + way.scale(-7.0), middle + way.scale(22.0))
     barb = way.perpendicular().scale(1.8)
     head = [tip + way, tip - way.scale(4.0) + barb, tip - way.scale(4.0) - barb]
-    label = if counter.joints.is_empty() {
-      arrow_label("slides in", middle.mix(tip, 0.5) + vec2(14.0, 0.0), way, edit labels)
-    } else {
-      arrow_label("Piece {index + 1}", tip + way.scale(5.0), way, edit labels)
+    label = match counter.piece_number(index) {
+      some(number) => arrow_label("Piece {number}", tip + way.scale(5.0), way, edit labels)
+      none => arrow_label("slides in", middle.mix(tip, 0.5) + vec2(14.0, 0.0), way, edit labels)
     }
 
     parts.append([svg.line("mark", [tail, tip]), svg.shape("blue", head), label])
@@ -170,7 +169,7 @@ fn corner_tables(counter: Counter, first_line: Int) -> (Html, Int) {
   var tables = List<Html>(), line = first_line, end = first_line
   for index in counter.order {
     outline = counter.pieces[index].outline
-    name = if counter.joints.is_empty() { "the counter" } else { "piece {index + 1}" }
+    name = counter.piece_number(index).map(number => "piece {number}") else "the counter"
     tables.push(corner_table(name, outline, tables_top + svg.line_height * F64(line)))
     end = line + table_rows(outline) + 2
     line += min(outline.size, table_rows(outline)) + 3

@@ -96,28 +96,24 @@ fn describe_oversize(found: Oversize) -> Text {
 }
 
 fn describe(counter: Counter) -> List<Text> {
-  is_whole = counter.joints.is_empty()
-  count = if is_whole { "" } else { ", in {counter.pieces.size} pieces" }
+  count = if counter.pieces.size > 1 { ", in {counter.pieces.size} pieces" } else { "" }
   var lines: List<Text> = [
     "Counter: {overall_size(counter.outline)}{count}.",
     "It keeps {millimetres(counter.clearance)} clear of the walls, in place and on the way in.",
   ]
-  lines.append(if is_whole { how_to_fit(counter.pieces[0], counter) } else { list_pieces(counter) })
+  if counter.pieces.size > 1 { lines.push("Fit the pieces in this order:") }
+  for index in counter.order { lines.append(describe_piece(index, counter)) }
 
   // With two marks, sloping tapes give readings that agree on the wrong alcove.
   lines.push("Cut it only if every tape was level, with the marks at the counter's height.")
   lines
 }
 
-fn list_pieces(counter: Counter) -> List<Text> {
-  var lines: List<Text> = ["Fit the pieces in this order:"]
-  for index in counter.order {
-    piece = counter.pieces[index]
-    lines.push("Piece {index + 1}: {overall_size(piece.outline)}.")
-    for line in how_to_fit(piece, counter) { lines.push("  {line}") }
-  }
-
-  lines
+fn describe_piece(index: Size, counter: Counter) -> List<Text> {
+  piece = counter.pieces[index]
+  steps = how_to_fit(piece, counter)
+  number = counter.piece_number(index) else return steps
+  ["Piece {number}: {overall_size(piece.outline)}."] + steps.map(step => "  {step}")
 }
 
 fn overall_size(outline: [Point]) -> Text {

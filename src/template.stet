@@ -40,7 +40,7 @@ pub fn draw(job_name: Str, counter: Counter, gaps: [Gap], pages: [Page], index: 
   view = view_of(sheet.window)
 
   // The numbers come first, since a long name runs off the paper.
-  which = if counter.joints.is_empty() { "" } else { ", piece {pages[index].piece + 1}" }
+  which = counter.piece_number(pages[index].piece).map(number => ", piece {number}") else ""
   title = "Sheet {index + 1} of {pages.size}{which}: {job_name}"
   key = "Cut on the black line. Grey is wall, and orange is filler. Overlap the joins and the grid."
   var labels = Labels.new()
