@@ -17,6 +17,11 @@ pub data Row {
 
 pub fn Row.place(self) -> Point? { @fix.places.first() }
 
+// For a point that isn't flagged.
+pub fn Row.known_place(self) -> Point {
+  @place() else panic("a point that isn't flagged has a place")
+}
+
 pub fn Row.is_flagged(self, tolerance: Length) -> Bool {
   @fix.doubt is not none or @misfit > tolerance or @ties.any(tie => tie.misfit > tolerance)
 }

@@ -129,11 +129,7 @@ fn fit_counter(survey: Survey, rows: [Row]) -> Outcome {
   claim if result is :open_joint(joint) { counter.fit failed :open_joint(joint) }
   claim if result is :too_large(found) { first_oversize returned some(found) }
 
-  posts = rows.map(row => Post {
-    number: row.number,
-    place: row.place() else panic("a point that isn't flagged has a place"),
-  })
-
+  posts = rows.map(row => Post { number: row.number, place: row.known_place() })
   (setback, overhang) = (survey.settings.setback, survey.settings.overhang)
   walls = alcove.rebuild(posts, survey.front(), setback, overhang) catch problem {
     return :no_alcove(problem)

@@ -3,14 +3,13 @@ import unicode
 import ./checks { Row }
 import ./clearance { Drift, metre }
 import ./counter { Counter, Piece }
-import ./depth { Measurement, is_depth_tied, still_to_measure }
+import ./dimensions { Dimension, is_set_back, is_tied, still_to_measure }
 import ./gaps { Gap }
-import ./geometry { Length, Point, bounds_of, distance, millimetres }
+import ./geometry { Length, Point, bounds_of, millimetres }
 import ./job { Job, greatest_need }
 import ./locate { Doubt }
 import ./slab { Oversize }
 import ./survey { Mark }
-import ./width { is_width_tied }
 
 pub fn full_report(job: Job) -> Text {
   tolerance = job.survey.settings.tolerance
@@ -42,20 +41,17 @@ pub fn conclusion(job: Job) -> List<Text> {
     every i, gap in gaps { result.has(describe_gap(i + 1, gap)) }
   }
 
-  // Either a tie has checked the counter's depth, or there's a line that says what to measure.
+  // For its depth and for its width, either a tie has checked it or a line says what to measure.
   claim if job.outcome is :ready(counter, _) {
-    is_depth_tied(job.survey, counter.alcove) or asks_for_depth(result, job, counter)
-  }
-
-  // The same goes for its width.
-  claim if job.outcome is :ready(counter, _) {
-    is_width_tied(job.survey, counter.alcove) or asks_for_width(result, job.rows, counter)
+    every dimension: Dimension {
+      is_tied(dimension, job.survey, counter.alcove) or asks_for(dimension, result, job, counter)
+    }
   }
 
   match job.outcome {
     :ready(counter, gaps) => describe(counter)
-      + ask_for_depth(job, counter)
-      + ask_for_width(job, counter)
+      + ask_for(:depth, job, counter)
+      + ask_for(:width, job, counter)
       + explain_clearance(job)
       + list_gaps(gaps, job.survey.settings.filler)
     :remeasure => ask_to_remeasure(job)
@@ -132,46 +128,27 @@ fn how_to_fit(piece: Piece, counter: Counter) -> List<Text> {
   ]
 }
 
-spec fn asks_for_depth(lines: [Text], job: Job, counter: Counter) -> Bool {
-  depth.is_set_back(counter.alcove, job.survey.settings.setback)
-    and still_to_measure(job.survey, job.rows, counter.alcove) is some(needed)
-    and lines.has(describe_measurement(needed, job.rows))
+// A line names the two ends of the measurement that's still needed, and its length.
+spec fn asks_for(dimension: Dimension, lines: [Text], job: Job, counter: Counter) -> Bool {
+  is_set_back(counter.alcove, job.survey.settings.setback)
+    and still_to_measure(dimension, job.survey, job.rows, counter.alcove) is some(needed)
+    and job.rows.get(needed.from) is some(from)
+    and job.rows.get(needed.to) is some(to)
+    and lines.has(ask_to_check(dimension, from, to, needed.length))
 }
 
-fn ask_for_depth(job: Job, counter: Counter) -> List<Text> {
-  proved require depth.is_set_back(counter.alcove, job.survey.settings.setback)
-  claim result.is_empty() == is_depth_tied(job.survey, counter.alcove)
-  claim result.is_empty() or asks_for_depth(result, job, counter)
+fn ask_for(dimension: Dimension, job: Job, counter: Counter) -> List<Text> {
+  proved require is_set_back(counter.alcove, job.survey.settings.setback)
+  claim result.is_empty() == is_tied(dimension, job.survey, counter.alcove)
+  claim result.is_empty() or asks_for(dimension, result, job, counter)
 
-  needed = still_to_measure(job.survey, job.rows, counter.alcove) else return []
-  [describe_measurement(needed, job.rows)]
+  needed = still_to_measure(dimension, job.survey, job.rows, counter.alcove) else return []
+  [ask_to_check(dimension, job.rows[needed.from], job.rows[needed.to], needed.length)]
 }
 
-fn describe_measurement(needed: Measurement, rows: [Row]) -> Text {
-  ask_to_check("depth", rows[needed.front], rows[needed.deepest], needed.length)
-}
-
-// A line names the front points, and the length between their places in the check table.
-spec fn asks_for_width(lines: [Text], rows: [Row], counter: Counter) -> Bool {
-  rows.get(counter.alcove.front.left) is some(left)
-    and rows.get(counter.alcove.front.right) is some(right)
-    and left.place() is some(from)
-    and right.place() is some(to)
-    and lines.has(ask_to_check("width", left, right, distance(from, to)))
-}
-
-fn ask_for_width(job: Job, counter: Counter) -> List<Text> {
-  claim result.is_empty() == is_width_tied(job.survey, counter.alcove)
-  claim result.is_empty() or asks_for_width(result, job.rows, counter)
-
-  length = width.still_to_measure(job.survey, job.rows, counter.alcove) else return []
-  front = counter.alcove.front
-  [ask_to_check("width", job.rows[front.left], job.rows[front.right], length)]
-}
-
-fn ask_to_check(dimension: Str, from: Row, to: Row, length: Int) -> Text {
-  ends = "point {from.number} to point {to.number}"
-  "No tie checks the {dimension}, so check that {ends} is {millimetres(length)} before cutting."
+fn ask_to_check(dimension: Dimension, from: Row, to: Row, length: Int) -> Text {
+  check = "point {from.number} to point {to.number} is {millimetres(length)}"
+  "No tie checks the {dimension.name}, so check that {check} before cutting."
 }
 
 fn explain_clearance(job: Job) -> List<Text> {
