@@ -2,7 +2,8 @@ import random
 import vectors { vec2 }
 import ./geometry { Vector }
 import ./helpers {
-  alcove_of, any_joints, in_one_piece, in_pieces, is_inside, points, rough_alcove, rough_walls,
+  Overhang, Roughness, alcove_of, any_joints, in_one_piece, in_pieces, is_inside, points,
+  rough_alcove, rough_walls,
 }
 import ./slide
 import ./survey { Front }
@@ -31,7 +32,6 @@ fn closest_on_way_out(spot: Vector, walls: [Segment], drift: Drift) -> F64 {
   closest
 }
 
-type Roughness = Int where 0 <= it <= 900
 type Slant = Int where -200 <= it <= 200
 
 test "the counter covers the spots that can get in, and no others" (
@@ -93,11 +93,11 @@ test "any walls at all give a counter or none, and never a failed check" (
   }
 }
 
-const splayed = points([(0, 0), (-120, 600), (1920, 600), (1800, 0)])
+const splayed_walls = points([(0, 0), (-120, 600), (1920, 600), (1800, 0)])
 
 test "each piece is trimmed for its own slant" {
   slides = Slides { lead: :right, drifts: [-200, 0, 200] }
-  counter = fit(alcove_of(splayed), [6000, 12_000], slides, 30)
+  counter = fit(alcove_of(splayed_walls), [6000, 12_000], slides, 30)
   expect counter.order == [2, 0, 1]
   expect counter.pieces[1].outline == points([(600, 0), (600, 597), (1200, 597), (1200, 0)])
   expect counter.outline.map(corner => corner.x) == [31, -1163, 6000, 12_000, 19_163, 17_969]
@@ -110,9 +110,9 @@ fn open_joint(walls: [Point], joints: [Length]) -> Length? {
 }
 
 test "the leftmost joint that isn't reached from both sides is named" {
-  expect open_joint(splayed, [31, 32, 17_969]) is none
-  expect open_joint(splayed, [30, 9000, 17_970]) == 30
-  expect open_joint(splayed, [9000, 17_970, 18_500]) == 17_970
+  expect open_joint(splayed_walls, [31, 32, 17_969]) is none
+  expect open_joint(splayed_walls, [30, 9000, 17_970]) == 30
+  expect open_joint(splayed_walls, [9000, 17_970, 18_500]) == 17_970
 }
 
 test "beside a pier that reaches the front, the joints divide the larger side" {
@@ -128,8 +128,6 @@ test "pulled out in turn, no piece comes near a wall or inside a piece that's st
 ) {
   expect_pieces_come_out(rough_alcove(seed, roughness), seed)
 }
-
-type Overhang = Int where 0 <= it <= 1500
 
 test "pieces that overhang can be pulled out in turn too" (
   seed: u16,
@@ -184,7 +182,7 @@ test "any walls and joints give pieces or an open joint, and never a failed chec
 }
 
 test "pieces that would meet only along their overhang don't meet" {
-  alcove = Alcove { ..alcove_of(splayed), overhang: 300 }
+  alcove = Alcove { ..alcove_of(splayed_walls), overhang: 300 }
   slides = Slides { lead: :left, drifts: [-200, 200] }
   expect fit(alcove, [17_969], slides, 30) fails :open_joint(17_969)
 }

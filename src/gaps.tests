@@ -4,16 +4,17 @@ import ./alcove { Alcove }
 import ./clearance { Drift }
 import ./geometry { Segment, Vector }
 import ./helpers {
-  alcove_of, any_joints, in_one_piece, in_pieces, is_inside, points, rough_alcove, rough_walls,
+  Overhang, Roughness, alcove_of, any_joints, in_one_piece, in_pieces, is_inside, points,
+  rough_alcove, rough_walls, square_walls,
 }
 import ./survey { Front }
 
 fn fitted(walls: [Point]) -> Counter { in_one_piece(alcove_of(walls), 0) else panic("it fits") }
 
 test "a square alcove needs no filler, unless the clearance itself is too wide" {
-  box = fitted(points([(0, 0), (0, 600), (1000, 600), (1000, 0)]))
-  expect find_gaps(box, 60).is_empty()
-  [gap] = find_gaps(box, 29) else panic("there's one gap, all the way round")
+  snug = fitted(square_walls)
+  expect find_gaps(snug, 60).is_empty()
+  [gap] = find_gaps(snug, 29) else panic("there's one gap, all the way round")
   expect gap.first == 1 and gap.last == 4 and gap.length == 22_000 and gap.widest == 42
 }
 
@@ -35,8 +36,6 @@ test "a gap beside a slanted edge is shown right up to the front" {
   slanted = in_one_piece(alcove, 500) else panic("it fits")
   expect find_gaps(slanted, 60).any(gap => is_inside(gap.shape, vec2(9500.0, 50.0)))
 }
-
-type Roughness = Int where 0 <= it <= 600
 
 test "wherever a wall is too far from the counter, the space by it is shown as a gap" (
   seed: u16,
@@ -188,6 +187,7 @@ test "with any slant, setback and jambs, the space that's too far from the count
 }
 
 type Corners = Int where 1 <= it <= 12
+type Setback = Int where 0 <= it <= 600
 
 // The corners go round the middle of the opening at any distance, so the walls never cross.
 fn bay(seed: u16, corners: Corners, setback: Int) -> List<Point> {
@@ -211,7 +211,7 @@ fn expect_bays_are_shown(seed: u16, corners: Corners, setback: Int, drift: Drift
 test "the space behind piers and in recesses is shown" (
   seed: u16,
   corners: Corners,
-  setback: Roughness,
+  setback: Setback,
   drift: Drift,
   filler: Filler,
 ) {
@@ -223,8 +223,7 @@ test "the space in front of a bay's slanted side is shown" {
 }
 
 test "a gap that runs past a joint is still one gap" {
-  walls = points([(0, 0), (0, 600), (1000, 600), (1000, 0)])
-  jointed = in_pieces(alcove_of(walls), [3000, 7000]) else panic("it fits")
+  jointed = in_pieces(alcove_of(square_walls), [3000, 7000]) else panic("it fits")
   [gap] = find_gaps(jointed, 29) else panic("there's one gap, all the way round")
   expect gap.first == 1 and gap.last == 4 and gap.length == 22_000 and gap.widest == 42
 }
@@ -249,7 +248,7 @@ fn expect_jointed_bays_are_shown(seed: u16, corners: Corners, setback: Int, fill
 test "with joints, the space behind piers and in recesses is shown" (
   seed: u16,
   corners: Corners,
-  setback: Roughness,
+  setback: Setback,
   filler: Filler,
 ) {
   expect_jointed_bays_are_shown(seed, corners, setback, filler)
@@ -360,8 +359,6 @@ fn sides_inside(gap: Gap, spot: Vector) -> Int {
   [-0.51, 0.51].count(behind => is_inside(gap.shape, spot + vec2(0.0, behind)))
 }
 
-type Overhang = Int where 0 <= it <= 1500
-
 test "beside any overhang, the space by each wall that faces its end is shown, and no other" (
   seed: u16,
   drift: Drift,
@@ -418,18 +415,16 @@ fn expect_reveals_are_shown(seed: u16, drift: Drift, filler: Filler, overhang: O
 }
 
 // Each gap's points, width and length, with an overhang of 30.
-fn gaps_by_overhang(walls: [(Int, Int)], left: Size) -> List<(Int, Int, Int, Int)> {
+fn gaps_by_overhang(walls: [Point], left: Size) -> List<(Int, Int, Int, Int)> {
   front = Front { left, right: walls.size - 1 }
-  alcove = Alcove { ..alcove_of(points(walls)), front, overhang: 300 }
+  alcove = Alcove { ..alcove_of(walls), front, overhang: 300 }
   find_gaps(in_one_piece(alcove, 0) else panic("it fits"), 60)
     .map(gap => (Int(gap.first), Int(gap.last), gap.widest, gap.length))
 }
 
-const square: List<(Int, Int)> = [(0, 0), (0, 600), (1000, 600), (1000, 0)]
-
 test "beside an overhang, a wall at 45° has a gap, and one that faces the room more has none" {
-  expect gaps_by_overhang([(-120, -100), (-20, 0)][..] + square, 2) == [(1, 2, 530, 424)]
-  expect gaps_by_overhang([(-121, -100), (-20, 0)][..] + square, 2).is_empty()
+  expect gaps_by_overhang(points([(-120, -100), (-20, 0)]) + square_walls, 2) == [(1, 2, 530, 424)]
+  expect gaps_by_overhang(points([(-121, -100), (-20, 0)]) + square_walls, 2).is_empty()
 }
 
 test "a wall has no gap if it faces away from the overhang, or is only level with it at one end" {
@@ -438,13 +433,13 @@ test "a wall has no gap if it faces away from the overhang, or is only level wit
     [(-50, -90), (-50, -30), (0, -30)],
     [(-900, 0), (-900, 600), (-20, 0)],
   )
-  expect gaps_by_overhang(outside + square, 3).is_empty()
+  expect gaps_by_overhang(points(outside) + square_walls, 3).is_empty()
 }
 
 // The pier's right face falls back by 10 from its end, which is 100 out into the room.
 test "a wall between the front points has a gap beside the overhang too" {
   walls = [(0, 0), (0, 600), (200, 600), (300, -100), (290, 0), (290, 600), (1000, 600), (1000, 0)]
-  expect gaps_by_overhang(walls, 0).last() == (4, 7, 133, 6371)
+  expect gaps_by_overhang(points(walls), 0).last() == (4, 7, 133, 6371)
 }
 
 test "where a wall turns away from the counter, the orange reaches back to the turn" {

@@ -6,6 +6,15 @@ import ./geometry { Length, Point, Vector }
 import ./slide
 import ./survey { Clearance, Front }
 
+// How far a point of `rough_walls` may be moved, in tenths.
+pub type Roughness = Int where 0 <= it <= 900
+
+pub type Overhang = Int where 0 <= it <= 1500
+
+// A square alcove of 1000 by 600 mm, and the counter that fits it with 3 mm of clearance.
+pub const square_walls = points([(0, 0), (0, 600), (1000, 600), (1000, 0)])
+pub const square_outline = points([(3, 0), (3, 597), (997, 597), (997, 0)])
+
 // Turns millimetres into points.
 pub fn points(places: [(Int, Int)]) -> List<Point> {
   places.map(((x, y)) => Point { x: 10 * x, y: 10 * y })

@@ -1,12 +1,11 @@
 import random
 import vectors { vec2 }
+import ./clearance
 import ./geometry { Point, Vector, nearest_point }
-import ./helpers { rough_walls }
+import ./helpers { Roughness, rough_walls }
 import ./parse { read_survey }
 import ./survey { Mark }
-import ./clearance
-
-const box = "mark B A=800\n1 A=0 B=800\n2 A=600 B=1000\n3 A=1000 B=600\n4 A=800 B=0\n"
+import ./surveys { deep_survey, small_survey, tape }
 
 fn outcome_of(text: Str) -> Outcome { work_out(read_survey(text)).outcome }
 
@@ -17,7 +16,7 @@ test "the clearance grows to the largest disagreement that was accepted" {
     ("clearance 1\ntie 2 3 802", 20),
     ("tolerance 10\ntie 2 3 808", 80),
   )
-  expect work_out(read_survey(box + extra_lines)).counter()?.clearance == clearance
+  expect work_out(read_survey(small_survey + extra_lines)).counter()?.clearance == clearance
 }
 
 test "a survey can rule out a slanted slide" {
@@ -27,19 +26,15 @@ test "a survey can rule out a slanted slide" {
 }
 
 test "says why there's no counter" {
-  expect outcome_of(box + "tie 2 3 810") is :remeasure
-  expect outcome_of(box + "setback 600") is :no_room
-  expect outcome_of(box.replace("1 A=0 B=800", "1 A=800 B=0")) is :no_alcove(:no_opening)
+  expect outcome_of(small_survey + "tie 2 3 810") is :remeasure
+  expect outcome_of(small_survey + "setback 600") is :no_room
+  expect outcome_of(small_survey.replace("1 A=0 B=800", "1 A=800 B=0")) is :no_alcove(:no_opening)
 }
 
 test "swapped marks are refused, and don't give a mirrored counter" {
   swapped = "mark B A=800\n1 B=0 A=800\n2 B=600 A=1000\n3 B=1000 A=600\n4 B=800 A=0\n"
   expect outcome_of(swapped) is :no_alcove(:inside_out)
 }
-
-fn tape(from: Vector, to: Vector) -> F64 { ((to - from).length() / 10.0).round() }
-
-type Roughness = Int where 0 <= it <= 300
 
 // The proofs are about the walls as they were located. This is about the walls as they really are.
 test "with readings to the nearest millimetre, the counter slides into the true alcove" (
@@ -52,10 +47,12 @@ test "with readings to the nearest millimetre, the counter slides into the true 
     mark + vec2(rng.float(), rng.float()).scale(1000.0)
   }) else panic("there are three marks")
 
-  var text = "tolerance 5\nmark B A={tape(a, b)}\nmark C A={tape(a, c)} B={tape(b, c)} near\n"
+  mm = 10
+  var text = "tolerance 5\nmark B A={tape(a, b, mm)}\n"
+  text.add("mark C A={tape(a, c, mm)} B={tape(b, c, mm)} near\n")
   for i, corner in truth {
     at = corner.vector()
-    text.add("{i + 1} A={tape(a, at)} B={tape(b, at)} C={tape(c, at)}\n")
+    text.add("{i + 1} A={tape(a, at, mm)} B={tape(b, at, mm)} C={tape(c, at, mm)}\n")
   }
 
   :ready(fitted, _) = outcome_of(text) else panic("every reading is right")
@@ -64,10 +61,9 @@ test "with readings to the nearest millimetre, the counter slides into the true 
 }
 
 test "the clearance grows where the marks fix a point loosely" {
-  deep = "mark B A=800\n1 A=0 B=800\n2 A=1500 B=1700\n3 A=1700 B=1500\n4 A=800 B=0\n"
-  expect work_out(read_survey(deep)).counter()?.clearance == 51
-  expect work_out(read_survey(deep + "clearance 1")).counter()?.clearance == 17
-  expect outcome_of(deep + "clearance 100000") is :no_room
+  expect work_out(read_survey(deep_survey)).counter()?.clearance == 51
+  expect work_out(read_survey(deep_survey + "clearance 1")).counter()?.clearance == 17
+  expect outcome_of(deep_survey + "clearance 100000") is :no_room
 }
 
 // A made-up alcove and its marks. The first wall point is the origin, and the last is on the x
@@ -243,7 +239,7 @@ test "points that really are in front of A and B pass once they say near" {
 }
 
 test "a whole counter's reasons come first, then the joints, and then the slab" {
-  text = box + "slab 300 600\njoint 400\n"
+  text = small_survey + "slab 300 600\njoint 400\n"
   expect outcome_of(text + "joint 799\ntie 2 3 810") is :remeasure
   expect outcome_of(text + "joint 799\nsetback 600") is :no_room
   expect outcome_of(text + "joint 900\njoint 799") is :open_joint(7990)

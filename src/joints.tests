@@ -1,19 +1,19 @@
-import ./helpers { points }
-
-const box = points([(3, 0), (3, 597), (997, 597), (997, 0)])
+import ./helpers { points, square_outline }
 
 test "two joints make three pieces, with no clearance between them" {
   (piece, left, right) = each((0, 3, 300), (1, 300, 700), (2, 700, 997))
-  expect strip_of(piece, [3000, 7000]).cut(box, 0)
+  expect strip_of(piece, [3000, 7000]).cut(square_outline, 0)
     == points([(left, 0), (left, 597), (right, 597), (right, 0)])
 }
 
-test "without joints, the outline stays whole" { expect strip_of(0, []).cut(box, 0) == box }
+test "without joints, the outline stays whole" {
+  expect strip_of(0, []).cut(square_outline, 0) == square_outline
+}
 
 test "a strip has no piece unless it has some of the front edge" {
   leaning = points([(0, 0), (120, 600), (1120, 600), (1000, 0)])
   expect Strip { left: each(10_000, 10_500, 20_000) }.cut(leaning, 200) is none
-  expect Strip { right: each(0, 30) }.cut(box, 0) is none
+  expect Strip { right: each(0, 30) }.cut(square_outline, 0) is none
 }
 
 test "a joint in line with a step leaves no sliver on either piece" {

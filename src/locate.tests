@@ -88,11 +88,11 @@ test "a point that's placed from mark C is fixed no more firmly than C is" {
   point = WallPoint { number: 1, readings: [Reading { mark: :c, length: 0 }] }
   expect flat.c_firmness == 470 and flat.tapes(point)[0].firmness == 470
 
-  square = tapes_to(0, -6000, [:a, :c]).map(tape => {
+  at_right_angles = tapes_to(0, -6000, [:a, :c]).map(tape => {
     Tape { ..tape, firmness: if tape.mark == :c { 470 } else { 1000 } }
   })
 
-  expect locate(square, :near, 30).firmness == 470
+  expect locate(at_right_angles, :near, 30).firmness == 470
 }
 
 test "a point may be a mark itself" {

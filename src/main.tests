@@ -1,5 +1,6 @@
 // These tests run the real main on a simulated machine.
 import server/scenarios { CommandResult, check_concurrent, read_file, run_command, write_file }
+import ./surveys { deep_survey, long_survey, plain_survey, small_survey, splayed_survey }
 
 fn with_tool(scene: fn()) { scenarios.run(main, autostart: false, scene) }
 
@@ -68,11 +69,9 @@ test "with two marks, ties are the spare measurements" with scenarios {
   })
 }
 
-const box = "job Till\nmark B A=800\n1 A=0 B=800\n2 A=600 B=1000\n3 A=1000 B=600\n4 A=800 B=0\n"
-
 test "a sound survey gives a counter" with scenarios {
   with_tool(() => {
-    write_file("in", box)
+    write_file("in", "job Till\n" + small_survey)
     expect run_command("in") == CommandResult {
       stdout: """
         Till
@@ -108,20 +107,20 @@ test "a survey that gives no counter says what to do, and exits with 1" with sce
     ("5 A=1000 B=1000", "the wall after point 2 crosses the wall after point 4.\n"),
   )
   with_tool(() => {
-    write_file("in", box + extra_lines)
+    write_file("in", small_survey + extra_lines)
     run = run_command("in")
     expect run.exit_code == 1 and run.stdout.contains(advice)
   })
 }
 
 // These tapes run from marks on the floor, 500 in front of an 1800 by 600 alcove, to points 900 up.
-const sloping =
+const sloping_survey =
   "mark B A=1500\n1 A=1040 B=1945\n2 A=1429 B=2178\n3 A=2178 B=1429\n4 A=1945 B=1040\n"
 
 test "sloping tapes from two marks can't be seen, so the report and the plan warn of them"
     with scenarios {
   with_tool(() => {
-    write_file("in", sloping + "tie 1 4 1800")
+    write_file("in", sloping_survey + "tie 1 4 1800")
     run = run_command("in --out o --paper a1")
     plan = read_file("o/plan.svg") else panic("the readings agree")
     expect run.stdout.contains("388.3 deep")
@@ -131,8 +130,8 @@ test "sloping tapes from two marks can't be seen, so the report and the plan war
 
 test "a third mark, or ties from front to back, show that the tapes slope" with scenarios {
   survey = each(
-    sloping + "tie 1 2 600\ntie 3 4 600",
-    sloping
+    sloping_survey + "tie 1 2 600\ntie 3 4 600",
+    sloping_survey
         .replace("B=1945", "B=1945 C=1682")
         .replace("B=2178", "B=2178 C=2124")
         .replace("B=1429", "B=1429 C=2124")
@@ -146,11 +145,10 @@ test "a third mark, or ties from front to back, show that the tapes slope" with 
 }
 
 test "the report names the point that widened the clearance" with scenarios {
-  deep = "mark B A=800\n1 A=0 B=800\n2 A=1500 B=1700\n3 A=1700 B=1500\n4 A=800 B=0\n"
   with_tool(() => {
-    write_file("in", deep + "clearance 300")
+    write_file("in", deep_survey + "clearance 300")
     expect run_command("in").stdout.contains("no room for one.\nThe clearance is over 300.0, as")
-    write_file("in", deep)
+    write_file("in", deep_survey)
     report = run_command("in").stdout
     expect report.contains("It keeps 5.1 clear")
       and report.contains(
@@ -161,7 +159,7 @@ test "the report names the point that widened the clearance" with scenarios {
 
 test "the report lists the gaps that need filler" with scenarios {
   with_tool(() => {
-    write_file("in", box + "filler 2")
+    write_file("in", small_survey + "filler 2")
     expect run_command("in").stdout.ends_with("""
       Gaps over 2.0, which need filler:
         F1, between points 1 and 4: up to 4.2 wide, along 2000.0 of wall
@@ -172,7 +170,7 @@ test "the report lists the gaps that need filler" with scenarios {
 
 test "the folder gets the report, and a map that marks the flagged points" with scenarios {
   with_tool(() => {
-    write_file("in", box.replace("Till", "Fish & <chips>") + "tie 2 3 820\n9 A=500")
+    write_file("in", "job Fish & <chips>\n" + small_survey + "tie 2 3 820\n9 A=500")
     expect run_command("in --out o").stdout == read_file("o/check.txt")
     map = read_file("o/survey.svg") else panic("there's always a map")
     expect map.contains("<title>Fish &amp; &lt;chips&gt;: survey</title>")
@@ -183,16 +181,16 @@ test "the folder gets the report, and a map that marks the flagged points" with 
 
 test "the survey is never overwritten" with scenarios {
   with_tool(() => {
-    write_file("check.txt", box)
+    write_file("check.txt", small_survey)
     expect run_command("check.txt --out .")
       == CommandResult { exit_code: 2, stderr: "countertop: check.txt would replace the survey\n" }
-    expect read_file("check.txt") == box
+    expect read_file("check.txt") == small_survey
   })
 }
 
 test "a folder that can't be written exits with 3" with scenarios {
   with_tool(() => {
-    write_file("in", box)
+    write_file("in", small_survey)
     write_file("o", "a file")
     expect run_command("in --out o").exit_code == 3
   })
@@ -201,10 +199,10 @@ test "a folder that can't be written exits with 3" with scenarios {
 test "a flagged point takes away the plan and the templates that an earlier run drew"
     with scenarios {
   with_tool(() => {
-    write_file("in", box)
+    write_file("in", small_survey)
     expect run_command("in --out o").exit_code == 0 and read_file("o/plan.svg") is not none
     write_file("o/notes.txt", "mine")
-    write_file("in", box + "tie 2 3 820")
+    write_file("in", small_survey + "tie 2 3 820")
     expect run_command("in --out o").exit_code == 1 and read_file("o/plan.svg") is none
     expect template_count("o") == 0
     expect read_file("o/notes.txt") == "mine"
@@ -222,7 +220,7 @@ fn template_count(folder: Str) -> Int {
 
 test "a run with fewer sheets leaves none of the old ones" with scenarios {
   with_tool(() => {
-    write_file("in", box)
+    write_file("in", small_survey)
     expect run_command("in --out o").exit_code == 0 and template_count("o") == 9
     expect run_command("in --out o --paper a1").exit_code == 0 and template_count("o") == 2
   })
@@ -231,8 +229,8 @@ test "a run with fewer sheets leaves none of the old ones" with scenarios {
 test "two runs at once never mix their sheets" with scenarios {
   (first, second) = each(("in", "flagged"), ("flagged", "in"))
   with_tool(() => {
-    write_file("in", box)
-    write_file("flagged", box + "tie 2 3 820")
+    write_file("in", small_survey)
+    write_file("flagged", small_survey + "tie 2 3 820")
     check_concurrent("{first} --out o --paper a1", "{second} --out o --paper a1")
   })
 }
@@ -247,9 +245,9 @@ fn outputs(folder: Str) -> List<(Str, Text)> {
 test "wherever a run is cut short, the folder never mixes two jobs or has a plan without its sheets"
     with scenarios {
   set_time_limit(120s)
-  second = box.replace("Till", "Bar") + each("tie 2 3 820", "setback 300")
+  second = "job Bar\n" + small_survey + each("tie 2 3 820", "setback 300")
   with_tool(() => {
-    write_file("first", box)
+    write_file("first", "job Till\n" + small_survey)
     write_file("second", second)
     expect run_command("first --out o --paper a1").exit_code == 0
     finished = run_command("second --out whole --paper a1")
@@ -267,11 +265,11 @@ test "wherever a run is cut short, the folder never mixes two jobs or has a plan
 
 test "a run removes an earlier run's sheets, however many, and no other file" with scenarios {
   with_tool(() => {
-    write_file("in", box)
+    write_file("in", small_survey)
     expect run_command("in --out o --paper a1").exit_code == 0
     mine = ["template-.svg", "template-1a.svg", "template-01.svg.bak", "my-plan.svg", "plan.pdf"]
     for name in mine[..] + ["template-0123.svg"] { write_file("o/{name}", "old") }
-    write_file("in", box + "tie 2 3 820")
+    write_file("in", small_survey + "tie 2 3 820")
     expect run_command("in --out o").exit_code == 1 and read_file("o/template-0123.svg") is none
     expect mine.all(name => read_file("o/{name}") == "old")
   })
@@ -279,17 +277,16 @@ test "a run removes an earlier run's sheets, however many, and no other file" wi
 
 test "a survey that can't be read leaves the folder as it was" with scenarios {
   with_tool(() => {
-    write_file("in", box)
+    write_file("in", small_survey)
     expect run_command("in --out o --paper a1").exit_code == 0
     before = outputs("o")
-    write_file("in", box + each("5 A=1,5", "mark C A=400 B=401"))
+    write_file("in", small_survey + each("5 A=1,5", "mark C A=400 B=401"))
     expect run_command("in --out o").exit_code == 2 and outputs("o") == before
   })
 }
 
 test "the report blames a wide clearance on the tie that caused it" with scenarios {
-  deep = "mark B A=800\n1 A=0 B=800\n2 A=1500 B=1700\n3 A=1700 B=1500\n4 A=800 B=0\n"
-  survey = each(deep, box) + "tolerance 10\ntie 1 4 809"
+  survey = each(deep_survey, small_survey) + "tolerance 10\ntie 1 4 809"
   with_tool(() => {
     write_file("in", survey)
     report = run_command("in").stdout
@@ -301,9 +298,9 @@ test "the report blames a wide clearance on the tie that caused it" with scenari
 test "marks that disagree flag every point, and take away an earlier run's plan" with scenarios {
   mark = each("mark C A=300 B=400 near\n", "mark C A=400 B=401 near\n")
   with_tool(() => {
-    write_file("in", box)
+    write_file("in", small_survey)
     expect run_command("in --out o --paper a1").exit_code == 0
-    write_file("in", mark + box.replace("B=600", "B=600 C=900"))
+    write_file("in", mark + small_survey.replace("B=600", "B=600 C=900"))
     run = run_command("in --out o")
     expect read_file("o/plan.svg") is none and template_count("o") == 0
     expect run.exit_code == 1 and run.stdout.count("REMEASURE: mark C") == 4
@@ -314,7 +311,7 @@ test "marks that disagree flag every point, and take away an earlier run's plan"
 test "a user's drawing is kept if no run could have given a sheet its name" with scenarios {
   name = each("template-1.svg", "template-00.svg")
   with_tool(() => {
-    write_file("in", box)
+    write_file("in", small_survey)
     write_file(name, "mine")
     expect run_command("in --out . --paper a1").exit_code == 0 and read_file(name) == "mine"
   })
@@ -404,18 +401,15 @@ test "if no tie checks the depth, the report and the plan say what to measure" w
   })
 }
 
-const long =
-  "mark B A=3600\n1 A=600 B=3649.7\n2 A=1200 B=3794.7\n3 A=3794.7 B=1200\n4 A=3649.7 B=600\n"
-
 test "a slab that's large enough changes nothing, and a smaller one leaves nothing to cut from"
     with scenarios {
   with_tool(() => {
-    write_file("in", long)
+    write_file("in", long_survey)
     unlimited = run_command("in --out whole --paper a1")
-    write_file("in", long + "slab 3594 597")
+    write_file("in", long_survey + "slab 3594 597")
     expect run_command("in --out o --paper a1") == unlimited and outputs("o") == outputs("whole")
 
-    write_file("in", long + "slab 3000 650")
+    write_file("in", long_survey + "slab 3000 650")
     run = run_command("in --out o --paper a1")
     expect run.exit_code == 1 and read_file("o/plan.svg") is none and template_count("o") == 0
     expect run.stdout.ends_with(
@@ -438,10 +432,8 @@ fn expect_conclusion(survey: Str, exit_code: u8, conclusion: Str) {
   expect exit_code == 0 and notes.lines().all(line => plan.contains(">{line}</text>"))
 }
 
-const splayed = "mark B A=2000\n1 A=608.3 B=1992.5\n2 A=1200.2 B=2349.6\n3 A=2349.6 B=1200.2\n4 A=1992.5 B=608.3\n"
-
 test "each end piece reaches out to its splayed wall" with scenarios {
-  with_tool(() => expect_conclusion(splayed + "joint 1200\njoint 600", 0, """
+  with_tool(() => expect_conclusion(splayed_survey + "joint 1200\njoint 600", 0, """
     Counter: 2032.6 wide and 597.0 deep overall, in 3 pieces.
     It keeps 3.0 clear of the walls, in place and on the way in.
     Fit the pieces in this order:
@@ -532,7 +524,7 @@ test "the second end just gets past the first" with scenarios {
 test "the slide, the clearance and the setback apply to every piece" with scenarios {
   with_tool(
     () => expect_conclusion(
-      splayed + "slide square\nclearance 8\nsetback 20\njoint 450\njoint 900\njoint 1350",
+      splayed_survey + "slide square\nclearance 8\nsetback 20\njoint 450\njoint 900\njoint 1350",
       0,
       """
         Counter: 1784.0 wide and 572.0 deep overall, in 4 pieces.
@@ -561,7 +553,7 @@ test "the slide, the clearance and the setback apply to every piece" with scenar
 }
 
 test "a joint brings a long counter down to exactly the slab's size" with scenarios {
-  with_tool(() => expect_conclusion(long + "slab 2097 597\njoint 1500", 0, """
+  with_tool(() => expect_conclusion(long_survey + "slab 2097 597\njoint 1500", 0, """
     Counter: 3594.0 wide and 597.0 deep overall, in 2 pieces.
     It keeps 3.0 clear of the walls, in place and on the way in.
     Fit the pieces in this order:
@@ -579,39 +571,21 @@ test "a joint brings a long counter down to exactly the slab's size" with scenar
 }
 
 test "a joint that the pieces can't reach is the only reason given" with scenarios {
-  with_tool(
-    () => expect_conclusion(
-      """
-        mark B A=1800
-        1 A=600 B=1897.4
-        2 A=1200 B=2163.3
-        3 A=2163.3 B=1200
-        4 A=1897.4 B=600
-        joint 900
-        joint 1799
-        slab 800 650
-        """,
-      1,
-      """
-        No counter: the pieces can't meet at joint 1799.0.
-        """,
-    )
-  )
+  with_tool(() => expect_conclusion(plain_survey + "joint 900\njoint 1799\nslab 800 650", 1, """
+    No counter: the pieces can't meet at joint 1799.0.
+    """))
 }
 
 test "the same joint twice makes the survey unreadable" with scenarios {
   with_tool(() => {
-    write_file("in", splayed + "joint 900\njoint 900.0")
+    write_file("in", splayed_survey + "joint 900\njoint 900.0")
     expect run_command("in")
       == CommandResult { exit_code: 2, stderr: "countertop: line 7: joint 900.0 is given twice\n" }
   })
 }
 
-const square =
-  "mark B A=1800\n1 A=600 B=1897.4\n2 A=1200 B=2163.3\n3 A=2163.3 B=1200\n4 A=1897.4 B=600\n"
-
 test "an overhang makes the counter deeper, and no wider" with scenarios {
-  with_tool(() => expect_conclusion(square + "overhang 30", 0, """
+  with_tool(() => expect_conclusion(plain_survey + "overhang 30", 0, """
     Counter: 1794.0 wide and 627.0 deep overall.
     It keeps 3.0 clear of the walls, in place and on the way in.
     Slide it in square to the front edge.
@@ -668,7 +642,7 @@ test "an overhang doesn't lengthen a gap" with scenarios {
 }
 
 test "every piece has the overhang" with scenarios {
-  with_tool(() => expect_conclusion(splayed + "joint 600\njoint 1200\noverhang 40", 0, """
+  with_tool(() => expect_conclusion(splayed_survey + "joint 600\njoint 1200\noverhang 40", 0, """
     Counter: 2032.6 wide and 637.0 deep overall, in 3 pieces.
     It keeps 3.0 clear of the walls, in place and on the way in.
     Fit the pieces in this order:
@@ -689,7 +663,7 @@ test "every piece has the overhang" with scenarios {
 }
 
 test "the overhang has to fit the slab" with scenarios {
-  with_tool(() => expect_conclusion(square + "overhang 30\nslab 3000 626.9", 1, """
+  with_tool(() => expect_conclusion(plain_survey + "overhang 30\nslab 3000 626.9", 1, """
     No counter: piece 1 is 1794.0 by 627.0, and the slab is 3000.0 by 626.9.
     """))
 }
@@ -724,7 +698,7 @@ test "an overhang can just fill the slab, and adds nothing to a point's depth" w
 }
 
 test "an overhang of 0 changes neither the report nor the drawings" with scenarios {
-  survey = each(square, splayed + "joint 600\njoint 1200\n")
+  survey = each(plain_survey, splayed_survey + "joint 600\njoint 1200\n")
   with_tool(() => {
     write_file("in", survey)
     level = run_command("in --out level --paper a1")
@@ -736,7 +710,7 @@ test "an overhang of 0 changes neither the report nor the drawings" with scenari
 
 test "an overhang with a setback makes the survey unreadable" with scenarios {
   with_tool(() => {
-    write_file("in", square + "overhang 30\nsetback 0")
+    write_file("in", plain_survey + "overhang 30\nsetback 0")
     expect run_command("in") == CommandResult {
       exit_code: 2,
       stderr: "countertop: line 7: a survey can't have both `overhang` and `setback`\n",
@@ -953,7 +927,7 @@ test "an overhang beside a jamb trims that end, and keeps the order" with scenar
 }
 
 test "a tie that's off by just the tolerance passes, and widens the clearance" with scenarios {
-  with_tool(() => expect_conclusion(square + "tolerance 4\ntie 2 3 1804\ntie 3 4 600", 0, """
+  with_tool(() => expect_conclusion(plain_survey + "tolerance 4\ntie 2 3 1804\ntie 3 4 600", 0, """
     Counter: 1792.0 wide and 596.0 deep overall.
     It keeps 4.0 clear of the walls, in place and on the way in.
     Slide it in square to the front edge.
@@ -966,7 +940,7 @@ test "a tie that's off by just the tolerance passes, and widens the clearance" w
 
 test "points to remeasure are named in the survey's order, each with its own reason"
     with scenarios {
-  survey = square.replace("3 A=", "9 A=700 B=700\n7 A=1500\n3 A=") + "tie 1 4 1803.1"
+  survey = plain_survey.replace("3 A=", "9 A=700 B=700\n7 A=1500\n3 A=") + "tie 1 4 1803.1"
   with_tool(() => expect_conclusion(survey, 1, """
     Point       A       B  C       x       y  Off by  Verdict
         1   600.0  1897.4  -     0.0   600.0     3.1  REMEASURE: its tie to 4 disagrees
@@ -1011,7 +985,7 @@ test "points that run from right to left give no counter" with scenarios {
 }
 
 test "a setback that reaches the clearance leaves no room" with scenarios {
-  with_tool(() => expect_conclusion(square + "setback 597", 1, """
+  with_tool(() => expect_conclusion(plain_survey + "setback 597", 1, """
     No counter: the clearance and the setback leave no room for one.
     """))
 }
@@ -1049,7 +1023,7 @@ test "behind a hooked wall, a gap is as wide as its longest sight line, unless i
 
 test "a length in metres makes the survey unreadable" with scenarios {
   with_tool(() => {
-    write_file("in", square.replace("A=1800", "A=1.800"))
+    write_file("in", plain_survey.replace("A=1800", "A=1.800"))
     expect run_command("in") == CommandResult {
       exit_code: 2,
       stderr: "countertop: line 1: `1.800` isn't a length from 0 to 100000 mm, with at most one decimal\n",

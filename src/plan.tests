@@ -1,6 +1,6 @@
 import ./alcove { Alcove }
 import ./clearance { Drift }
-import ./helpers { alcove_of, any_joints, in_one_piece, in_pieces, points, rough_alcove }
+import ./helpers { Roughness, alcove_of, any_joints, in_one_piece, in_pieces, points, rough_alcove }
 import ./job
 import ./parse
 import ./report
@@ -21,8 +21,6 @@ test "the overall width is given too, where it's more than the front's" {
   fitted = in_one_piece(alcove_of(walls), 100) else panic("it fits")
   expect draw("Till", fitted, [], []).contains(">1053.5 overall<")
 }
-
-type Roughness = Int where 0 <= it <= 600
 
 test "the plan draws the whole of every gap, within the page" (
   seed: u16,

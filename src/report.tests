@@ -1,9 +1,11 @@
 import random
-import ./geometry { Point, distance, millimetres }
+import vectors { vec2 }
+import ./geometry { Point, millimetres }
 import ./helpers { rough_walls }
 import ./job { work_out }
 import ./locate { Fix, Tape }
 import ./parse { read_survey }
+import ./surveys { deep_survey, small_survey, tape }
 
 type Tenths = Int where 1 <= it <= 99
 
@@ -12,8 +14,7 @@ test "the report explains the clearance just if it's widened, and by what widene
   slip: Tenths,
   is_deep: Bool,
 ) {
-  back = if is_deep { "2 A=1500 B=1700\n3 A=1700 B=1500" } else { "2 A=600 B=1000\n3 A=1000 B=600" }
-  sound = "mark B A=800\n1 A=0 B=800\n{back}\n4 A=800 B=0\nclearance {millimetres(asked)}\n"
+  sound = (if is_deep { deep_survey } else { small_survey }) + "clearance {millimetres(asked)}\n"
   tied = work_out(read_survey(sound + "tolerance 10\ntie 1 4 {millimetres(8000 + slip)}"))
   without_tie = work_out(read_survey(sound)).counter()?.clearance else panic("it fits")
   with_tie = tied.counter()?.clearance else panic("it fits")
@@ -23,25 +24,24 @@ test "the report explains the clearance just if it's widened, and by what widene
   expect report.contains("narrow angle") == (with_tie == without_tie and with_tie > asked)
 }
 
-fn tape(from: Point, to: Point) -> Text { millimetres(distance(from, to)) }
-
 // Rough walls with a door jamb on each side, and any front, setback and ties. The marks are askew,
 // and the points are numbered backward.
 fn any_survey(edit rng: random.Rng) -> Text {
   jambs = helpers.points([(0, -90), (1600, -90)])
-  walls = jambs[..1] + rough_walls(rng.below(1 << 30), rng.below(2) * rng.below(300)) + jambs[1..]
-  a = Point { x: 1000, y: -5000 }
-  b = Point { x: 15_000, y: -5000 + rng.below(2) * (rng.below(4000) - 2000) }
-  var text = "mark B A={tape(a, b)}\nsetback {rng.below(100)}\n"
+  inner = rough_walls(rng.below(1 << 30), rng.below(2) * rng.below(300))
+  walls = (jambs[..1] + inner + jambs[1..]).map(corner => corner.vector())
+  a = vec2(1000.0, -5000.0)
+  b = vec2(15_000.0, F64(-5000 + rng.below(2) * (rng.below(4000) - 2000)))
+  var text = "mark B A={tape(a, b, 1)}\nsetback {rng.below(100)}\n"
   for i, spot in walls {
-    text.add("{walls.size - i} A={tape(a, spot)} B={tape(b, spot)}\n")
+    text.add("{walls.size - i} A={tape(a, spot, 1)} B={tape(b, spot, 1)}\n")
   }
 
   text.add("front {walls.size - rng.below(3)} {1 + rng.below(3)}\n")
   for _ in 0..rng.below(3) {
     (i, j) = (rng.below(walls.size), rng.below(walls.size))
     if i != j {
-      text.add("tie {walls.size - i} {walls.size - j} {tape(walls[i], walls[j])}\n")
+      text.add("tie {walls.size - i} {walls.size - j} {tape(walls[i], walls[j], 1)}\n")
     }
   }
 

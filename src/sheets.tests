@@ -1,9 +1,9 @@
 import ./geometry { nearest_point, segments }
-import ./helpers { points }
+import ./helpers { points, square_walls }
 
 // An upright A4 sheet takes 150 by 213 mm of the edge, and a sideways one 237 by 126.
 test "sheets turn to suit the edge" {
-  sheets = lay_out(segments(points([(0, 0), (0, 600), (1000, 600), (1000, 0)])), :a4)
+  sheets = lay_out(segments(square_walls), :a4)
   expect sheets.map(sheet => sheet.width > sheet.height)
     == [false, false, false, true, true, true, false, false, false]
 }

@@ -1,4 +1,4 @@
-import ./helpers { alcove_of, in_one_piece, points, rough_alcove }
+import ./helpers { Roughness, alcove_of, in_one_piece, points, rough_alcove }
 import ./geometry { Point }
 import ./survey { Front }
 import ./overhang
@@ -26,32 +26,32 @@ fn slides_for(walls: [(Int, Int)], joints: [Length]) -> Slides {
   best_slides(alcove_of(points(walls)), joints, 30)
 }
 
-fn splayed(left: Int, right: Int) -> List<(Int, Int)> {
+fn walls_splayed_by(left: Int, right: Int) -> List<(Int, Int)> {
   [(0, 0), (-left, 1000), (1800 + right, 1000), (1800, 0)]
 }
 
 test "each end piece follows its own wall, and the last piece goes in square" {
-  expect slides_for(splayed(200, 130), [6000, 12_000])
+  expect slides_for(walls_splayed_by(200, 130), [6000, 12_000])
     == Slides { lead: :left, drifts: [-200, 0, 130] }
 }
 
 test "of two pieces only the first can slant, and the right leads just if it gains more" {
-  expect slides_for(splayed(100, each(0, 100, 101)), [9000])
+  expect slides_for(walls_splayed_by(100, each(0, 100, 101)), [9000])
     == Slides { lead: :left, drifts: [-100, 0] }
-  expect slides_for(splayed(100, 103), [9000]) == Slides { lead: :right, drifts: [0, 103] }
+  expect slides_for(walls_splayed_by(100, 103), [9000]) == Slides { lead: :right, drifts: [0, 103] }
 }
 
 // The pieces are 997 deep, so the middle one's place leaves room for a slant of just 100.
 test "the second end slants only as far as it can without running into the first" {
-  expect slides_for(splayed(300, 200), [9000, 9997]).drifts == [-300, 0, 100]
-  expect slides_for(splayed(300, 200), [9000, 9996]).drifts == [-300, 0, 99]
-  expect slides_for(splayed(200, 300), [9000, 9997]).drifts == [-100, 0, 300]
+  expect slides_for(walls_splayed_by(300, 200), [9000, 9997]).drifts == [-300, 0, 100]
+  expect slides_for(walls_splayed_by(300, 200), [9000, 9996]).drifts == [-300, 0, 99]
+  expect slides_for(walls_splayed_by(200, 300), [9000, 9997]).drifts == [-100, 0, 300]
 }
 
 // A steeper slant would gain area, but the right wall would take the back off the joint.
 test "a slant doesn't shorten a joint" {
-  expect slides_for(splayed(300, 0), [16_970]) == Slides { lead: :left, drifts: [-100, 0] }
-  expect slides_for(splayed(0, 300), [1030]) == Slides { lead: :right, drifts: [0, 100] }
+  expect slides_for(walls_splayed_by(300, 0), [16_970]) == Slides { lead: :left, drifts: [-100, 0] }
+  expect slides_for(walls_splayed_by(0, 300), [1030]) == Slides { lead: :right, drifts: [0, 100] }
 }
 
 test "a joint may be just 1 mm shorter" {
@@ -90,7 +90,7 @@ test "a middle piece can slant across a later piece's place, but the last has no
 
 // With an overhang of 103, the pieces are 1100 deep.
 test "the second end slants only as far as it can without running into the first one's overhang" {
-  alcove = Alcove { ..alcove_of(points(splayed(300, 200))), overhang: 1030 }
+  alcove = Alcove { ..alcove_of(points(walls_splayed_by(300, 200))), overhang: 1030 }
   expect best_slides(alcove, [9000, 10_100], 30).drifts == [-300, 0, 100]
   expect best_slides(alcove, [9000, 10_099], 30).drifts == [-300, 0, 99]
 }
@@ -98,7 +98,8 @@ test "the second end slants only as far as it can without running into the first
 // Leading with the right gains as much width as the jamb sticks out, and widens the strip too.
 test "the overhang doesn't count toward which end leads" {
   (jamb, lead) = each((8, End.left), (12, End.right))
-  walls = points(splayed(100, 100) + [(1800, -900)]) + [Point { x: 18_000 - jamb, y: -9000 }]
+  walls =
+    points(walls_splayed_by(100, 100) + [(1800, -900)]) + [Point { x: 18_000 - jamb, y: -9000 }]
   alcove = Alcove { ..alcove_of(walls), front: Front { left: 0, right: 3 }, overhang: 5000 }
   expect best_slides(alcove, [9000], 30).lead == lead
 }
@@ -112,13 +113,12 @@ test "a slant is given up if trimming for the overhang would leave nothing" {
   expect in_one_piece(deep, whole_drift(deep)) is not none
 }
 
-type Roughness = Int where 0 <= it <= 900
-type Overhang = Int where 1 <= it <= 400
+type ShortOverhang = Int where 1 <= it <= 400
 
 test "an overhang doesn't change a whole counter's slant, nor its shape unless it meets a wall" (
   seed: u16,
   roughness: Roughness,
-  length: Overhang,
+  length: ShortOverhang,
 ) {
   level = rough_alcove(seed, roughness)
   alcove = Alcove { ..level, overhang: length }
@@ -166,15 +166,15 @@ type Jamb = Int where 1 <= it <= 10
 // either order gains about the same. Neither piece passes near the other.
 test "trimming for an overhang changes neither the order nor any piece's slant" (
   jamb: Jamb,
-  length: Overhang,
+  length: ShortOverhang,
   is_on_left: Bool,
 ) {
   splay = 25 * jamb
   for other in splay + 2 * jamb - 4..=splay + 2 * jamb + 4 {
     walls = if is_on_left {
-      [(Int(jamb), -40)][..] + splayed(splay, other) + [(1900, 0)]
+      [(Int(jamb), -40)][..] + walls_splayed_by(splay, other) + [(1900, 0)]
     } else {
-      [(-100, 0)][..] + splayed(other, splay) + [(1800 - jamb, -40)]
+      [(-100, 0)][..] + walls_splayed_by(other, splay) + [(1800 - jamb, -40)]
     }
 
     level = Alcove { ..alcove_of(points(walls)), front: Front { left: 1, right: 4 } }

@@ -1,5 +1,5 @@
 import ./alcove { Alcove }
-import ./helpers { alcove_of, in_one_piece, in_pieces, points }
+import ./helpers { alcove_of, in_one_piece, in_pieces, points, square_walls }
 
 test "a sheet is full size, and shows the cut, the gap beside it and its joins" {
   walls = points([(0, 0), (-20, 600), (1000, 600), (1000, 0)])
@@ -30,8 +30,7 @@ test "every sheet asks the printer for its own size of paper" {
 
 // An upright A4 sheet has room for 40 of the widest letters.
 fn expect_number_is_on_the_paper(job_name: Str) {
-  fitted = in_one_piece(alcove_of(points([(0, 0), (0, 600), (1000, 600), (1000, 0)])), 0)
-    else panic("it fits")
+  fitted = in_one_piece(alcove_of(square_walls), 0) else panic("it fits")
   drawing = draw(job_name, fitted, [], sheets.pages_for(fitted.pieces, :a4), 1)
   heading = drawing.cut_text("<text class='name'").1?.cut('>').1 else panic("it has a heading")
   expect heading.first_bytes(40).contains("2 of 9")
@@ -48,8 +47,7 @@ test "no job name hides the sheet's number" (name: Text, times: u8) {
 }
 
 test "each piece has its own sheets, which name it, and start a new grid and a new run of joins" {
-  fitted = in_pieces(alcove_of(points([(0, 0), (0, 600), (1000, 600), (1000, 0)])), [4250])
-    else panic("it fits")
+  fitted = in_pieces(alcove_of(square_walls), [4250]) else panic("it fits")
   pages = sheets.pages_for(fitted.pieces, :a4)
   expect pages.map(page => page.piece) == List.filled(7, 0) + List.filled(8, 1)
 
@@ -68,8 +66,8 @@ test "each piece has its own sheets, which name it, and start a new grid and a n
 }
 
 test "with an overhang, the first sheet and its grid start from the new front left corner" {
-  walls = points([(0, 0), (0, 600), (1000, 600), (1000, 0)])
-  fitted = in_one_piece(Alcove { ..alcove_of(walls), overhang: 300 }, 0) else panic("it fits")
+  fitted =
+    in_one_piece(Alcove { ..alcove_of(square_walls), overhang: 300 }, 0) else panic("it fits")
   drawing = draw("Till", fitted, [], sheets.pages_for(fitted.pieces, :a4), 0)
   expect drawing.contains("<polygon class='counter' points='105,255 105,-372 1099,-372 1099,255'/>")
   expect drawing.contains("points='10,255 200,255'/>\n<text class='small' x='10.8' y='254.2'>y 0<")

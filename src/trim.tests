@@ -1,18 +1,16 @@
-import ./helpers { alcove_of, points }
+import ./helpers { alcove_of, points, square_outline }
 import ./survey { Front }
 
 fn trimmed(walls: [(Int, Int)], drift: Drift = 0) -> List<Point>? {
   simplified(try largest_outline(alcove_of(points(walls)), drift, 30))
 }
 
-const box = points([(3, 0), (3, 597), (997, 597), (997, 0)])
-
 test "a square alcove loses just the margin" {
-  expect trimmed([(0, 0), (0, 300), (0, 600), (400, 600), (1000, 600), (1000, 0)]) == box
+  expect trimmed([(0, 0), (0, 300), (0, 600), (400, 600), (1000, 600), (1000, 0)]) == square_outline
 }
 
 test "an alcove that widens is trimmed to its opening" {
-  expect trimmed([(0, 0), (-40, 600), (1050, 600), (1000, 0)]) == box
+  expect trimmed([(0, 0), (-40, 600), (1050, 600), (1000, 0)]) == square_outline
 }
 
 test "a bulge in a side wall trims all that's behind it" {
