@@ -9,56 +9,14 @@ import ./helpers {
 }
 import ./survey { Front }
 
+type Filler = Int where 0 <= it <= 300
+type WideFiller = Int where 0 <= it <= 1500
+type Corners = Int where 1 <= it <= 12
+type Setback = Int where 0 <= it <= 600
+
 fn fitted(walls: [Point]) -> Counter { in_one_piece(alcove_of(walls), 0) else panic("it fits") }
 
-test "a square alcove needs no filler, unless the clearance itself is too wide" {
-  snug = fitted(square_walls)
-  expect find_gaps(snug, 60).is_empty()
-  [gap] = find_gaps(snug, 29) else panic("there's one gap, all the way round")
-  expect gap.first == 1 and gap.last == 4 and gap.length == 22_000 and gap.widest == 42
-}
-
-test "each wall that falls away leaves a wedge" {
-  walls = points([(0, 0), (-30, 600), (500, 600), (1060, 600), (1000, 0)])
-  [left, right] = find_gaps(fitted(walls), 60) else panic("there are two gaps")
-  expect (left.first, left.last, left.widest, left.widest_at) == (1, 3, 331, walls[1])
-  expect (right.first, right.last, right.widest, right.widest_at) == (3, 5, 631, walls[3])
-}
-
-test "a wall in front of the counter isn't a gap" {
-  expect find_gaps(fitted(points([(0, -80), (0, 600), (1000, 600), (1000, -80)])), 60).is_empty()
-}
-
-// The right wall's nearest spot on the counter is 40 mm behind the front edge.
-test "a gap beside a slanted edge is shown right up to the front" {
-  walls = points([(0, 0), (0, 600), (1000, 600), (1000, 0), (1000, -20), (900, -20)])
-  alcove = Alcove { ..alcove_of(walls), front: Front { left: 0, right: 3 } }
-  slanted = in_one_piece(alcove, 500) else panic("it fits")
-  expect find_gaps(slanted, 60).any(gap => is_inside(gap.shape, vec2(9500.0, 50.0)))
-}
-
-test "wherever a wall is too far from the counter, the space by it is shown as a gap" (
-  seed: u16,
-  roughness: Roughness,
-) {
-  fitted_counter = fitted(rough_walls(seed, roughness))
-  gaps = find_gaps(fitted_counter, 60)
-  var rng = random.new(seed)
-  for wall in fitted_counter.alcove.walls() {
-    spot = wall.from.vector().mix(wall.to.vector(), 0.01 + 0.98 * rng.float())
-    width =
-      fitted_counter.edges().map(edge => edge.distance_to(spot)).min() else panic("it has edges")
-    inward = (wall.from.vector() - wall.to.vector()).perpendicular().normalize_or_zero()
-    is_shown = gaps.any(gap => is_inside(gap.shape, spot + inward.scale(3.0)))
-
-    // A gap's ends are found to within a millimetre.
-    if width > 71.0 {
-      expect is_shown and gaps.any(gap => F64(gap.widest) > width - 6.0)
-    }
-
-    if width < 49.0 { expect not is_shown }
-  }
-}
+// A slow model of the measuring.
 
 fn width_at(spot: Vector, counter: Counter) -> F64 {
   edges = counter.pieces.flat_map(piece => piece.edges())
@@ -143,8 +101,6 @@ fn expect_full_size(gaps: [Gap], spots: [Spot], filler: Length) {
   expect length_over(surely, spots) - rounding <= listed <= length_over(maybe, spots) + rounding
 }
 
-type Filler = Int where 0 <= it <= 300
-
 // Checks spots near each wall, one on it, and each gap's size. A gap's ends are found to within a
 // millimetre.
 fn expect_gaps_are_shown(fitted_counter: Counter, filler: Length, seed: Int) {
@@ -176,6 +132,68 @@ fn expect_gaps_are_shown(fitted_counter: Counter, filler: Length, seed: Int) {
   expect_full_size(gaps, spots.filter(spot => spot.at.y >= 0.0), filler)
 }
 
+// Plain and rough walls.
+
+test "a square alcove needs no filler, unless the clearance itself is too wide" {
+  snug = fitted(square_walls)
+  expect find_gaps(snug, 60).is_empty()
+  [gap] = find_gaps(snug, 29) else panic("there's one gap, all the way round")
+  expect gap.first == 1 and gap.last == 4 and gap.length == 22_000 and gap.widest == 42
+}
+
+test "each wall that falls away leaves a wedge" {
+  walls = points([(0, 0), (-30, 600), (500, 600), (1060, 600), (1000, 0)])
+  [left, right] = find_gaps(fitted(walls), 60) else panic("there are two gaps")
+  expect (left.first, left.last, left.widest, left.widest_at) == (1, 3, 331, walls[1])
+  expect (right.first, right.last, right.widest, right.widest_at) == (3, 5, 631, walls[3])
+}
+
+test "a wall in front of the counter isn't a gap" {
+  expect find_gaps(fitted(points([(0, -80), (0, 600), (1000, 600), (1000, -80)])), 60).is_empty()
+}
+
+test "measuring a corner twice doesn't divide a gap" {
+  walls = points([(0, 0), (-30, 600), (-30, 600), (1000, 600), (1000, 0)])
+  expect find_gaps(fitted(walls), 60).map(gap => (gap.first, gap.last, gap.widest)) == [(1, 4, 331)]
+}
+
+// The right wall's nearest spot on the counter is 40 mm behind the front edge.
+test "a gap beside a slanted edge is shown right up to the front" {
+  walls = points([(0, 0), (0, 600), (1000, 600), (1000, 0), (1000, -20), (900, -20)])
+  alcove = Alcove { ..alcove_of(walls), front: Front { left: 0, right: 3 } }
+  slanted = in_one_piece(alcove, 500) else panic("it fits")
+  expect find_gaps(slanted, 60).any(gap => is_inside(gap.shape, vec2(9500.0, 50.0)))
+}
+
+test "a gap that runs past a joint is still one gap" {
+  jointed = in_pieces(alcove_of(square_walls), [3000, 7000]) else panic("it fits")
+  [gap] = find_gaps(jointed, 29) else panic("there's one gap, all the way round")
+  expect gap.first == 1 and gap.last == 4 and gap.length == 22_000 and gap.widest == 42
+}
+
+test "wherever a wall is too far from the counter, the space by it is shown as a gap" (
+  seed: u16,
+  roughness: Roughness,
+) {
+  fitted_counter = fitted(rough_walls(seed, roughness))
+  gaps = find_gaps(fitted_counter, 60)
+  var rng = random.new(seed)
+  for wall in fitted_counter.alcove.walls() {
+    spot = wall.from.vector().mix(wall.to.vector(), 0.01 + 0.98 * rng.float())
+    width =
+      fitted_counter.edges().map(edge => edge.distance_to(spot)).min() else panic("it has edges")
+    inward = (wall.from.vector() - wall.to.vector()).perpendicular().normalize_or_zero()
+    is_shown = gaps.any(gap => is_inside(gap.shape, spot + inward.scale(3.0)))
+
+    // A gap's ends are found to within a millimetre.
+    if width > 71.0 {
+      expect is_shown and gaps.any(gap => F64(gap.widest) > width - 6.0)
+    }
+
+    if width < 49.0 { expect not is_shown }
+  }
+}
+
 test "with any slant, setback and jambs, the space that's too far from the counter is shown" (
   seed: u16,
   roughness: Roughness,
@@ -186,8 +204,17 @@ test "with any slant, setback and jambs, the space that's too far from the count
   expect_gaps_are_shown(fitted_counter, filler, seed)
 }
 
-type Corners = Int where 1 <= it <= 12
-type Setback = Int where 0 <= it <= 600
+test "with joints, the space that's too far from every piece is shown" (
+  seed: u16,
+  roughness: Roughness,
+  filler: Filler,
+) {
+  jointed = in_pieces(rough_alcove(seed, roughness), any_joints(seed, 2000, 14_000))
+    else panic("the joints are well in")
+  expect_gaps_are_shown(jointed, filler, seed)
+}
+
+// Walls that hide some of the counter.
 
 // The corners go round the middle of the opening at any distance, so the walls never cross.
 fn bay(seed: u16, corners: Corners, setback: Int) -> List<Point> {
@@ -208,6 +235,13 @@ fn expect_bays_are_shown(seed: u16, corners: Corners, setback: Int, drift: Drift
   }
 }
 
+fn expect_jointed_bays_are_shown(seed: u16, corners: Corners, setback: Int, filler: Filler) {
+  walls = bay(seed, corners, setback).map(corner => Point { ..corner, x: corner.x + 5000 })
+  if in_pieces(alcove_of(walls), any_joints(seed, 500, 9500)) is some(jointed) {
+    expect_gaps_are_shown(jointed, filler, seed)
+  }
+}
+
 test "the space behind piers and in recesses is shown" (
   seed: u16,
   corners: Corners,
@@ -216,33 +250,6 @@ test "the space behind piers and in recesses is shown" (
   filler: Filler,
 ) {
   expect_bays_are_shown(seed, corners, setback, drift, filler)
-}
-
-test "the space in front of a bay's slanted side is shown" {
-  expect_bays_are_shown(2, 12, 510, 325, 0)
-}
-
-test "a gap that runs past a joint is still one gap" {
-  jointed = in_pieces(alcove_of(square_walls), [3000, 7000]) else panic("it fits")
-  [gap] = find_gaps(jointed, 29) else panic("there's one gap, all the way round")
-  expect gap.first == 1 and gap.last == 4 and gap.length == 22_000 and gap.widest == 42
-}
-
-test "with joints, the space that's too far from every piece is shown" (
-  seed: u16,
-  roughness: Roughness,
-  filler: Filler,
-) {
-  jointed = in_pieces(rough_alcove(seed, roughness), any_joints(seed, 2000, 14_000))
-    else panic("the joints are well in")
-  expect_gaps_are_shown(jointed, filler, seed)
-}
-
-fn expect_jointed_bays_are_shown(seed: u16, corners: Corners, setback: Int, filler: Filler) {
-  walls = bay(seed, corners, setback).map(corner => Point { ..corner, x: corner.x + 5000 })
-  if in_pieces(alcove_of(walls), any_joints(seed, 500, 9500)) is some(jointed) {
-    expect_gaps_are_shown(jointed, filler, seed)
-  }
 }
 
 test "with joints, the space behind piers and in recesses is shown" (
@@ -254,23 +261,8 @@ test "with joints, the space behind piers and in recesses is shown" (
   expect_jointed_bays_are_shown(seed, corners, setback, filler)
 }
 
-test "an overhang that meets no wall leaves the gaps as they were" (
-  seed: u16,
-  roughness: Roughness,
-  drift: Drift,
-  filler: Filler,
-  overhang: Length,
-) {
-  [level, standing_out] = [0, overhang].map(length => {
-    alcove = Alcove { ..alcove_of(rough_walls(seed, roughness)), overhang: length }
-    find_gaps(in_one_piece(alcove, drift) else panic("it fits"), filler).map(gap => {
-      var shape = gap.shape
-      shape.dedup()
-      Gap { ..gap, shape }
-    })
-  }) else panic("there are two")
-
-  expect standing_out == level
+test "the space in front of a bay's slanted side is shown" {
+  expect_bays_are_shown(2, 12, 510, 325, 0)
 }
 
 // An alcove that may lean, with a panel up to 20 mm thick that stands out from its back wall. The
@@ -291,8 +283,6 @@ fn panelled(seed: u16) -> List<Point> {
     + [(5000 + thick, 6000), (10_000 + lean, 6000), (10_000, 0)]
   corners.map(((across, up)) => Point { x: across, y: up })
 }
-
-type WideFiller = Int where 0 <= it <= 1500
 
 test "beside any panel, each gap is shown at its full width and length" (
   seed: u16,
@@ -331,9 +321,76 @@ test "a spot that's hidden from the whole counter is in a gap, whatever the fill
   expect gap.widest == width and is_inside(gap.shape, vec2(-600.0, 1500.0))
 }
 
-test "measuring a corner twice doesn't divide a gap" {
-  walls = points([(0, 0), (-30, 600), (-30, 600), (1000, 600), (1000, 0)])
-  expect find_gaps(fitted(walls), 60).map(gap => (gap.first, gap.last, gap.widest)) == [(1, 4, 331)]
+test "where a wall turns away from the counter, the orange reaches back to the turn" {
+  walls = [
+    (0, 0),
+    (-556, 171),
+    (-378, 340),
+    (-9, 715),
+    (1341, 4176),
+    (200, 4953),
+    (5427, 4287),
+    (6963, 3979),
+    (6728, 4025),
+    (5927, 3112),
+    (3383, 1913),
+    (1716, 2382),
+    (274, 433),
+    (2559, 4075),
+    (-31, 138),
+    (5436, 1797),
+    (6000, 0),
+  ].map(((x, y)) => Point { x, y })
+  expect_gaps_are_shown(in_one_piece(alcove_of(walls), -307) else panic("it fits"), 849, 4313)
+}
+
+// Walls beside an overhang.
+
+test "an overhang that meets no wall leaves the gaps as they were" (
+  seed: u16,
+  roughness: Roughness,
+  drift: Drift,
+  filler: Filler,
+  overhang: Length,
+) {
+  [level, standing_out] = [0, overhang].map(length => {
+    alcove = Alcove { ..alcove_of(rough_walls(seed, roughness)), overhang: length }
+    find_gaps(in_one_piece(alcove, drift) else panic("it fits"), filler).map(gap => {
+      var shape = gap.shape
+      shape.dedup()
+      Gap { ..gap, shape }
+    })
+  }) else panic("there are two")
+
+  expect standing_out == level
+}
+
+// Each gap's points, width and length, with an overhang of 30.
+fn gaps_by_overhang(walls: [Point], left: Size) -> List<(Int, Int, Int, Int)> {
+  front = Front { left, right: walls.size - 1 }
+  alcove = Alcove { ..alcove_of(walls), front, overhang: 300 }
+  find_gaps(in_one_piece(alcove, 0) else panic("it fits"), 60)
+    .map(gap => (Int(gap.first), Int(gap.last), gap.widest, gap.length))
+}
+
+test "beside an overhang, a wall at 45° has a gap, and one that faces the room more has none" {
+  expect gaps_by_overhang(points([(-120, -100), (-20, 0)]) + square_walls, 2) == [(1, 2, 530, 424)]
+  expect gaps_by_overhang(points([(-121, -100), (-20, 0)]) + square_walls, 2).is_empty()
+}
+
+test "a wall has no gap if it faces away from the overhang, or is only level with it at one end" {
+  outside: List<(Int, Int)> = each(
+    [(-20, 600), (-20, -90), (0, -90)],
+    [(-50, -90), (-50, -30), (0, -30)],
+    [(-900, 0), (-900, 600), (-20, 0)],
+  )
+  expect gaps_by_overhang(points(outside) + square_walls, 3).is_empty()
+}
+
+// The pier's right face falls back by 10 from its end, which is 100 out into the room.
+test "a wall between the front points has a gap beside the overhang too" {
+  walls = [(0, 0), (0, 600), (200, 600), (300, -100), (290, 0), (290, 600), (1000, 600), (1000, 0)]
+  expect gaps_by_overhang(points(walls), 0).last() == (4, 7, 133, 6371)
 }
 
 // From one to four walls that zigzag out into the room from a left front point at the origin. The
@@ -357,19 +414,6 @@ fn faces_its_end(wall: Segment) -> Bool {
 // A shape's corners are rounded to a tenth, so this looks just in front of a spot, and just behind.
 fn sides_inside(gap: Gap, spot: Vector) -> Int {
   [-0.51, 0.51].count(behind => is_inside(gap.shape, spot + vec2(0.0, behind)))
-}
-
-test "beside any overhang, the space by each wall that faces its end is shown, and no other" (
-  seed: u16,
-  drift: Drift,
-  filler: Filler,
-  overhang: Overhang,
-) {
-  expect_reveals_are_shown(seed, drift, filler, overhang)
-}
-
-test "a gap is shown along a jamb that's almost level with the front" {
-  expect_reveals_are_shown(65_286, 0, 240, 5)
 }
 
 fn expect_reveals_are_shown(seed: u16, drift: Drift, filler: Filler, overhang: Overhang) {
@@ -414,53 +458,15 @@ fn expect_reveals_are_shown(seed: u16, drift: Drift, filler: Filler, overhang: O
   }
 }
 
-// Each gap's points, width and length, with an overhang of 30.
-fn gaps_by_overhang(walls: [Point], left: Size) -> List<(Int, Int, Int, Int)> {
-  front = Front { left, right: walls.size - 1 }
-  alcove = Alcove { ..alcove_of(walls), front, overhang: 300 }
-  find_gaps(in_one_piece(alcove, 0) else panic("it fits"), 60)
-    .map(gap => (Int(gap.first), Int(gap.last), gap.widest, gap.length))
+test "beside any overhang, the space by each wall that faces its end is shown, and no other" (
+  seed: u16,
+  drift: Drift,
+  filler: Filler,
+  overhang: Overhang,
+) {
+  expect_reveals_are_shown(seed, drift, filler, overhang)
 }
 
-test "beside an overhang, a wall at 45° has a gap, and one that faces the room more has none" {
-  expect gaps_by_overhang(points([(-120, -100), (-20, 0)]) + square_walls, 2) == [(1, 2, 530, 424)]
-  expect gaps_by_overhang(points([(-121, -100), (-20, 0)]) + square_walls, 2).is_empty()
-}
-
-test "a wall has no gap if it faces away from the overhang, or is only level with it at one end" {
-  outside: List<(Int, Int)> = each(
-    [(-20, 600), (-20, -90), (0, -90)],
-    [(-50, -90), (-50, -30), (0, -30)],
-    [(-900, 0), (-900, 600), (-20, 0)],
-  )
-  expect gaps_by_overhang(points(outside) + square_walls, 3).is_empty()
-}
-
-// The pier's right face falls back by 10 from its end, which is 100 out into the room.
-test "a wall between the front points has a gap beside the overhang too" {
-  walls = [(0, 0), (0, 600), (200, 600), (300, -100), (290, 0), (290, 600), (1000, 600), (1000, 0)]
-  expect gaps_by_overhang(points(walls), 0).last() == (4, 7, 133, 6371)
-}
-
-test "where a wall turns away from the counter, the orange reaches back to the turn" {
-  walls = [
-    (0, 0),
-    (-556, 171),
-    (-378, 340),
-    (-9, 715),
-    (1341, 4176),
-    (200, 4953),
-    (5427, 4287),
-    (6963, 3979),
-    (6728, 4025),
-    (5927, 3112),
-    (3383, 1913),
-    (1716, 2382),
-    (274, 433),
-    (2559, 4075),
-    (-31, 138),
-    (5436, 1797),
-    (6000, 0),
-  ].map(((x, y)) => Point { x, y })
-  expect_gaps_are_shown(in_one_piece(alcove_of(walls), -307) else panic("it fits"), 849, 4313)
+test "a gap is shown along a jamb that's almost level with the front" {
+  expect_reveals_are_shown(65_286, 0, 240, 5)
 }
