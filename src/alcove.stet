@@ -1,5 +1,6 @@
-// Joins the located points into walls, and turns them so that the counter's front edge is y = 0,
-// before any overhang is added.
+// Joins the located points into walls, and turns them so that y = 0 is the line through the front
+// points, or the setback behind it. The counter's "front edge" is always its own, which lies any
+// overhang in front of y = 0.
 import ./frame { is_square_to, square_to }
 import ./geometry { Length, Point, Segment, distance, segments }
 import ./survey { Front, Number }

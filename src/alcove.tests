@@ -7,7 +7,7 @@ fn posts_at(places: [(Int, Int)]) -> List<Post> {
 
 const whole = Front { left: 0, right: 3 }
 
-test "the front edge runs along the x axis, however the marks lie" {
+test "the front points end up on a line along the x axis, however the marks lie" {
   tilted = posts_at([(100, 100), (-200, 500), (600, 1100), (900, 700)])
   expect rebuild(tilted, whole, 0).posts == posts_at([(0, 0), (0, 500), (1000, 500), (1000, 0)])
   expect rebuild(tilted, whole, 30).posts

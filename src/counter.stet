@@ -2,7 +2,7 @@
 import ./alcove { Alcove }
 import ./clearance { Drift, is_clear, metre, stays_clear }
 import ./geometry { Length, Point, Segment, segments }
-import ./joints { End, Strip, fitting_order, joined, meet_at, reach_joint, strip_of }
+import ./joints { End, Section, fitting_order, joined, meet_at, reach_joint, section_of }
 import ./overhang { end_is_clear, run_on, stands_out }
 import ./passing { gets_past, keeps_off_piece }
 import ./survey { Clearance }
@@ -104,15 +104,16 @@ pub fn fit(alcove: Alcove, joints: [Length], slides: Slides, clearance: Clearanc
 
   var pieces = List<Piece>()
   for i, drift in slides.drifts {
-    strip = strip_of(i, joints)
-    piece = fit_piece(alcove, strip, drift, clearance) else {
+    section = section_of(i, joints)
+    piece = fit_piece(alcove, section, drift, clearance) else {
       // A piece with no room reaches neither of its joints, and the leftmost is the one to name.
-      if (strip.left else strip.right) is some(joint) { fail Refusal.open_joint(joint) }
+      if (section.left else section.right) is some(joint) { fail Refusal.open_joint(joint) }
       if has_room(alcove, drift, clearance) { panic("trimming keeps any space that's this roomy") }
       fail Refusal.no_room
     }
 
-    if strip.left is some(joint) and not reach_joint(joint, pieces[i - 1].outline, piece.outline) {
+    if section.left is some(joint)
+        and not reach_joint(joint, pieces[i - 1].outline, piece.outline) {
       fail Refusal.open_joint(joint)
     }
 
@@ -138,15 +139,15 @@ fn go_in_turn(pieces: [Piece], order: [Size]) -> Bool {
   true
 }
 
-// Returns none if there's no room at the front of this strip.
-pub fn fit_piece(alcove: Alcove, strip: Strip, drift: Drift, clearance: Clearance) -> Piece? {
+// Returns none if there's no room at the front of this section.
+pub fn fit_piece(alcove: Alcove, section: Section, drift: Drift, clearance: Clearance) -> Piece? {
   claim if result is some(piece) { piece.fits(alcove, clearance) and piece.drift == drift }
   claim if result is some(piece) { stands_out(piece.outline, alcove.overhang) }
 
   // Rounding and simplifying can move an edge toward a wall, and so can rounding again at a joint.
   // Trim a tenth more until that's made up.
   for extra in 0..=trim.smallest_kink + 2 {
-    outline = try propose(alcove, strip, drift, clearance, margin: clearance + extra)
+    outline = try propose(alcove, section, drift, clearance, margin: clearance + extra)
     if geometry.area(outline) > 0.0 and slides_in(outline, alcove, drift, clearance) {
       return Piece { outline, drift }
     }
@@ -159,16 +160,16 @@ pub fn fit_piece(alcove: Alcove, strip: Strip, drift: Drift, clearance: Clearanc
 // overhang would come within the clearance of a wall.
 fn propose(
   alcove: Alcove,
-  strip: Strip,
+  section: Section,
   drift: Drift,
   clearance: Clearance,
   margin: Int,
 ) -> List<Point>? {
   claim if result is some(proposed) { stands_out(proposed, alcove.overhang) }
 
-  var outline = try trimmed(alcove, strip, drift, margin, [])
+  var outline = try trimmed(alcove, section, drift, margin, [])
   if only_overhang_catches(outline, alcove, drift, clearance) {
-    outline = try trimmed(alcove, strip, drift, margin, overhang.shadows(alcove))
+    outline = try trimmed(alcove, section, drift, margin, overhang.shadows(alcove))
   }
 
   run_on(outline, alcove.overhang)
@@ -177,13 +178,13 @@ fn propose(
 // The piece without its overhang.
 fn trimmed(
   alcove: Alcove,
-  strip: Strip,
+  section: Section,
   drift: Drift,
   margin: Int,
   shadows: [Segment],
 ) -> List<Point>? {
   whole = trim.simplified(try trim.largest_outline(alcove, drift, margin, shadows))
-  outline = try strip.cut(whole, drift)
+  outline = try section.cut(whole, drift)
   if geometry.area(outline) > 0.0 { outline } else { none }
 }
 

@@ -222,7 +222,7 @@ test "any walls and overhang give a counter or none, and never a failed check" (
   expect geometry.area(counter.outline) == together
 }
 
-test "sliding square, an overhang adds its strip and changes nothing else" (
+test "sliding square, an overhang runs the ends on and changes nothing else" (
   places: List<(Place, Place)>,
   scale: Scale,
   overhang: Length,
@@ -230,9 +230,9 @@ test "sliding square, an overhang adds its strip and changes nothing else" (
   seed: u16,
 ) {
   alcove = any_alcove(places, scale, overhang, seed)
-  level = in_one_piece(Alcove { ..alcove, overhang: 0 }, 0, clearance)
+  without_overhang = in_one_piece(Alcove { ..alcove, overhang: 0 }, 0, clearance)
   expect in_one_piece(alcove, 0, clearance)?.outline
-    == level.map(fitted => run_on(fitted.outline, overhang))
+    == without_overhang.map(fitted => run_on(fitted.outline, overhang))
 }
 
 test "there's no room on a slant if only the overhang is caught" {

@@ -52,10 +52,10 @@ fn width_across(spot: Vector, counter: Counter) -> F64? {
 }
 
 // `number` is that of the point before it.
-data Spot { number: Number, at: Vector, width: F64 }
+data ModelSpot { number: Number, at: Vector, width: F64 }
 
 // Measures every millimetre of a wall, from a hair inside the alcove.
-fn spots_along(wall: Segment, number: Number, counter: Counter, filler: Length) -> List<Spot> {
+fn model_spots(wall: Segment, number: Number, counter: Counter, filler: Length) -> List<ModelSpot> {
   (start, end) = (wall.from.vector(), wall.to.vector())
   (length, way) = ((end - start).length(), (end - start).normalize() else return [])
   steps = (length / 10.0).to_int_clamped() + 1
@@ -65,11 +65,11 @@ fn spots_along(wall: Segment, number: Number, counter: Counter, filler: Length) 
       + way.scale((share * length).clamp(0.01, length - 0.01))
       - way.perpendicular().scale(1e-5)
     width = width_across(inside, counter) else max(width_at(inside, counter), F64(filler + 1))
-    Spot { number, at: start.mix(end, share), width }
+    ModelSpot { number, at: start.mix(end, share), width }
   })
 }
 
-fn length_over(width: F64, spots: [Spot]) -> F64 {
+fn length_over(width: F64, spots: [ModelSpot]) -> F64 {
   var length = 0.0
   for i in 1..spots.size {
     (from, to) = (spots[i - 1], spots[i])
@@ -82,7 +82,7 @@ fn length_over(width: F64, spots: [Spot]) -> F64 {
 }
 
 // The gaps are as wide and as long as these spots make them, and no more, but for rounding.
-fn expect_full_size(gaps: [Gap], spots: [Spot], filler: Length) {
+fn expect_full_size(gaps: [Gap], spots: [ModelSpot], filler: Length) {
   (surely, maybe) = (F64(filler) + 0.6, F64(filler) + 0.4)
   for spot in spots.filter(spot => spot.width > surely) {
     expect gaps.any(
@@ -107,10 +107,10 @@ fn expect_gaps_are_shown(fitted_counter: Counter, filler: Length, seed: Int) {
   gaps = find_gaps(fitted_counter, filler)
   corners = fitted_counter.alcove.inner_posts().map(post => post.place)
   walls = geometry.segments(corners)
-  var rng = random.new(seed), spots = List<Spot>()
+  var rng = random.new(seed), spots = List<ModelSpot>()
   for i, wall in walls {
     number = fitted_counter.alcove.inner_posts()[i].number
-    spots.append(spots_along(wall, number, fitted_counter, filler))
+    spots.append(model_spots(wall, number, fitted_counter, filler))
     on_wall = wall.from.vector().mix(wall.to.vector(), rng.float())
     width = width_at(on_wall, fitted_counter)
     if on_wall.y > 11.0 and width > F64(filler) + 11.0 {
@@ -353,7 +353,7 @@ test "an overhang that meets no wall leaves the gaps as they were" (
   filler: Filler,
   overhang: Length,
 ) {
-  [level, standing_out] = [0, overhang].map(length => {
+  [without_overhang, standing_out] = [0, overhang].map(length => {
     alcove = Alcove { ..alcove_of(rough_walls(seed, roughness)), overhang: length }
     find_gaps(in_one_piece(alcove, drift) else panic("it fits"), filler).map(gap => {
       var shape = gap.shape
@@ -362,7 +362,7 @@ test "an overhang that meets no wall leaves the gaps as they were" (
     })
   }) else panic("there are two")
 
-  expect standing_out == level
+  expect standing_out == without_overhang
 }
 
 // Each gap's points, width and length, with an overhang of 30.

@@ -2,12 +2,13 @@
 import ./clearance { Drift }
 import ./geometry { Coordinate, Length, Point, Segment, nearest_point, segments }
 
-// The joints on either side of a piece. An end piece has a wall in place of one of them.
-pub data Strip { left: Length? = none, right: Length? = none }
+// The part of the alcove that one piece fills, between the joints on either side of it. An end
+// piece has a wall in place of one of them, and a whole counter has neither.
+pub data Section { left: Length? = none, right: Length? = none }
 
 // The joints are listed from the left, and so are the pieces.
-pub fn strip_of(piece: Size, joints: [Length]) -> Strip {
-  Strip { left: joints.get(piece - 1), right: joints.get(piece) }
+pub fn section_of(piece: Size, joints: [Length]) -> Section {
+  Section { left: joints.get(piece - 1), right: joints.get(piece) }
 }
 
 pub type End = left | right
@@ -22,9 +23,9 @@ pub fn fitting_order(joints: [Length], lead: End) -> List<Size> {
   ends + List.filled_by(joints.size - 1, i => i + 1)
 }
 
-// Returns the part of the outline that's in this strip and reaches the front edge, if any does. The
-// outline has to have been trimmed for this drift.
-pub fn Strip.cut(self, take outline: List<Point>, drift: Drift) -> List<Point>? {
+// Returns the part of the outline that's in this section and reaches y = 0, if any does. The
+// outline has to have been trimmed for this drift, and have no overhang yet.
+pub fn Section.cut(self, take outline: List<Point>, drift: Drift) -> List<Point>? {
   if @right is some(joint) { outline = try left_of(joint, outline, drift) }
   if @left is some(joint) {
     outline = mirrored(try left_of(-joint, mirrored(outline), -drift))
@@ -63,8 +64,7 @@ fn mirrored(outline: [Point]) -> List<Point> {
   outline.reversed().map(corner => Point { x: -corner.x, y: corner.y })
 }
 
-// How far one end of a piece runs along a joint from the front edge, without a break. An overhang
-// doesn't count.
+// How far behind y = 0 one end of a piece runs along a joint, unbroken from its front edge.
 pub fn length_along(joint: Length, outline: [Point], end: End) -> Int {
   require outline.size >= 2
 

@@ -2,24 +2,24 @@ import ./helpers { points, square_outline }
 
 test "two joints make three pieces, with no clearance between them" {
   (piece, left, right) = each((0, 3, 300), (1, 300, 700), (2, 700, 997))
-  expect strip_of(piece, [3000, 7000]).cut(square_outline, 0)
+  expect section_of(piece, [3000, 7000]).cut(square_outline, 0)
     == points([(left, 0), (left, 597), (right, 597), (right, 0)])
 }
 
 test "without joints, the outline stays whole" {
-  expect strip_of(0, []).cut(square_outline, 0) == square_outline
+  expect section_of(0, []).cut(square_outline, 0) == square_outline
 }
 
-test "a strip has no piece unless it has some of the front edge" {
+test "a section has no piece unless it has some of the front edge" {
   leaning = points([(0, 0), (120, 600), (1120, 600), (1000, 0)])
-  expect Strip { left: each(10_000, 10_500, 20_000) }.cut(leaning, 200) is none
-  expect Strip { right: each(0, 30) }.cut(square_outline, 0) is none
+  expect Section { left: each(10_000, 10_500, 20_000) }.cut(leaning, 200) is none
+  expect Section { right: each(0, 30) }.cut(square_outline, 0) is none
 }
 
 test "a joint in line with a step leaves no sliver on either piece" {
   stepped = points([(0, 0), (0, 400), (500, 400), (500, 600), (900, 600), (900, 0)])
-  expect Strip { right: 5000 }.cut(stepped, 0) == points([(0, 0), (0, 400), (500, 400), (500, 0)])
-  expect Strip { left: 5000 }.cut(stepped, 0)
+  expect Section { right: 5000 }.cut(stepped, 0) == points([(0, 0), (0, 400), (500, 400), (500, 0)])
+  expect Section { left: 5000 }.cut(stepped, 0)
     == points([(500, 0), (500, 600), (900, 600), (900, 0)])
 }
 
@@ -34,7 +34,7 @@ test "a slanted notch across a joint bites into one piece, and cuts a corner off
     (1300, 600),
     (1000, 0),
   ])
-  left = Strip { right: 5000 }.cut(notched, 500) else panic("it reaches the front")
+  left = Section { right: 5000 }.cut(notched, 500) else panic("it reaches the front")
   expect left == points([
     (0, 0),
     (300, 600),
@@ -45,7 +45,7 @@ test "a slanted notch across a joint bites into one piece, and cuts a corner off
     (500, 300),
     (500, 0),
   ])
-  right = Strip { left: 5000 }.cut(notched, 500) else panic("it reaches the front")
+  right = Section { left: 5000 }.cut(notched, 500) else panic("it reaches the front")
   expect right == points([(500, 0), (500, 300), (650, 600), (1300, 600), (1000, 0)])
   expect length_along(5000, left, :right) == 3000 and length_along(5000, right, :left) == 3000
 }

@@ -111,8 +111,8 @@ test "every counter's width is checked by a tie, or the report asks for one that
 
   (left, right) = (job.rows[front.left].number, job.rows[front.right].number)
   length = (opening.length().round() / 10.0).to_fixed(1)
-  level = lines.find_where(line => line.starts_with("Cut it")) else panic("there's a counter")
-  expect lines[level + if expected_measurement(job) is none { 1 } else { 2 }]
+  warning = lines.find_where(line => line.starts_with("Cut it")) else panic("there's a counter")
+  expect lines[warning + if expected_measurement(job) is none { 1 } else { 2 }]
     == "No tie checks the width, so check that point {left} to point {right} is {length} before cutting."
 
   ends = if rng.below(2) == 0 { "{left} {right}" } else { "{right} {left}" }

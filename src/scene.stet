@@ -19,11 +19,11 @@ pub fn draw(counter: Counter, pieces: [Piece], gaps: [Gap], view: View, window: 
     .map(gap => svg.shape("filler", view.all(thinned(gap.shape, reach))))
 
   // The masonry is a thick line along the walls, with the floor drawn over its inner half. Walls
-  // beyond the front points may end anywhere, so only the inner floor and the strip across the
+  // beyond the front points may end anywhere, so only the inner floor and the floor beside the
   // overhang are sure to hold every gap.
   """
     <clipPath id="window">{svg.shape("window", view.all(window.corners()))}</clipPath>
-    <clipPath id="floor">{inner_floor}{overhang_strip(counter, view, window)}</clipPath>
+    <clipPath id="floor">{inner_floor}{overhang_floor(counter, view, window)}</clipPath>
     <g clip-path="url(#window)">
     {svg.line("masonry", wall_line)}{floor}{inner_floor}<g clip-path="url(#floor)">
     {fillers}</g>
@@ -32,10 +32,10 @@ pub fn draw(counter: Counter, pieces: [Piece], gaps: [Gap], view: View, window: 
     """
 }
 
-fn overhang_strip(counter: Counter, view: View, window: Bounds) -> Html {
+fn overhang_floor(counter: Counter, view: View, window: Bounds) -> Html {
   if counter.alcove.overhang == 0 { return "" }
-  strip = Bounds { ..window, front: -counter.alcove.overhang, back: 0 }
-  svg.shape("floor", view.all(strip.corners()))
+  floor = Bounds { ..window, front: -counter.alcove.overhang, back: 0 }
+  svg.shape("floor", view.all(floor.corners()))
 }
 
 // The floor reaches from the ends of these walls to the front of the window.

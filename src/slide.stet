@@ -5,7 +5,7 @@ import ./alcove { Alcove }
 import ./clearance { Drift, metre }
 import ./counter { Piece, Slides, fit_piece }
 import ./geometry { Length, Point, bounds_of }
-import ./joints { End, Strip, fitting_order, length_along, strip_of }
+import ./joints { End, Section, fitting_order, length_along, section_of }
 import ./passing { gets_past }
 import ./survey { Clearance }
 import ./trim
@@ -24,7 +24,7 @@ pub fn best_slides(alcove: Alcove, joints: [Length], clearance: Clearance) -> Sl
   from_right = slides_led_by(:right, alcove, joints, clearance)
   gain = area_without_overhang(from_right, alcove, joints, clearance)
     - area_without_overhang(from_left, alcove, joints, clearance)
-  right_end = Space { alcove, clearance, strip: strip_of(joints.size, joints) }
+  right_end = Space { alcove, clearance, section: section_of(joints.size, joints) }
   if is_worth_it(gain, right_end.depth()) { from_right } else { from_left }
 }
 
@@ -33,7 +33,7 @@ fn slides_led_by(lead: End, alcove: Alcove, joints: [Length], clearance: Clearan
   var drifts = square_slides(joints).drifts, placed = List<Piece>()
   order = fitting_order(joints, lead)
   for index in order {
-    space = Space { alcove, clearance, strip: strip_of(index, joints) }
+    space = Space { alcove, clearance, section: section_of(index, joints) }
     drifts[index] = space.best_drift_past(placed)
 
     // Nothing has to get past the last piece.
@@ -53,16 +53,16 @@ fn area_without_overhang(
   without_overhang = Alcove { ..alcove, overhang: 0 }
   var area = 0.0
   for index, drift in slides.drifts {
-    piece = fit_piece(without_overhang, strip_of(index, joints), drift, clearance) else continue
+    piece = fit_piece(without_overhang, section_of(index, joints), drift, clearance) else continue
     area += geometry.area(piece.outline)
   }
 
   area
 }
 
-fn shortens_a_joint(slanted: Piece, square: Piece, strip: Strip) -> Bool {
+fn shortens_a_joint(slanted: Piece, square: Piece, section: Section) -> Bool {
   End.all.any(end => {
-    joint = (if end is :left { strip.left } else { strip.right }) else return false
+    joint = (if end is :left { section.left } else { section.right }) else return false
     length_along(joint, square.outline, end) - length_along(joint, slanted.outline, end)
       > millimetre
   })
@@ -72,7 +72,7 @@ fn shortens_a_joint(slanted: Piece, square: Piece, strip: Strip) -> Bool {
 fn is_worth_it(gain: F64, depth: F64) -> Bool { gain > F64(millimetre) * depth }
 
 // What one piece has to fill.
-data Space { alcove: read Alcove, clearance: Clearance, strip: Strip }
+data Space { alcove: read Alcove, clearance: Clearance, section: Section }
 
 // How deep the alcove is where this piece stands, if it slides in square. Only a recess makes that
 // over twice its mean depth, and the rest of such a recess doesn't count.
@@ -88,18 +88,18 @@ fn Space.depth(self) -> F64 {
 // A slant has to leave some of the piece once it's trimmed for its overhang, keep its joints'
 // length, and get past the pieces that are already in place.
 fn Space.best_drift_past(self, placed: [Piece]) -> Drift {
-  has_joint = @strip.left is not none or @strip.right is not none
+  has_joint = @section.left is not none or @section.right is not none
   square = if has_joint { @piece_at(0) } else { none }
   @best_drift(drift => {
     // Fitting a piece is slow, and with neither of these there's nothing to rule a slant out.
     if not has_joint and @alcove.overhang == 0 { return true }
     piece = @piece_at(drift) else return false
-    if square is some(squared) and shortens_a_joint(piece, squared, @strip) { return false }
+    if square is some(squared) and shortens_a_joint(piece, squared, @section) { return false }
     placed.all(earlier => gets_past(piece.outline, drift, earlier.outline))
   })
 }
 
-fn Space.piece_at(self, drift: Drift) -> Piece? { fit_piece(@alcove, @strip, drift, @clearance) }
+fn Space.piece_at(self, drift: Drift) -> Piece? { fit_piece(@alcove, @section, drift, @clearance) }
 
 // Sliding square is always allowed.
 fn Space.best_drift(self, is_allowed: fn(Drift) -> Bool) -> Drift {
@@ -137,5 +137,5 @@ fn Space.best_near(
 fn Space.area_at(self, drift: Drift) -> F64 { geometry.area(@outline_at(drift) else return 0.0) }
 
 fn Space.outline_at(self, drift: Drift) -> List<Point>? {
-  @strip.cut(try trim.largest_outline(@alcove, drift, @clearance), drift)
+  @section.cut(try trim.largest_outline(@alcove, drift, @clearance), drift)
 }

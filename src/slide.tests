@@ -60,8 +60,8 @@ test "a joint may be just 1 mm shorter" {
     drift: 0,
   }) else panic("there are three")
 
-  expect not shortens_a_joint(within, square, Strip { right: 5000 })
-  expect shortens_a_joint(over, square, Strip { right: 5000 })
+  expect not shortens_a_joint(within, square, Section { right: 5000 })
+  expect shortens_a_joint(over, square, Section { right: 5000 })
 }
 
 test "an end piece reaches in behind a jamb" {
@@ -95,7 +95,7 @@ test "the second end slants only as far as it can without running into the first
   expect best_slides(alcove, [9000, 10_099], 30).drifts == [-300, 0, 99]
 }
 
-// Leading with the right gains as much width as the jamb sticks out, and widens the strip too.
+// Leading with the right gains as much width as the jamb sticks out, and widens the overhang too.
 test "the overhang doesn't count toward which end leads" {
   (jamb, lead) = each((8, End.left), (12, End.right))
   walls =
@@ -120,12 +120,12 @@ test "an overhang doesn't change a whole counter's slant, nor its shape unless i
   roughness: Roughness,
   length: ShortOverhang,
 ) {
-  level = rough_alcove(seed, roughness)
-  alcove = Alcove { ..level, overhang: length }
-  drift = whole_drift(level)
+  without_overhang = rough_alcove(seed, roughness)
+  alcove = Alcove { ..without_overhang, overhang: length }
+  drift = whole_drift(without_overhang)
   expect whole_drift(alcove) == drift
 
-  before = in_one_piece(level, drift)?.outline else panic("it fits")
+  before = in_one_piece(without_overhang, drift)?.outline else panic("it fits")
   ends = [before[0], before[before.size - 1]]
   is_unchanged = in_one_piece(alcove, drift)?.outline == overhang.run_on(before, length)
   expect is_unchanged == ends.all(end => overhang.end_is_clear(end.x, alcove, drift, 30))
@@ -177,8 +177,8 @@ test "trimming for an overhang changes neither the order nor any piece's slant" 
       [(-100, 0)][..] + walls_splayed_by(other, splay) + [(1800 - jamb, -40)]
     }
 
-    level = Alcove { ..alcove_of(points(walls)), front: Front { left: 1, right: 4 } }
-    expect best_slides(Alcove { ..level, overhang: length }, [9000], 30)
-      == best_slides(level, [9000], 30)
+    without_overhang = Alcove { ..alcove_of(points(walls)), front: Front { left: 1, right: 4 } }
+    expect best_slides(Alcove { ..without_overhang, overhang: length }, [9000], 30)
+      == best_slides(without_overhang, [9000], 30)
   }
 }

@@ -20,7 +20,8 @@ pub data MarkC { from_a: Length, from_b: Length, side: Side }
 // points.
 pub data Tie { from: Size, to: Size, length: Length }
 
-// The two points that the counter's front edge lines up with, as indexes into the points.
+// The two points that the counter's front edge is parallel to and measured from, as indexes into
+// the points.
 pub data Front { left: Size, right: Size } where left < right
 
 // The room that's left between the counter and the walls.

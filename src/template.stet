@@ -95,8 +95,8 @@ fn page_setup(sheet: Sheet) -> Html {
   }
 }
 
-// The grid is measured from the counter's front left corner, as the plan's corners are. So a sheet
-// can be set out on the slab by itself, and small errors in joining sheets don't add up.
+// The grid is measured from the piece's front left corner, as its corners on the plan are. So a
+// sheet can be set out on the slab by itself, and small errors in joining sheets don't add up.
 fn grid(window: Bounds, origin: Point, view: View) -> Html {
   var parts: List<Html> = [svg.shape("grid", view.all(window.corners()))]
   for x in grid_lines(window.left - origin.x, window.right - origin.x) {

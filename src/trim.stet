@@ -1,9 +1,9 @@
-// Works out the largest shape that can slide in. This uses floats, so the counter module checks
-// whatever comes out of it.
+// Works out the largest shape that can slide in, without its overhang. This uses floats, so the
+// counter module checks whatever comes out of it.
 //
 // Each point of the counter travels along a lane, which is a line parallel to the slide, and a lane
-// is named by the x at which it crosses the front edge. The counter can reach up each lane as far
-// as the first wall in it, so its outline is the lower envelope of the walls.
+// is named by the x at which it crosses y = 0. The counter can reach up each lane as far as the
+// first wall in it, so its outline is the lower envelope of the walls.
 import vectors { vec2 }
 import ./alcove { Alcove }
 import ./clearance { Drift, metre }
@@ -16,14 +16,15 @@ const far_away = 1e9
 data Line { lane: F64, depth: F64, slope: F64 }
 
 fn Line.at(self, lane: F64) -> F64 { @depth + @slope * (lane - @lane) }
-fn level(depth: F64) -> Line { Line { lane: 0.0, depth, slope: 0.0 } }
+fn flat(depth: F64) -> Line { Line { lane: 0.0, depth, slope: 0.0 } }
 
-// A list of pieces covers all lanes from -far_away to far_away. Each starts where the last ended.
-data Piece { until: F64, line: Line }
+// Neighbouring lanes in which one line is the obstacle. A list of bands covers all lanes from
+// -far_away to far_away, and each starts where the last ended.
+data Band { until: F64, line: Line }
 
 // Returns the corners from the front left round to the front right, or none if nothing fits. If a
-// wall reaches the front edge and divides the space, it takes the largest part. It treats any
-// shadows as more walls.
+// wall reaches y = 0 and divides the space, it takes the largest part. It treats any shadows as
+// more walls.
 pub fn largest_outline(
   alcove: Alcove,
   drift: Drift,
@@ -35,11 +36,11 @@ pub fn largest_outline(
   var from = lane_of(inner[0].place, drift)
   last = lane_of(inner[inner.size - 1].place, drift)
   var reach = List<Vector>()
-  for piece in envelope(alcove.walls() + shadows, drift, F64(margin)) {
-    until = min(piece.until, last)
+  for band in envelope(alcove.walls() + shadows, drift, F64(margin)) {
+    until = min(band.until, last)
     if until <= from { continue }
     for lane in [from, until] {
-      depth = piece.line.at(lane)
+      depth = band.line.at(lane)
       reach.push(vec2(lane + slant * depth, depth))
     }
 
@@ -55,37 +56,37 @@ fn lane_of(point: Point, drift: Drift) -> F64 {
   F64(point.x * metre - point.y * drift) / F64(metre)
 }
 
-fn envelope(walls: [Segment], drift: Drift, margin: F64) -> List<Piece> {
+fn envelope(walls: [Segment], drift: Drift, margin: F64) -> List<Band> {
   if walls is [wall] { return padded(wall, drift, margin) }
   half = walls.size / 2
   lower(envelope(walls[..half], drift, margin), envelope(walls[half..], drift, margin))
 }
 
 // The near side of one wall, moved out by the margin toward the front and to both sides.
-fn padded(wall: Segment, drift: Drift, margin: F64) -> List<Piece> {
+fn padded(wall: Segment, drift: Drift, margin: F64) -> List<Band> {
   aside = margin * (F64(drift) / F64(metre)).hypot(1.0)
   var ends = [wall.from, wall.to].map(end => vec2(lane_of(end, drift), F64(end.y) - margin))
   ends.sort_by(end => end.x)
   (left, right) = (ends[0], ends[1])
   slope = if right.x > left.x { (right.y - left.y) / (right.x - left.x) } else { 0.0 }
-  sky = level(far_away)
-  face: List<Piece> = if left.y <= right.y {
+  sky = flat(far_away)
+  face: List<Band> = if left.y <= right.y {
     [
-      Piece { until: left.x + aside, line: level(left.y) },
-      Piece { until: right.x + aside, line: Line { lane: left.x + aside, depth: left.y, slope } },
+      Band { until: left.x + aside, line: flat(left.y) },
+      Band { until: right.x + aside, line: Line { lane: left.x + aside, depth: left.y, slope } },
     ]
   } else {
     [
-      Piece { until: right.x - aside, line: Line { lane: left.x - aside, depth: left.y, slope } },
-      Piece { until: right.x + aside, line: level(right.y) },
+      Band { until: right.x - aside, line: Line { lane: left.x - aside, depth: left.y, slope } },
+      Band { until: right.x + aside, line: flat(right.y) },
     ]
   }
 
-  [Piece { until: left.x - aside, line: sky }] + face + [Piece { until: far_away, line: sky }]
+  [Band { until: left.x - aside, line: sky }] + face + [Band { until: far_away, line: sky }]
 }
 
-fn lower(first: [Piece], second: [Piece]) -> List<Piece> {
-  var pieces = List<Piece>(), from = -far_away, i = 0, j = 0
+fn lower(first: [Band], second: [Band]) -> List<Band> {
+  var bands = List<Band>(), from = -far_away, i = 0, j = 0
   while from < far_away {
     (a, b) = (first[i].line, second[j].line)
     until = min(first[i].until, second[j].until)
@@ -96,24 +97,24 @@ fn lower(first: [Piece], second: [Piece]) -> List<Piece> {
     (lead, end_lead) = (b.at(from) - a.at(from), b.at(until) - a.at(until))
     if lead * end_lead < 0.0 {
       crossing = from + (until - from) * lead / (lead - end_lead)
-      extend(edit pieces, min(crossing, until), if lead > 0.0 { a } else { b })
-      extend(edit pieces, until, if lead > 0.0 { b } else { a })
+      extend(edit bands, min(crossing, until), if lead > 0.0 { a } else { b })
+      extend(edit bands, until, if lead > 0.0 { b } else { a })
     } else {
-      extend(edit pieces, until, if lead + end_lead >= 0.0 { a } else { b })
+      extend(edit bands, until, if lead + end_lead >= 0.0 { a } else { b })
     }
 
     from = until
   }
 
-  pieces
+  bands
 }
 
-fn extend(edit pieces: List<Piece>, until: F64, line: Line) {
-  if pieces.last()?.line == line { _ = pieces.pop() }
-  pieces.push(Piece { until, line })
+fn extend(edit bands: List<Band>, until: F64, line: Line) {
+  if bands.last()?.line == line { _ = bands.pop() }
+  bands.push(Band { until, line })
 }
 
-// Cuts a path where it crosses the front edge. The path has to start and end in front of that.
+// Cuts a path where it crosses y = 0. The path has to start and end in front of that.
 fn parts_behind_front(path: [Vector]) -> List<List<Point>> {
   var parts = List<List<Point>>(), part = List<Point>()
   for i in 1..path.size {

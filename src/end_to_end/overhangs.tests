@@ -20,10 +20,11 @@ test "an overhang of 0 changes neither the report nor the drawings" with scenari
   survey = each(plain_survey, splayed_survey + "joint 600\njoint 1200\n")
   with_tool(() => {
     write_file("in", survey)
-    level = run_command("in --out level --paper a1")
+    without_overhang = run_command("in --out without_overhang --paper a1")
     write_file("in", survey + "overhang 0")
-    expect run_command("in --out o --paper a1") == level and outputs("o") == outputs("level")
-    expect level.stdout.contains("to the right of point 1, and 0.0 behind it.\n")
+    expect run_command("in --out o --paper a1") == without_overhang
+      and outputs("o") == outputs("without_overhang")
+    expect without_overhang.stdout.contains("to the right of point 1, and 0.0 behind it.\n")
   })
 }
 
