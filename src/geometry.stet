@@ -90,6 +90,13 @@ pub fn Segment.side_of(self, point: Point) -> Int {
   ((@to.x - @from.x) * (point.y - @from.y) - (@to.y - @from.y) * (point.x - @from.x)).sign()
 }
 
+// Where one coordinate reaches this value. Returns none unless just one end is below the value.
+pub fn Segment.crossing(self, coordinate: fn(Point) -> Int, value: Int) -> Point? {
+  (start, end) = (coordinate(@from), coordinate(@to))
+  if (start < value) == (end < value) { return none }
+  nearest_point(@from.vector().mix(@to.vector(), F64(value - start) / F64(end - start)))
+}
+
 // A part of a segment, between two shares of its length.
 pub data Stretch { from: F64 = 0.0, to: F64 = 1.0 }
 

@@ -3,6 +3,7 @@ import ./alcove { Alcove, Post }
 import ./clearance { Drift }
 import ./counter { Counter, Slides }
 import ./geometry { Length, Point, Vector }
+import ./job { Job }
 import ./slide
 import ./survey { Clearance, Front }
 
@@ -99,4 +100,8 @@ pub fn in_one_piece(alcove: Alcove, drift: Drift, clearance: Clearance = 30) -> 
 pub fn in_pieces(alcove: Alcove, joints: [Length]) -> Counter? {
   slides = slide.best_slides(alcove, joints, 30)
   counter.fit(alcove, joints, slides, 30) catch :open_joint(_) { return none }
+}
+
+pub fn counter_of(job: Job) -> read Counter? {
+  if job.outcome is :ready(fitted, _) { fitted } else { none }
 }

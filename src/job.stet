@@ -198,10 +198,6 @@ pub fn greatest_need(rows: [Row], asked: Clearance) -> Need? {
   (narrow + disagreeing).max_by(need => need.clearance)
 }
 
-pub fn Job.counter(self) -> read Counter? {
-  if @outcome is :ready(fitted, _) { fitted } else { none }
-}
-
 pub fn Job.flagged(self) -> List<Row> {
   @rows.filter(row => row.is_flagged(@survey.settings.tolerance))
 }

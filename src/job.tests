@@ -2,7 +2,7 @@ import random
 import vectors { vec2 }
 import ./clearance
 import ./geometry { Point, Vector, nearest_point }
-import ./helpers { Roughness, rough_walls }
+import ./helpers { Roughness, counter_of, rough_walls }
 import ./parse { read_survey }
 import ./survey { Mark }
 import ./surveys { deep_survey, small_survey, tape }
@@ -89,12 +89,12 @@ test "the clearance grows to the largest disagreement that was accepted" {
     ("clearance 1\ntie 2 3 802", 20),
     ("tolerance 10\ntie 2 3 808", 80),
   )
-  expect work_out(read_survey(small_survey + extra_lines)).counter()?.clearance == clearance
+  expect counter_of(work_out(read_survey(small_survey + extra_lines)))?.clearance == clearance
 }
 
 test "the clearance grows where the marks fix a point loosely" {
-  expect work_out(read_survey(deep_survey)).counter()?.clearance == 51
-  expect work_out(read_survey(deep_survey + "clearance 1")).counter()?.clearance == 17
+  expect counter_of(work_out(read_survey(deep_survey)))?.clearance == 51
+  expect counter_of(work_out(read_survey(deep_survey + "clearance 1")))?.clearance == 17
   expect outcome_of(deep_survey + "clearance 100000") is :no_room
 }
 
@@ -116,8 +116,8 @@ test "a wrong reading that's within the tolerance doesn't put the counter into a
 
 test "a survey can rule out a slanted slide" {
   leaning = "mark B A=800\n1 A=0 B=800\n2 A=603 B=952.7\n3 A=1048.6 B=603\n4 A=800 B=0\n"
-  expect work_out(read_survey(leaning)).counter()?.pieces.first()?.drift == 100
-  expect work_out(read_survey(leaning + "slide square")).counter()?.pieces.first()?.drift == 0
+  expect counter_of(work_out(read_survey(leaning)))?.pieces.first()?.drift == 100
+  expect counter_of(work_out(read_survey(leaning + "slide square")))?.pieces.first()?.drift == 0
 }
 
 // Made-up alcoves, whose true walls are known.
@@ -175,7 +175,7 @@ fn expect_small_errors_are_covered(seed: u32) {
   site = any_site(edit rng)
   text = site.measure(() => if rng.below(2) == 0 { 4.5 } else { -4.5 })
   job = work_out(read_survey(text))
-  fitted = job.counter() else return
+  fitted = counter_of(job) else return
   places = job.rows.filter_map(row => row.place()).map(place => place.vector())
   truth = site.walls.map(corner => seen_from(site.marks[0], site.marks[1], corner.vector()))
   for i, place in places { expect (place - truth[i]).length() < F64(fitted.clearance) }
@@ -228,7 +228,7 @@ test "with errors of 0.5 mm as one standard deviation, under 1 counter in 100 to
     site = any_site(edit rng)
     text = site.measure(() => 5.0 * rng.normal())
     job = work_out(read_survey(text))
-    fitted = job.counter() else continue
+    fitted = counter_of(job) else continue
     counters += 1
     if touches(fitted, site.walls) { touching += 1 }
   }

@@ -1,6 +1,6 @@
 // Divides an outline at the joints. The left front point is at x = 0, so a joint is just an x.
 import ./clearance { Drift }
-import ./geometry { Coordinate, Length, Point, Segment, nearest_point, segments }
+import ./geometry { Coordinate, Length, Point, segments }
 
 // The part of the alcove that one piece fills, between the joints on either side of it. An end
 // piece has a wall in place of one of them, and a whole counter has neither.
@@ -38,8 +38,8 @@ fn left_of(joint: Coordinate, outline: [Point], drift: Drift) -> List<Point>? {
   if outline[0].x >= joint { return none }
   var kept: List<Point> = [outline[0]]
   for edge in segments(outline) {
-    if (edge.from.x < joint) != (edge.to.x < joint) {
-      kept.push(crossing(edge, joint))
+    if edge.crossing(point => point.x, joint) is some(crossing) {
+      kept.push(crossing)
 
       // A notch leans the way that the piece slides. If it crosses the joint toward the left, it
       // cuts off what's behind it from the rest of the piece.
@@ -52,11 +52,6 @@ fn left_of(joint: Coordinate, outline: [Point], drift: Drift) -> List<Point>? {
   if outline[outline.size - 1].x >= joint { kept.push(Point { x: joint, y: 0 }) }
   kept.dedup()
   kept
-}
-
-fn crossing(edge: Segment, joint: Coordinate) -> Point {
-  share = F64(joint - edge.from.x) / F64(edge.to.x - edge.from.x)
-  nearest_point(edge.from.vector().mix(edge.to.vector(), share))
 }
 
 // The corners still run from the front left round to the front right.

@@ -1,7 +1,7 @@
 // The part of a counter that stands out in front of y = 0, the line through the front points.
 import ./alcove { Alcove }
 import ./clearance { Drift, is_clear }
-import ./geometry { Length, Point, Segment, nearest_point }
+import ./geometry { Length, Point, Segment }
 import ./survey { Clearance }
 
 // The front edge is exactly this far in front of y = 0, and no other corner is in front of that
@@ -51,15 +51,10 @@ pub fn end_is_clear(x: Int, alcove: Alcove, drift: Drift, clearance: Clearance) 
 // outline slides past them and the real ones, then so does its overhang.
 pub fn shadows(alcove: Alcove) -> List<Segment> {
   // A wall's shadow reaches furthest from one of its ends, or from where it crosses the front edge.
-  spots = alcove.corners() + alcove.walls().filter_map(wall => crossing(wall, -alcove.overhang))
+  crossings = alcove.walls().filter_map(wall => wall.crossing(point => point.y, -alcove.overhang))
+  spots = alcove.corners() + crossings
   spots.filter(spot => spot.y < 0).map(spot => Segment {
     from: spot,
     to: Point { x: spot.x, y: min(spot.y + alcove.overhang, 0) },
   })
-}
-
-fn crossing(wall: Segment, y: Int) -> Point? {
-  if (wall.from.y < y) == (wall.to.y < y) { return none }
-  share = F64(y - wall.from.y) / F64(wall.to.y - wall.from.y)
-  nearest_point(wall.from.vector().mix(wall.to.vector(), share))
 }

@@ -146,9 +146,8 @@ fn names(counter: Counter, gaps: [Gap], shown: Bounds, view: View, edit labels: 
   var parts = List<Html>()
   middle = view.at(bounds_of(counter.outline).middle())
   for i, gap in gaps {
-    spot = view.at(gap.widest_at)
-    words = "F{i + 1}: {millimetres(gap.widest)}"
-    parts.push(labels.add("orange", spot, (spot - middle).normalize() else vec2(0.0, -1.0), words))
+    outward = (view.at(gap.widest_at) - middle).normalize() else vec2(0.0, -1.0)
+    parts.push(scene.name_gap(i, gap, outward, view, edit labels))
   }
 
   parts.push(scene.name_points(counter, shown, view, edit labels))

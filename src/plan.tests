@@ -1,6 +1,8 @@
 import ./alcove { Alcove }
 import ./clearance { Drift }
-import ./helpers { Roughness, alcove_of, any_joints, in_one_piece, in_pieces, points, rough_alcove }
+import ./helpers {
+  Roughness, alcove_of, any_joints, counter_of, in_one_piece, in_pieces, points, rough_alcove,
+}
 import ./job
 import ./parse
 import ./report
@@ -50,7 +52,7 @@ test "the line about the depth is on the page and clear of the corner table, wit
   prefix = "1".repeat(each(0..19))
   lines = ["1 A=0 B=800", "2 A=600 B=1000", "3 A=1000 B=600", "4 A=800 B=0"]
   done = job.work_out(parse.read_survey("mark B A=800\n{prefix}" + lines.join("\n{prefix}")))
-  fitted = done.counter() else panic("it fits")
+  fitted = counter_of(done) else panic("it fits")
   drawing = draw("Till", fitted, [], report.conclusion(done))
   texts = drawing.lines().filter(line => line.starts_with("<text") and line.contains(" y='"))
   note = texts.first_where(text => text.contains(">No tie checks")) else panic("there's no tie")

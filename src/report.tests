@@ -1,7 +1,7 @@
 import random
 import vectors { vec2 }
 import ./geometry { Point, millimetres }
-import ./helpers { rough_walls }
+import ./helpers { counter_of, rough_walls }
 import ./job { work_out }
 import ./locate { Fix, Tape }
 import ./parse { read_survey }
@@ -16,8 +16,8 @@ test "the report explains the clearance just if it's widened, and by what widene
 ) {
   sound = (if is_deep { deep_survey } else { small_survey }) + "clearance {millimetres(asked)}\n"
   tied = work_out(read_survey(sound + "tolerance 10\ntie 1 4 {millimetres(8000 + slip)}"))
-  without_tie = work_out(read_survey(sound)).counter()?.clearance else panic("it fits")
-  with_tie = tied.counter()?.clearance else panic("it fits")
+  without_tie = counter_of(work_out(read_survey(sound)))?.clearance else panic("it fits")
+  with_tie = counter_of(tied)?.clearance else panic("it fits")
 
   report = full_report(tied)
   expect report.contains("point 1 disagree") == (with_tie > without_tie)
@@ -75,7 +75,7 @@ test "every counter's depth is checked by a tie, or the report asks for one that
   var rng = random.new(seed)
   text = any_survey(edit rng)
   job = work_out(read_survey(text))
-  expect job.counter() is not none
+  expect counter_of(job) is not none
   report = full_report(job)
   (from, to, length) = expected_measurement(job) else {
     expect not report.contains("No tie checks the depth")
@@ -89,7 +89,7 @@ test "every counter's depth is checked by a tie, or the report asks for one that
   taken = (length.to_float() else panic("it's a length")) + F64(rng.below(61) - 30) / 10.0
   ends = if rng.below(2) == 0 { "{from} {to}" } else { "{to} {from}" }
   tied = work_out(read_survey(text + "tie {ends} {taken.to_fixed(1)}"))
-  expect tied.counter() is not none and not full_report(tied).contains("No tie checks the depth")
+  expect counter_of(tied) is not none and not full_report(tied).contains("No tie checks the depth")
 }
 
 test "every counter's width is checked by a tie, or the report asks for one that will do" (
@@ -117,7 +117,7 @@ test "every counter's width is checked by a tie, or the report asks for one that
 
   ends = if rng.below(2) == 0 { "{left} {right}" } else { "{right} {left}" }
   tied = work_out(read_survey(text + "tie {ends} {length}"))
-  expect tied.counter() is not none and not full_report(tied).contains("No tie checks the width")
+  expect counter_of(tied) is not none and not full_report(tied).contains("No tie checks the width")
 }
 
 fn depth_line(text: Str) -> Text? {
@@ -177,7 +177,7 @@ test "a diagonal tie checks the depth" {
     4 A=1649 B=447 C=1500
     tie 2 4 1890
     """
-  expect work_out(read_survey(text)).counter() is not none and depth_line(text) is none
+  expect counter_of(work_out(read_survey(text))) is not none and depth_line(text) is none
 }
 
 test "two weakly checked readings are plural" {

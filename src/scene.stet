@@ -2,7 +2,7 @@
 import markup
 import ./counter { Counter, Piece }
 import ./gaps { Gap }
-import ./geometry { Bounds, Point }
+import ./geometry { Bounds, Point, Vector, millimetres }
 import ./svg { Labels, View }
 
 // Only these pieces of the counter are drawn, and whatever lies outside `window` is cut off.
@@ -67,6 +67,11 @@ fn is_to_one_side(points: [Point], window: Bounds) -> Bool {
     or bounds.left > window.right
     or bounds.back < window.front
     or bounds.front > window.back
+}
+
+// Labels a gap at its widest spot, with its number and its width.
+pub fn name_gap(index: Size, gap: Gap, heading: Vector, view: View, edit labels: Labels) -> Html {
+  labels.add("orange", view.at(gap.widest_at), heading, "F{index + 1}: {millimetres(gap.widest)}")
 }
 
 // Numbers the measured points, outside the walls.

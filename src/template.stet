@@ -3,7 +3,7 @@ import markup
 import vectors { vec2 }
 import ./counter { Counter, Piece }
 import ./gaps { Gap }
-import ./geometry { Bounds, Point, Segment, Vector, millimetres }
+import ./geometry { Bounds, Point, Segment, Vector }
 import ./scene
 import ./sheets { Page, Sheet, border, header }
 import ./svg { Labels, View }
@@ -152,9 +152,8 @@ fn names(
   var parts = List<Html>()
   for i, gap in gaps {
     if not shown.has(gap.widest_at) { continue }
-    at = view.at(gap.widest_at)
-    words = "F{i + 1}: {millimetres(gap.widest)}"
-    parts.push(labels.add("orange", at, inward(gap.widest_at, counter.edges()).scale(-1.0), words))
+    outward = inward(gap.widest_at, counter.edges()).scale(-1.0)
+    parts.push(scene.name_gap(i, gap, outward, view, edit labels))
   }
 
   parts.push(scene.name_points(counter, shown, view, edit labels))
