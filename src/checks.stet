@@ -23,6 +23,8 @@ pub fn Row.known_place(self) -> Point {
 }
 
 pub fn Row.is_flagged(self, tolerance: Length) -> Bool {
+  claim result == (@fix.doubt is not none or @off_by() > tolerance)
+
   @fix.doubt is not none or @misfit > tolerance or @ties.any(tie => tie.misfit > tolerance)
 }
 
@@ -91,29 +93,12 @@ pub fn check_points(survey: Survey, marks: Marks) -> List<Row> {
       and row.fix == marks.fix(point, survey.settings.tolerance)
   }
 
-  // A point that isn't flagged was located, and its readings agree.
-  claim every i, row in result {
-    if not row.is_flagged(survey.settings.tolerance) {
-      row.fix.places.size > 0
-        and readings_agree(survey.points[i], marks, row.fix.places, survey.settings.tolerance)
-    }
+  // A point that isn't flagged was located.
+  claim every row in result {
+    row.is_flagged(survey.settings.tolerance) or row.fix.places.size > 0
   }
 
-  // A tie that disagrees flags both of its ends.
-  claim every tie in survey.ties {
-    tie_agrees(tie, result, survey.settings.tolerance)
-      or (result[tie.from].is_flagged(survey.settings.tolerance)
-        and result[tie.to].is_flagged(survey.settings.tolerance))
-  }
-
-  // A point that was located is flagged only if one of its own measurements disagrees.
-  claim every i, row in result {
-    if row.fix.doubt is none and all_agree(survey, marks, result, i, survey.settings.tolerance) {
-      not row.is_flagged(survey.settings.tolerance)
-    }
-  }
-
-  // "Off by" is the tightest limit within which they all agree.
+  // "Off by" is the tightest limit within which a point's readings and ties all agree.
   claim every i, row in result {
     every limit: Length {
       (row.off_by() <= limit) == all_agree(survey, marks, result, i, limit)

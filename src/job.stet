@@ -49,11 +49,6 @@ pub type Job {
   claim if @outcome is :ready(fitted, _) {
     every i in 0..@rows.size { all_agree(@survey, @marks, @rows, i, fitted.clearance) }
   }
-  // Whichever pair of a point's tapes is right, the point is less than the clearance from its row's
-  // place.
-  claim if @outcome is :ready(fitted, _) {
-    every row in @rows { row.fix.is_within(fitted.clearance) }
-  }
 
 spec fn is_fitted_to(fitted: Counter, survey: Survey, rows: [Row]) -> Bool {
   settings = survey.settings
@@ -84,7 +79,8 @@ spec fn overhangs_by(fitted: Counter, length: Int) -> Bool {
   }
 }
 
-// The clearance is at least what was asked for, and allows for how far each point may be out.
+// The clearance is at least what was asked for, and allows for how far each point may be out,
+// whichever pair of its tapes is right.
 spec fn is_enough(clearance: Int, rows: [Row], asked: Int) -> Bool {
   clearance >= asked and every row in rows {
     clearance >= row.off_by()
