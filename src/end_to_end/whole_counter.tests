@@ -32,6 +32,49 @@ test "a sound survey gives a counter" with scenarios {
   })
 }
 
+test "the example in README.md prints what it shows there" with scenarios {
+  survey = """
+    mark B A=1500                # from mark A to mark B
+    mark C A=960 B=960 near      # optional: near is on the room's side of A and B, far is beyond
+
+    1 A=492  B=1759 C=1416       # a point's number, and its distance from each mark
+    2 A=1081 B=2015 C=1920
+    3 A=1280 B=1338 C=1673
+    4 A=1903 B=1050 C=1848
+    5 A=1662 B=461               # two marks locate a point, and a third checks it
+
+    tie 1 5 1800                 # optional: a spare measurement between two points above
+    """
+  with_tool(() => {
+    write_file("in", survey)
+    expect run_command("in --out o") == CommandResult {
+      stdout: """
+        Countertop
+        Lengths are in mm, and the tolerance is 3.0.
+        x runs from mark A toward mark B, and y runs into the alcove.
+
+        Point       A       B       C       x       y  Off by  Verdict
+            1   492.0  1759.0  1416.0  -200.7   449.2     1.0  ok, but B is weakly checked
+            2  1081.0  2015.0  1920.0  -213.9  1059.6     2.3  ok, but B is weakly checked
+            3  1280.0  1338.0  1673.0   699.4  1072.0     1.7  ok
+            4  1903.0  1050.0  1848.0  1589.6  1046.2     1.6  ok
+            5  1662.0   461.0       -  1599.9   450.0     0.6  ok, but checked only along its tie
+
+        Counter: 1803.5 wide and 618.6 deep overall.
+        It keeps 3.6 clear of the walls, in place and on the way in.
+        Slide it in 1.0° to the left of square, which is 17 sideways in each 1000.
+        Its front left corner ends up 3.7 to the right of point 1, and 0.0 behind it.
+        Cut it only if every tape was level, with the marks at the counter's height.
+        No tie checks the depth, so check that point 5 to point 3 is 1094.4 before cutting.
+        The clearance is over 3.0, as the measurements to point 2 disagree.
+        Gaps over 6.0, which need filler:
+          F1, between points 1 and 3: up to 7.3 wide, along 45.0 of wall
+
+        """,
+    }
+  })
+}
+
 test "the report names the point that widened the clearance" with scenarios {
   with_tool(() => {
     write_file("in", deep_survey + "clearance 300")
