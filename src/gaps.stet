@@ -42,7 +42,6 @@ pub fn find_gaps(counter: Counter, filler: Length) -> List<Gap> {
   var gaps = List<Gap>(), from = 0
   for at, sample in samples {
     invariant from == at or (samples.get(at) is some(next) and needs_filler(next, filler))
-    invariant every i in from..at { samples[i].width > filler }
     invariant every i in 0..from { is_listed(samples[i], gaps, counter.alcove.posts, filler) }
 
     if needs_filler(sample, filler) {

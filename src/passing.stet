@@ -99,6 +99,7 @@ proof fn has_room_to_drift(
   claim between(a, c, part, whole) >= pulled * slant
 
   if slant > 0 {
+    // Both corners reach the front edge on their own side, so the spot between them does too.
     mul_monotonic(b * slant, a * metre, whole - part)
     mul_monotonic(d * slant, c * metre, part)
 
